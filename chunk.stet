@@ -1,0 +1,104 @@
+// The 16 bytes that a search reads of each chunk: a tag for each of 15 slots, and a counter of the
+// keys that spilled past. They fit one vector, so one comparison tests all of the tags.
+import masks
+
+pub const slots_per_chunk = 15
+
+// A counter that gets here has lost count, so it stays here until a recount.
+pub const max_overflow: u8 = 255
+
+// The position of a slot in its chunk.
+pub type Lane = Int where 0 <= it < slots_per_chunk
+
+// Seven bits of a key's hash, and `guest_bit` if this chunk isn't the key's home.
+pub type Tag = u8 where it != vacant
+
+pub const guest_bit: u8 = 0x80
+
+// A slot whose key was removed has the same tag as one that was never used.
+const vacant: u8 = 0
+
+const counter_at = slots_per_chunk
+
+pub type Chunk { bytes: [u8; 16] }
+  claim every pub method except [reset_overflow] {
+    if (old self).is_saturated() { @is_saturated() }
+  }
+
+pub fn Chunk.new() -> Chunk { Chunk { bytes: [vacant; 16] } }
+
+// Returns how many keys went past this chunk because it was full, and are still stored beyond it.
+pub fn Chunk.overflow(self) -> u8 { @bytes[counter_at] }
+
+pub fn Chunk.is_saturated(self) -> Bool { @overflow() == max_overflow }
+
+pub fn Chunk.raise_overflow(edit self) {
+  claim @overflow() == min(Int((old self).overflow()) + 1, 255)
+  claim @bytes[..slots_per_chunk] == (old @bytes)[..slots_per_chunk]
+
+  if not @is_saturated() { @bytes[counter_at] += 1 }
+}
+
+pub fn Chunk.lower_overflow(edit self) {
+  require @overflow() > 0
+  claim if (old self).overflow() < 255 { @overflow() == (old self).overflow() - 1 }
+  claim @bytes[..slots_per_chunk] == (old @bytes)[..slots_per_chunk]
+
+  if not @is_saturated() { @bytes[counter_at] -= 1 }
+}
+
+// Only a recount may call this, since it has to count the keys again before the next search.
+pub fn Chunk.reset_overflow(edit self) { @bytes[counter_at] = 0 }
+
+pub fn Chunk.occupy(edit self, lane: Lane, tag: Tag) {
+  claim @overflow() == (old self).overflow()
+
+  @bytes[lane] = tag
+}
+
+pub fn Chunk.vacate(edit self, lane: Lane) {
+  claim @overflow() == (old self).overflow()
+
+  @bytes[lane] = vacant
+}
+
+pub inline fn Chunk.tagged(self, tag: Tag) -> Lanes {
+  claim every lane in 0..15 { result.includes(lane) == (@bytes[lane] == tag) }
+
+  @lanes_where(byte => byte == tag)
+}
+
+pub inline fn Chunk.vacancies(self) -> Lanes {
+  claim every lane in 0..15 { result.includes(lane) == (@bytes[lane] == 0) }
+
+  @lanes_where(byte => byte == vacant)
+}
+
+// Returns the slots whose keys spilled here from another chunk.
+pub inline fn Chunk.guests(self) -> Lanes {
+  claim every lane in 0..15 { result.includes(lane) == (@bytes[lane] >= 128) }
+
+  @lanes_where(byte => byte >= guest_bit)
+}
+
+// The counter is tested along with the tags, to fill the vector, and its bit is then dropped.
+inline fn Chunk.lanes_where(self, matches: fn(u8) -> Bool) -> Lanes {
+  Lanes { bits: u64(masks.bitmask_x16(at => matches(@bytes[at]))) & 0x7fff }
+}
+
+// Some of a chunk's slots, with a bit for each. A loop visits them from the lowest.
+pub type Lanes { bits: u64 } where bits < 1 << slots_per_chunk
+
+pub inline fn Lanes.lowest(self) -> Lane? {
+  if @bits == 0 { none } else { masks.first_set_bit(@bits) }
+}
+
+pub Lanes is Iterator {
+  fn next(edit self) -> Lane? {
+    lane = try @lowest()
+    @bits = masks.clear_first_set_bit(@bits)
+    lane
+  }
+}
+
+spec fn Lanes.includes(self, lane: Lane) -> Bool { ((@bits >> lane) & 1) == 1 }
