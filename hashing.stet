@@ -1,0 +1,132 @@
+// How keys are hashed. Integers, text, bytes, and lists, tuples, variants and `data` records of
+// those need no code of their own.
+import type_parts { Array }
+
+// Odd constants with no pattern in their bits, from SplitMix64.
+const word_multiplier: u64 = 0x9e37_79b9_7f4a_7c15
+const word_offset: u64 = 0x94d0_49bb_1331_11eb
+const final_multiplier: u64 = 0xbf58_476d_1ce4_e5b9
+
+// `hash` mixes a value into `state`, and returns the new state, so a key of several parts passes
+// the state through each in turn. The bits needn't be well spread, since the map scrambles them.
+pub trait Hashed reads { hash(self, state: u64) -> u64 uses nothing }
+
+// Returns the hash that the table uses, in which every bit depends on all of the key.
+pub inline fn hash_of<K: Hashed>(key: read K, seed: u64) -> u64 {
+  folded_product(key.hash(seed), final_multiplier)
+}
+
+inline fn folded_product(a: u64, b: u64) -> u64 { (a *% b) ^ a.mul_high(b) }
+
+// A folded product leaves 0 and -1 as they are, so without the offset, (0, 0) and (-1, -1) collide.
+inline fn mix_word(state: u64, word: u64) -> u64 {
+  folded_product(state ^ word ^ word_offset, word_multiplier)
+}
+
+// The last word may overlap the one before it. The size goes in first, so that's not ambiguous.
+fn mix_bytes(state: u64, bytes: [u8]) -> u64 {
+  size = bytes.size
+  var mixed = mix_word(state, u64(size))
+  if size >= 8 {
+    for at in 0..size - 8 by 8 { mixed = mix_word(mixed, bytes.load_le64(at)) }
+    mix_word(mixed, bytes.load_le64(size - 8))
+  } else if size >= 4 {
+    mix_word(mixed, u64(bytes.load_le32(0)) | (u64(bytes.load_le32(size - 4)) << 32))
+  } else if size >= 1 {
+    mix_word(mixed, u64(bytes[0]) | (u64(bytes[size / 2]) << 8) | (u64(bytes[size - 1]) << 16))
+  } else {
+    mixed
+  }
+}
+
+fn mix_items<T: Hashed>(state: u64, items: [T]) -> u64 {
+  var mixed = mix_word(state, u64(items.size))
+  for item in items { mixed = item.hash(mixed) }
+  mixed
+}
+
+u8 is Hashed {
+  fn hash(self, state: u64) -> u64 { mix_word(state, self) }
+}
+
+u16 is Hashed {
+  fn hash(self, state: u64) -> u64 { mix_word(state, self) }
+}
+
+u32 is Hashed {
+  fn hash(self, state: u64) -> u64 { mix_word(state, self) }
+}
+
+u64 is Hashed {
+  fn hash(self, state: u64) -> u64 { mix_word(state, self) }
+}
+
+i8 is Hashed {
+  fn hash(self, state: u64) -> u64 { mix_word(state, u64.wrap(self)) }
+}
+
+i16 is Hashed {
+  fn hash(self, state: u64) -> u64 { mix_word(state, u64.wrap(self)) }
+}
+
+i32 is Hashed {
+  fn hash(self, state: u64) -> u64 { mix_word(state, u64.wrap(self)) }
+}
+
+Int is Hashed {
+  fn hash(self, state: u64) -> u64 { mix_word(state, u64.wrap(self)) }
+}
+
+Bool is Hashed {
+  fn hash(self, state: u64) -> u64 { mix_word(state, u64(Int(self))) }
+}
+
+Char is Hashed {
+  fn hash(self, state: u64) -> u64 { mix_word(state, u64(Int(self))) }
+}
+
+Text is Hashed {
+  fn hash(self, state: u64) -> u64 { mix_bytes(state, @bytes) }
+}
+
+List<T: Hashed> is Hashed {
+  fn hash(self, state: u64) -> u64 { mix_items(state, self) }
+}
+
+Array<T: Hashed, n> is Hashed {
+  fn hash(self, state: u64) -> u64 { mix_items(state, self) }
+}
+
+i128 is Hashed {
+  fn hash(self, state: u64) -> u64 {
+    mix_word(mix_word(state, u64.wrap(self)), u64.wrap(self >> 64))
+  }
+}
+
+every record of Hashed is Hashed {
+  fn hash(self, state: u64) -> u64 {
+    var mixed = state
+    for part<F> in Self { mixed = self[part].hash(mixed) }
+    mixed
+  }
+}
+
+every wrapper of Hashed is Hashed {
+  fn hash(self, state: u64) -> u64 {
+    var mixed = state
+    for part<F> in Self { mixed = self[part].hash(mixed) }
+    mixed
+  }
+}
+
+every variant of Hashed is Hashed {
+  fn hash(self, state: u64) -> u64 {
+    match self {
+      for case(values) => {
+        var mixed = mix_word(state, u64(case.index))
+        for part<F> in case { mixed = values[part].hash(mixed) }
+        mixed
+      }
+    }
+  }
+}

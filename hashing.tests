@@ -1,0 +1,45 @@
+data Point { x: Int, y: Int }
+type Shape = dot | circle(Int) | square(Int)
+type UserId = distinct Int
+
+fn all_differ<K: Hashed>(keys: [K]) -> Bool {
+  Set.of(keys.map(key => hash_of<K>(key, 0))).size == keys.size
+}
+
+test "every part of a key counts, and so does its position" {
+  expect all_differ([(0, 0), (0, 1), (1, 0), (1, 1), (-1, -1)])
+  expect all_differ([Point { x: 1, y: 2 }, Point { x: 2, y: 1 }, Point { x: 1, y: 3 }])
+  expect all_differ<Shape>([:dot, :circle(0), :circle(1), :square(0), :square(1)])
+  expect all_differ<Int?>([none, 0, 1])
+  expect all_differ<(Text, Text)>([("ab", ""), ("a", "b"), ("", "ab")])
+  expect all_differ<List<u8>>([[], [0], [0, 0], [0, 1], [1, 0]])
+  expect all_differ<[u8; 2]>([[0, 0], [0, 1], [1, 0]])
+  expect all_differ<i128>([0, 1, -1, 1 << 64])
+  expect all_differ([UserId(1), UserId(2)])
+  expect all_differ([false, true]) and all_differ<Char>(['a', 'b'])
+}
+
+test "every byte of a text counts, at every size" {
+  var texts = List<Text>()
+  for size in 0..40 {
+    texts.push("a".repeat(size))
+    for at in 0..size { texts.push("a".repeat(at) + "b" + "a".repeat(size - at - 1)) }
+  }
+
+  expect all_differ(texts)
+}
+
+test "the seed changes the hash" {
+  expect hash_of<Int>(7, 1) != hash_of<Int>(7, 2) and hash_of<Text>("", 1) != hash_of<Text>("", 2)
+}
+
+// The table takes a key's home from the low bits, its stride from the middle and its tag from the
+// top.
+test "evenly spaced numbers spread over all parts of the hash" {
+  spacing = 1 << each(0, 3, 12, 32, 50)
+  for shift in [0, 26, 57] {
+    var counts = [0; 64]
+    for n in 0..6400 { counts[(hash_of<Int>(n * spacing, 0) >> shift) & 63] += 1 }
+    expect counts.all(count => 55 <= count <= 145)
+  }
+}
