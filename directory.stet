@@ -1,0 +1,77 @@
+// Decides which slot each key is in. It sees only hashes, and the map keeps the entries themselves.
+//
+// A hash gives a path that visits every chunk once, starting at the key's home. A key goes in the
+// first chunk on its path that has room, and is counted by each chunk that it passes.
+import ./chunk { Chunk, Lane, Tag, guest_bit, slots_per_chunk }
+
+// `drift` is the sum of the keys' distances from home.
+pub type Directory { chunks: List<Chunk>, pub readonly drift: Size = 0 }
+
+// Where a key is. `distance` is the number of chunks before this one on its path.
+pub data Spot { chunk: Size, lane: Lane, distance: Size }
+
+pub fn Spot.slot(self) -> Int { @chunk * slots_per_chunk + @lane }
+
+pub fn Directory.new(chunk_count: Size) -> Directory {
+  require chunk_count == 0 or chunk_count.is_power_of_two()
+
+  Directory { chunks: List.filled(chunk_count, Chunk.new()) }
+}
+
+pub fn Directory.chunk_count(self) -> Size { @chunks.size }
+
+// Returns the first spot on the path of `hash` whose tag fits and whose slot passes `holds_key`.
+pub inline fn Directory.find(self, hash: u64, holds_key: fn(Int) -> Bool) -> Spot? {
+  // Every counter can be above 0 at once, so the end of the path has to stop a search too.
+  for distance in 0..@chunks.size {
+    chunk = chunk_on_path(hash, distance, @chunks.size)
+    for lane in @chunks[chunk].tagged(tag_of(hash, distance)) {
+      spot = Spot { chunk, lane, distance }
+      if holds_key(spot.slot()) { return spot }
+    }
+
+    if @chunks[chunk].overflow() == 0 { break }
+  }
+
+  none
+}
+
+// Gives a new key the nearest vacant slot on its path. There has to be one.
+pub inline fn Directory.occupy(edit self, hash: u64) -> Spot {
+  for distance in 0..@chunks.size {
+    chunk = chunk_on_path(hash, distance, @chunks.size)
+    if @chunks[chunk].vacancies().lowest() is some(lane) {
+      @chunks[chunk].occupy(lane, tag_of(hash, distance))
+      @drift += distance
+      return Spot { chunk, lane, distance }
+    }
+
+    @chunks[chunk].raise_overflow()
+  }
+
+  panic("the table grows before all of its slots are in use")
+}
+
+// Frees a key's slot, and retraces its path to lower the counters that it raised.
+pub inline fn Directory.vacate(edit self, hash: u64, spot: Spot) {
+  @chunks[spot.chunk].vacate(spot.lane)
+  for distance in 0..spot.distance {
+    @chunks[chunk_on_path(hash, distance, @chunks.size)].lower_overflow()
+  }
+
+  @drift -= spot.distance
+}
+
+// An odd stride reaches all of a power of two of chunks before it repeats one. It comes from other
+// bits than the home does, so keys that spill from one chunk don't crowd into the same next one.
+inline fn chunk_on_path(hash: u64, distance: Size, chunk_count: Size) -> Size {
+  require chunk_count > 0
+
+  stride = (hash >> 25) | 1
+  Int((hash +% u64(distance) *% stride) & u64(chunk_count - 1))
+}
+
+inline fn tag_of(hash: u64, distance: Size) -> Tag {
+  tag = max(u8(hash >> 57), 1)
+  if distance == 0 { tag } else { tag | guest_bit }
+}

@@ -1,0 +1,63 @@
+// Returns a hash whose path starts at `home`, and goes on in steps of `stride`, which is odd.
+fn aimed(home: u8, stride: u8 = 1) -> u64 { u64(home) | (u64(stride) << 25) }
+
+fn Directory.counters(self) -> List<u8> { @chunks.map(chunk => chunk.overflow()) }
+
+fn Directory.occupy_many(edit self, hash: u64, count: Size) -> List<Spot> {
+  List.filled_by(count, _ => @occupy(hash))
+}
+
+fn Directory.finds(self, hash: u64, spot: Spot) -> Bool {
+  @find(hash, slot => slot == spot.slot()) == spot
+}
+
+test "a path visits every chunk once" (hash: u64) {
+  for chunk_count in [1, 2, 4, 8, 64, 256] {
+    path = List.filled_by(chunk_count, distance => Int(chunk_on_path(hash, distance, chunk_count)))
+    expect path.sorted() == List.filled_by(chunk_count, chunk => chunk)
+  }
+}
+
+test "each chunk counts the keys that went past it, until they're removed" {
+  var directory = Directory.new(4)
+  hash = aimed(home: 1, stride: 3)
+  spots = directory.occupy_many(hash, 32)
+  expect directory.counters() == [2, 17, 0, 0] and directory.drift == 15 + 2 * 2
+  expect spots.all(spot => directory.finds(hash, spot))
+
+  for spot in spots { directory.vacate(hash, spot) }
+  expect directory == Directory.new(4)
+}
+
+test "a search goes on past a chunk that's been emptied" {
+  var directory = Directory.new(2)
+  spots = directory.occupy_many(aimed(0), 16)
+  for spot in spots[..15] { directory.vacate(aimed(0), spot) }
+  expect directory.finds(aimed(0), spots[15])
+}
+
+test "a failed search stops at a full chunk that no key went past" {
+  var directory = Directory.new(4), slots_tried = 0
+  _ = directory.occupy_many(aimed(0), 15)
+
+  // This leaves a guest with the same tag in the next chunk on the path.
+  _ = directory.occupy_many(aimed(home: 2, stride: 3), 16)
+  found = directory.find(aimed(0), _ => {
+    slots_tried += 1
+    false
+  })
+
+  expect found is none and slots_tried == 15
+}
+
+test "a search ends even if no counter is 0" {
+  var directory = Directory.new(2)
+  for spot in directory.occupy_many(aimed(0), 16)[..15] { directory.vacate(aimed(0), spot) }
+  _ = directory.occupy_many(aimed(1), 15)
+  expect directory.counters() == [1, 1]
+  expect directory.find(aimed(0), _ => false) is none
+}
+
+test "a directory with no chunks finds nothing" {
+  expect Directory.new(0).find(aimed(0), _ => true) is none
+}
