@@ -4,21 +4,26 @@
 // first chunk on its path that has room, and is counted by each chunk that it passes.
 import ./chunk { Chunk, Lane, Tag, guest_bit, slots_per_chunk }
 
-// `drift` is the sum of the keys' distances from home.
-pub type Directory { chunks: List<Chunk>, pub readonly drift: Size = 0 }
+pub type Directory {
+  pub readonly chunks: List<Chunk>,
+  // The sum of the keys' distances from home.
+  pub readonly drift: Size = 0,
+  // Whether a key has left from beyond a saturated counter, which may now be too high.
+  pub readonly has_stale_counter: Bool = false,
+}
 
 // Where a key is. `distance` is the number of chunks before this one on its path.
 pub data Spot { chunk: Size, lane: Lane, distance: Size }
 
-pub fn Spot.slot(self) -> Int { @chunk * slots_per_chunk + @lane }
+pub fn Spot.slot(self) -> Int { slot_of(@chunk, @lane) }
+
+pub fn slot_of(chunk: Size, lane: Lane) -> Int { chunk * slots_per_chunk + lane }
 
 pub fn Directory.new(chunk_count: Size) -> Directory {
   require chunk_count == 0 or chunk_count.is_power_of_two()
 
   Directory { chunks: List.filled(chunk_count, Chunk.new()) }
 }
-
-pub fn Directory.chunk_count(self) -> Size { @chunks.size }
 
 // Returns the first spot on the path of `hash` whose tag fits and whose slot passes `holds_key`.
 pub inline fn Directory.find(self, hash: u64, holds_key: fn(Int) -> Bool) -> Spot? {
@@ -56,10 +61,37 @@ pub inline fn Directory.occupy(edit self, hash: u64) -> Spot {
 pub inline fn Directory.vacate(edit self, hash: u64, spot: Spot) {
   @chunks[spot.chunk].vacate(spot.lane)
   for distance in 0..spot.distance {
-    @chunks[chunk_on_path(hash, distance, @chunks.size)].lower_overflow()
+    edit passed = @chunks[chunk_on_path(hash, distance, @chunks.size)]
+    if passed.is_saturated() { @has_stale_counter = true }
+    passed.lower_overflow()
   }
 
   @drift -= spot.distance
+}
+
+// Works out every counter afresh. `hash_at` returns the hash of the key in a slot.
+pub fn Directory.recount(edit self, hash_at: fn(Int) -> u64) {
+  for edit chunk in @chunks { chunk.reset_overflow() }
+
+  // A key that's at home passed no chunk, so only the guests have to be hashed.
+  for chunk in 0..@chunks.size {
+    for lane in @chunks[chunk].guests() {
+      hash = hash_at(slot_of(chunk, lane))
+      for distance in 0..@distance_to(chunk, hash) {
+        @chunks[chunk_on_path(hash, distance, @chunks.size)].raise_overflow()
+      }
+    }
+  }
+
+  @has_stale_counter = false
+}
+
+inline fn Directory.distance_to(self, chunk: Size, hash: u64) -> Size {
+  for distance in 0..@chunks.size {
+    if chunk_on_path(hash, distance, @chunks.size) == chunk { return distance }
+  }
+
+  panic("a path visits every chunk")
 }
 
 // An odd stride reaches all of a power of two of chunks before it repeats one. It comes from other

@@ -21,6 +21,7 @@ pub type OverflowMap<K: Key + Hashed + Owned, V: Owned> {
   slots: List<Entry<K, V>?>,
   seed: u64,
   pub readonly size: Size,
+  removals_since_recount: Size = 0,
 }
 
 // Returns an empty map, which allocates nothing until it gets a key. The seed decides where keys
@@ -32,7 +33,7 @@ pub fn OverflowMap.new(seed: u64 = 0) -> OverflowMap<K, V> {
 pub fn OverflowMap.is_empty(self) -> Bool { @size == 0 }
 
 // Returns how many keys the map can hold before it has to grow.
-pub fn OverflowMap.capacity(self) -> Int { @directory.chunk_count() * keys_per_chunk }
+pub fn OverflowMap.capacity(self) -> Int { @directory.chunks.size * keys_per_chunk }
 
 // Returns the value itself, so "if edit map.get(key) is some(value)" can change it in place.
 pub fn OverflowMap.get(self, key: read K) -> edit V? {
@@ -57,7 +58,21 @@ pub fn OverflowMap.remove(edit self, key: read K) -> ignorable V? {
   entry = @slots[spot.slot()].take() else panic("a key that was found is in its slot")
   @directory.vacate(hash, spot)
   @size -= 1
+  @recount_if_due()
   entry.value
+}
+
+// A recount reads the whole table, so it waits for enough removals to share the cost.
+inline fn OverflowMap.recount_if_due(edit self) {
+  @removals_since_recount += 1
+  if @directory.has_stale_counter and @removals_since_recount >= @size + @directory.chunks.size {
+    @recount()
+  }
+}
+
+fn OverflowMap.recount(edit self) {
+  @directory.recount(slot => hash_in(@slots, slot, @seed))
+  @removals_since_recount = 0
 }
 
 inline fn OverflowMap.find(self, key: read K, hash: u64) -> Spot? {
@@ -68,9 +83,14 @@ fn OverflowMap.entry_at(self, slot: Int) -> edit Entry<K, V> {
   @slots[slot] else panic("a slot with a tag has an entry")
 }
 
+fn hash_in<K: Key + Hashed + Owned, V: Owned>(slots: [Entry<K, V>?], slot: Int, seed: u64) -> u64 {
+  entry = slots[slot] else panic("a slot with a tag has an entry")
+  hash_of<K>(entry.key, seed)
+}
+
 // Stores the entry of a key that isn't in the map, and returns its slot.
 inline fn OverflowMap.add(edit self, hash: u64, take entry: Entry<K, V>) -> Int {
-  if @size == @capacity() { @rebuild(max(@directory.chunk_count() * 2, 1)) }
+  if @size == @capacity() { @rebuild(max(@directory.chunks.size * 2, 1)) }
   slot = @directory.occupy(hash).slot()
   @slots[slot] = entry
   @size += 1
@@ -80,6 +100,7 @@ inline fn OverflowMap.add(edit self, hash: u64, take entry: Entry<K, V>) -> Int 
 fn OverflowMap.rebuild(edit self, chunk_count: Size) {
   old_slots = replace(edit @slots, List.filled_by(chunk_count * slots_per_chunk, _ => none))
   @directory = Directory.new(chunk_count)
+  @removals_since_recount = 0
   for old_slot in take old_slots {
     entry = take old_slot else continue
     spot = @directory.occupy(hash_of<K>(entry.key, @seed))

@@ -18,6 +18,46 @@ Clumped is Hashed {
 
 fn clumped(id: Int, groups: Int) -> Clumped { Clumped { group: id % groups, id } }
 
+// Returns the chunks that a key went past to get to `chunk`. It shares no code with the directory.
+fn chunks_passed(hash: u64, chunk: Int, chunk_count: Int) -> List<Int> {
+  var passed = List<Int>(), at = Int(hash % u64(chunk_count))
+  while at != chunk {
+    passed.push(at)
+    at = (at + Int((hash >> 25) | 1)) % chunk_count
+  }
+
+  passed
+}
+
+// Returns what each counter would be if it had no maximum.
+fn OverflowMap.true_counts(self) -> List<Int> {
+  var counts = List.filled(@directory.chunks.size, 0)
+  for slot, held in @slots {
+    entry = held else continue
+    for chunk in chunks_passed(hash_of<K>(entry.key, @seed), slot / 15, counts.size) {
+      counts[chunk] += 1
+    }
+  }
+
+  counts
+}
+
+fn OverflowMap.counters(self) -> List<Int> { @directory.chunks.map(chunk => Int(chunk.overflow())) }
+
+// Whether the counters, the drift, the tags and the size all agree with where the entries are.
+fn OverflowMap.is_sound(self) -> Bool {
+  counts = @true_counts()
+  for chunk, counter in @counters() {
+    is_stale = counter == 255 and @directory.has_stale_counter
+    if counter != min(counts[chunk], 255) and not is_stale { return false }
+  }
+
+  vacancies = @directory.chunks.sum(chunk => chunk.vacancies().count())
+  @directory.drift == counts.sum()
+    and @size == @slots.count(held => held is not none)
+    and @size == @slots.size - vacancies
+}
+
 // A step works on a run of keys, so that a short list of steps can fill chunks and empty them.
 type Step = put(first: u8, count: RunSize, value: u8) | remove(first: u8, count: RunSize)
 type RunSize = Int where 1 <= it <= 40
@@ -37,7 +77,7 @@ test "it behaves like the built-in Map" (steps: List<Step>, groups: Groups, seed
       }
     }
 
-    expect map.size == model.size
+    expect map.size == model.size and map.is_sound()
   }
 
   for id in 0..300 {
@@ -85,4 +125,36 @@ test "adding before removing grows a full table just once" {
     map.remove(key - 24)
     expect map.capacity() == 48
   }
+}
+
+// Returns a map of the keys below `size`, all of which have the same path.
+fn one_clump(size: Size) -> OverflowMap<Clumped, Int> {
+  var map = OverflowMap<Clumped, Int>.new()
+  for id in 0..size { map.put(clumped(id, 1), id) }
+  map
+}
+
+test "a saturated counter stays put until a recount, and no key is lost meanwhile" {
+  var map = one_clump(400)
+  home = try map.true_counts().find(385)
+
+  // A recount is due after 232 removals, which is the 168 keys that are left plus the 64 chunks.
+  for id in 0..231 {
+    map.remove(clumped(id, 1))
+    expect map.counters()[home] == 255 and map.is_sound()
+  }
+
+  expect map.true_counts()[home] < 255
+  for id in 231..400 { expect map.get(clumped(id, 1)) == id }
+
+  map.remove(clumped(231, 1))
+  expect map.counters() == map.true_counts()
+  for id in 232..400 { expect map.get(clumped(id, 1)) == id }
+}
+
+test "a recount leaves a counter saturated if that many keys are still beyond it" {
+  var map = one_clump(each(269, 270, 271, 300))
+  counters = map.counters()
+  map.recount()
+  expect map.counters() == counters and map.is_sound()
 }
