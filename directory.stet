@@ -2,6 +2,7 @@
 //
 // A hash gives a path that visits every chunk once, starting at the key's home. A key goes in the
 // first chunk on its path that has room, and is counted by each chunk that it passes.
+import splitmix
 import ./chunk { Chunk, Lane, Tag, guest_bit, slots_per_chunk }
 
 pub type Directory {
@@ -86,7 +87,28 @@ pub fn Directory.recount(edit self, hash_at: fn(Int) -> u64) {
   @has_stale_counter = false
 }
 
-inline fn Directory.distance_to(self, chunk: Size, hash: u64) -> Size {
+// Returns how many chunks `find` reads for a key that isn't there.
+pub fn Directory.miss_length(self, hash: u64) -> Size {
+  for distance in 0..@chunks.size {
+    if @chunks[chunk_on_path(hash, distance, @chunks.size)].overflow() == 0 { return distance + 1 }
+  }
+
+  @chunks.size
+}
+
+// Returns the mean `miss_length` of a sample of paths, which has one that starts at each chunk.
+pub fn Directory.mean_miss_length(self) -> F64 {
+  if @chunks.is_empty() { return 0.0 }
+  home_bits = u64(@chunks.size - 1)
+  var total = 0
+  for home in 0..@chunks.size {
+    total += @miss_length((splitmix.mix(u64(home)) & ~home_bits) | u64(home))
+  }
+
+  F64(total) / F64(@chunks.size)
+}
+
+pub inline fn Directory.distance_to(self, chunk: Size, hash: u64) -> Size {
   for distance in 0..@chunks.size {
     if chunk_on_path(hash, distance, @chunks.size) == chunk { return distance }
   }

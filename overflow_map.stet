@@ -6,7 +6,7 @@
 pub module
 
 import ./chunk { slots_per_chunk }
-import ./directory { Directory, Spot }
+import ./directory { Directory, Spot, slot_of }
 import ./hashing { hash_of }
 
 pub trait Hashed = hashing.Hashed
@@ -22,6 +22,16 @@ pub type OverflowMap<K: Key + Hashed + Owned, V: Owned> {
   seed: u64,
   pub readonly size: Size,
   removals_since_recount: Size = 0,
+}
+
+// A probe length is the number of chunks that a lookup reads. A mean over no lookups is 0.
+pub data ProbeLengths {
+  // How many keys are at home, how many are one chunk further along their paths, and so on.
+  keys_by_distance: List<Size>,
+  longest_hit: Size,
+  mean_hit: F64,
+  // An estimate for keys that aren't in the map, from one trial lookup that starts at each chunk.
+  mean_miss: F64,
 }
 
 // Returns an empty map, which allocates nothing until it gets a key. The seed decides where keys
@@ -60,6 +70,35 @@ pub fn OverflowMap.remove(edit self, key: read K) -> ignorable V? {
   @size -= 1
   @recount_if_due()
   entry.value
+}
+
+// Returns the sum of the keys' distances from home, in chunks. It takes constant time.
+pub fn OverflowMap.drift(self) -> Size { @directory.drift }
+
+// Returns how many chunks a lookup of this key reads, whether or not it's in the map.
+pub fn OverflowMap.probe_length(self, key: read K) -> Size {
+  hash = hash_of<K>(key, @seed)
+  if @find(key, hash) is some(spot) { spot.distance + 1 } else { @directory.miss_length(hash) }
+}
+
+// Measures the whole table. It reads every chunk, and hashes the keys that have drifted.
+pub fn OverflowMap.probe_lengths(self) -> ProbeLengths {
+  var keys_by_distance: List<Size> = if @is_empty() { [] } else { [@size] }
+  for at, chunk in @directory.chunks {
+    for lane in chunk.guests() {
+      distance = @directory.distance_to(at, hash_in(@slots, slot_of(at, lane), @seed))
+      keys_by_distance.grow_to(distance + 1, 0)
+      keys_by_distance[distance] += 1
+      keys_by_distance[0] -= 1
+    }
+  }
+
+  ProbeLengths {
+    longest_hit: keys_by_distance.size,
+    keys_by_distance,
+    mean_hit: if @is_empty() { 0.0 } else { 1.0 + F64(@drift()) / F64(@size) },
+    mean_miss: @directory.mean_miss_length(),
+  }
 }
 
 // A recount reads the whole table, so it waits for enough removals to share the cost.

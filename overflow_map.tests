@@ -158,3 +158,25 @@ test "a recount leaves a counter saturated if that many keys are still beyond it
   map.recount()
   expect map.counters() == counters and map.is_sound()
 }
+
+test "it reports the probe lengths of keys that all collide" {
+  map = one_clump(32)
+  expect map.drift() == 15 + 2 * 2
+  expect map.probe_lengths().keys_by_distance == [15, 15, 2]
+  expect map.probe_length(clumped(99, 1)) == 3
+}
+
+test "an empty map has no probes to report" {
+  map = OverflowMap<Int, Int>.new()
+  expect map.probe_length(1) == 0 and map.drift() == 0
+  expect map.probe_lengths()
+    == ProbeLengths { keys_by_distance: [], longest_hit: 0, mean_hit: 0.0, mean_miss: 0.0 }
+}
+
+test "the estimate for misses is close to what real ones take" {
+  var (map, keys) = numbers(12_288)
+  churn(edit map, edit keys, 12_288)
+  var total = 0
+  for key in 1..=20_000 { total += map.probe_length(-key) }
+  expect (map.probe_lengths().mean_miss / (F64(total) / 20_000.0) - 1.0).abs() < 0.05
+}
