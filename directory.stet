@@ -61,13 +61,34 @@ pub inline fn Directory.occupy(edit self, hash: u64) -> Spot {
 // Frees a key's slot, and retraces its path to lower the counters that it raised.
 pub inline fn Directory.vacate(edit self, hash: u64, spot: Spot) {
   @chunks[spot.chunk].vacate(spot.lane)
-  for distance in 0..spot.distance {
+  @retrace(hash, 0, spot.distance)
+}
+
+// Moves a guest to the nearest vacant slot on its path, if that's nearer to home. Returns the new
+// spot, to which the caller has to move the entry.
+pub inline fn Directory.move_homeward(edit self, chunk: Size, lane: Lane, hash: u64) -> Spot? {
+  old_distance = @distance_to(chunk, hash)
+  for distance in 0..old_distance {
+    nearer = chunk_on_path(hash, distance, @chunks.size)
+    vacancy = @chunks[nearer].vacancies().lowest() else continue
+    @chunks[nearer].occupy(vacancy, tag_of(hash, distance))
+    @chunks[chunk].vacate(lane)
+    @retrace(hash, distance, old_distance)
+    return Spot { chunk: nearer, lane: vacancy, distance }
+  }
+
+  none
+}
+
+// Stops counting a key in the part of its path from `start` up to `end`.
+inline fn Directory.retrace(edit self, hash: u64, start: Size, end: Size) {
+  for distance in start..end {
     edit passed = @chunks[chunk_on_path(hash, distance, @chunks.size)]
     if passed.is_saturated() { @has_stale_counter = true }
     passed.lower_overflow()
   }
 
-  @drift -= spot.distance
+  @drift -= end - start
 }
 
 // Works out every counter afresh. `hash_at` returns the hash of the key in a slot.

@@ -61,3 +61,22 @@ test "a search ends even if no counter is 0" {
 test "a directory with no chunks finds nothing" {
   expect Directory.new(0).find(aimed(0), _ => true) is none
 }
+
+test "a guest moves to the nearest room on its path, and only if that's nearer" {
+  var directory = Directory.new(4)
+  hash = aimed(0)
+  spots = directory.occupy_many(hash, 46)
+  last = spots[45]
+  expect directory.move_homeward(last.chunk, last.lane, hash) is none
+
+  directory.vacate(hash, spots[20])
+  directory.vacate(hash, spots[35])
+  moved = try directory.move_homeward(last.chunk, last.lane, hash)
+  expect moved == spots[20] and directory.finds(hash, moved)
+  expect directory.counters() == [29, 14, 0, 0]
+
+  directory.vacate(hash, spots[3])
+  home = try directory.move_homeward(moved.chunk, moved.lane, hash)
+  expect home == spots[3] and directory.finds(hash, home)
+  expect directory.counters() == [28, 14, 0, 0] and directory.chunks[0].guests().count() == 0
+}

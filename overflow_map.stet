@@ -14,6 +14,11 @@ pub trait Hashed = hashing.Hashed
 // The table grows when its chunks average this many keys. The spare slots keep paths short.
 const keys_per_chunk = 12
 
+// One removal in this many brings the next chunk's guests nearer to home. In a full table under
+// turnover, a miss then reads about 1.5 chunks. It reads 1.3 at 1, 1.7 at 8, and 3.5 with no
+// sweeps.
+const removals_per_sweep = 4
+
 type Entry<K: Owned, V: Owned> { key: K, value: V }
 
 pub type OverflowMap<K: Key + Hashed + Owned, V: Owned> {
@@ -22,6 +27,7 @@ pub type OverflowMap<K: Key + Hashed + Owned, V: Owned> {
   seed: u64,
   pub readonly size: Size,
   removals_since_recount: Size = 0,
+  next_to_sweep: Size = 0,
 }
 
 // A probe length is the number of chunks that a lookup reads. A mean over no lookups is 0.
@@ -68,7 +74,7 @@ pub fn OverflowMap.remove(edit self, key: read K) -> ignorable V? {
   entry = @slots[spot.slot()].take() else panic("a key that was found is in its slot")
   @directory.vacate(hash, spot)
   @size -= 1
-  @recount_if_due()
+  @maintain()
   entry.value
 }
 
@@ -101,11 +107,25 @@ pub fn OverflowMap.probe_lengths(self) -> ProbeLengths {
   }
 }
 
-// A recount reads the whole table, so it waits for enough removals to share the cost.
-inline fn OverflowMap.recount_if_due(edit self) {
+// Only a removal makes room or leaves a counter stale, so each one does a share of the upkeep.
+inline fn OverflowMap.maintain(edit self) {
   @removals_since_recount += 1
+  if @removals_since_recount % removals_per_sweep == 0 and @drift() > 0 {
+    @send_guests_home(@next_to_sweep)
+    @next_to_sweep = (@next_to_sweep + 1) & (@directory.chunks.size - 1)
+  }
+
+  // A recount reads the whole table, so it waits for enough removals to share the cost.
   if @directory.has_stale_counter and @removals_since_recount >= @size + @directory.chunks.size {
     @recount()
+  }
+}
+
+fn OverflowMap.send_guests_home(edit self, chunk: Size) {
+  for lane in @directory.chunks[chunk].guests() {
+    slot = slot_of(chunk, lane)
+    spot = @directory.move_homeward(chunk, lane, hash_in(@slots, slot, @seed)) else continue
+    @slots.swap(slot, spot.slot())
   }
 }
 
@@ -139,6 +159,7 @@ inline fn OverflowMap.add(edit self, hash: u64, take entry: Entry<K, V>) -> Int 
 fn OverflowMap.rebuild(edit self, chunk_count: Size) {
   old_slots = replace(edit @slots, List.filled_by(chunk_count * slots_per_chunk, _ => none))
   @directory = Directory.new(chunk_count)
+  @next_to_sweep = 0
   @removals_since_recount = 0
   for old_slot in take old_slots {
     entry = take old_slot else continue

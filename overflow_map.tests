@@ -180,3 +180,35 @@ test "the estimate for misses is close to what real ones take" {
   for key in 1..=20_000 { total += map.probe_length(-key) }
   expect (map.probe_lengths().mean_miss / (F64(total) / 20_000.0) - 1.0).abs() < 0.05
 }
+
+test "lookups stay short however long the turnover goes on" {
+  var (map, keys) = numbers(3072)
+  for _ in 0..10 {
+    churn(edit map, edit keys, 2 * 3072)
+    probes = map.probe_lengths()
+
+    // With no sweeps, these settle at about 1.18 and 3.5.
+    expect probes.mean_hit < 1.1 and probes.mean_miss < 1.8 and map.is_sound()
+  }
+}
+
+test "a removal moves at most one chunk's keys, and none further from home" {
+  var map = OverflowMap<Clumped, Int>.new(), total_moved = 0
+  keys = List.filled_by(190, id => clumped(id, 5))
+  for key in keys { map.put(key, key.id) }
+  for at, gone in keys {
+    rest = keys[at + 1..]
+    before = rest.map(key => map.probe_length(key))
+    map.remove(gone)
+    var moved = 0
+    for i, key in rest {
+      expect map.get(key) == key.id and map.probe_length(key) <= before[i]
+      moved += Int(map.probe_length(key) < before[i])
+    }
+
+    expect moved <= 15 and map.is_sound()
+    total_moved += moved
+  }
+
+  expect total_moved > 0
+}
