@@ -67,6 +67,34 @@ pub fn OverflowMap.put(edit self, take key: K, take value: V) -> ignorable V? {
   none
 }
 
+// Returns the key's value in place, after storing `value` if the key is new. So
+// "counts.get_or_insert(word, 0) += 1" counts a word, and copies it only the first time.
+pub fn OverflowMap.get_or_insert<K: Key + Hashed + Owned + Copy, V: Owned>(
+  edit self,
+  key: read K,
+  take value: V,
+) -> edit V {
+  hash = hash_of<K>(key, @seed)
+  slot = if @find(key, hash) is some(spot) { spot.slot() } else { @add(hash, Entry { key, value }) }
+  @entry_at(slot).value
+}
+
+// Like `get_or_insert`, but makes the value only if the key is new. If that fails, nothing is
+// added.
+pub fn OverflowMap.get_or_insert_by<K: Key + Hashed + Owned + Copy, V: Owned, E>(
+  edit self,
+  key: read K,
+  make: fn() -> V fails E,
+) -> edit V fails E {
+  hash = hash_of<K>(key, @seed)
+  slot = match @find(key, hash) {
+    some(spot) => spot.slot()
+    none => @add(hash, Entry { key, value: make() })
+  }
+
+  @entry_at(slot).value
+}
+
 // Removes a key and returns its value, or returns none if the key isn't there.
 pub fn OverflowMap.remove(edit self, key: read K) -> ignorable V? {
   hash = hash_of<K>(key, @seed)
@@ -76,6 +104,23 @@ pub fn OverflowMap.remove(edit self, key: read K) -> ignorable V? {
   @size -= 1
   @maintain()
   entry.value
+}
+
+// Lists the entries in no particular order, as in "for (key, value) in map.entries()".
+pub fn OverflowMap.entries(self) -> Entries<K, V> { Entries { slots: @slots } }
+
+pub type Entries<K: Owned, V: Owned> { slots: [Entry<K, V>?] }
+
+pub Entries<K, V> is Iterator {
+  fn next(edit self) -> (read K, read V)? {
+    while not @slots.is_empty() {
+      slots = @slots
+      @slots = slots[1..]
+      if slots[0] is some(entry) { return (entry.key, entry.value) }
+    }
+
+    none
+  }
 }
 
 // Returns the sum of the keys' distances from home, in chunks. It takes constant time.

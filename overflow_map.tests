@@ -9,6 +9,16 @@ test "it stores, replaces and removes values" {
   expect ages.remove("Ann") == 32 and ages.is_empty()
 }
 
+data Refused {}
+
+test "a value is made only for a new key, and a failure adds nothing" {
+  var lists = OverflowMap<Text, List<Int>>.new()
+  lists.get_or_insert_by("a", () => [1]).push(2)
+  lists.get_or_insert_by("a", () => panic("the key is there")).push(3)
+  expect lists.get_or_insert_by("b", () => fail Refused {}) fails Refused {}
+  expect lists.get("a") == [1, 2, 3] and lists.size == 1 and lists.is_sound()
+}
+
 // Keys with the same `group` have the same hash, so a test can make as many collide as it likes.
 type Clumped { group: Int, id: Int }
 
@@ -59,7 +69,11 @@ fn OverflowMap.is_sound(self) -> Bool {
 }
 
 // A step works on a run of keys, so that a short list of steps can fill chunks and empty them.
-type Step = put(first: u8, count: RunSize, value: u8) | remove(first: u8, count: RunSize)
+type Step =
+  | put(first: u8, count: RunSize, value: u8)
+  | flip(first: u8, count: RunSize)
+  | remove(first: u8, count: RunSize)
+
 type RunSize = Int where 1 <= it <= 40
 type Groups = Int where 1 <= it <= 300
 
@@ -70,6 +84,10 @@ test "it behaves like the built-in Map" (steps: List<Step>, groups: Groups, seed
       :put(first, count, value) => for id in Int(first)..Int(first) + count {
         key = clumped(id, groups)
         expect map.put(key, value) == model.put(key, value)
+      }
+      :flip(first, count) => for id in Int(first)..Int(first) + count {
+        map.get_or_insert(clumped(id, groups), 7) ^= 1
+        model.get_or_insert(clumped(id, groups), 7) ^= 1
       }
       :remove(first, count) => for id in Int(first)..Int(first) + count {
         key = clumped(id, groups)
