@@ -99,11 +99,56 @@ pub fn OverflowMap.get_or_insert_by<K: Key + Hashed + Owned + Copy, V: Owned, E>
 pub fn OverflowMap.remove(edit self, key: read K) -> ignorable V? {
   hash = hash_of<K>(key, @seed)
   spot = try @find(key, hash)
-  entry = @slots[spot.slot()].take() else panic("a key that was found is in its slot")
-  @directory.vacate(hash, spot)
-  @size -= 1
+  entry = @take_entry(hash, spot)
   @maintain()
   entry.value
+}
+
+// Lets `keep` change each value, and removes the keys for which it returns false. It ends by
+// tidying.
+pub fn OverflowMap.retain(edit self, keep: fn(K, edit V) -> Bool) {
+  // No key may move during this loop, or `keep` could miss it or see it twice.
+  for chunk in 0..@directory.chunks.size {
+    for lane in 0..slots_per_chunk {
+      edit entry = @slots[slot_of(chunk, lane)] else continue
+      if keep(entry.key, edit entry.value) { continue }
+      hash = hash_of<K>(entry.key, @seed)
+      _ = @take_entry(hash, Spot { chunk, lane, distance: @directory.distance_to(chunk, hash) })
+    }
+  }
+
+  @tidy()
+}
+
+// Removes every key, and keeps the memory.
+pub fn OverflowMap.clear(edit self) {
+  for edit slot in @slots { slot = none }
+  @directory = Directory.new(@directory.chunks.size)
+  @size = 0
+}
+
+// Makes room for `more` keys, so that adding them doesn't grow the table.
+pub fn OverflowMap.reserve(edit self, more: Size) {
+  if @size + more > @capacity() { @rebuild(chunks_for(@size + more)) }
+}
+
+// Moves to the smallest table that holds the keys. Nothing else makes a table smaller.
+pub fn OverflowMap.shrink_to_fit(edit self) {
+  chunk_count = chunks_for(@size)
+  if chunk_count < @directory.chunks.size { @rebuild(chunk_count) }
+}
+
+// Does at once the upkeep that removals do bit by bit. Afterward no key has a vacant slot nearer to
+// its home, and no counter is too high. It suits a map that's about to be only read.
+pub fn OverflowMap.tidy(edit self) {
+  // A key that moves may leave room for one that this pass has already tried.
+  loop {
+    drift_before = @drift()
+    for chunk in 0..@directory.chunks.size { @send_guests_home(chunk) }
+    if @drift() >= drift_before { break }
+  }
+
+  if @directory.has_stale_counter { @recount() }
 }
 
 // Lists the entries in no particular order, as in "for (key, value) in map.entries()".
@@ -194,11 +239,22 @@ fn hash_in<K: Key + Hashed + Owned, V: Owned>(slots: [Entry<K, V>?], slot: Int, 
 
 // Stores the entry of a key that isn't in the map, and returns its slot.
 inline fn OverflowMap.add(edit self, hash: u64, take entry: Entry<K, V>) -> Int {
-  if @size == @capacity() { @rebuild(max(@directory.chunks.size * 2, 1)) }
+  if @size == @capacity() { @rebuild(chunks_for(@size + 1)) }
   slot = @directory.occupy(hash).slot()
   @slots[slot] = entry
   @size += 1
   slot
+}
+
+inline fn OverflowMap.take_entry(edit self, hash: u64, spot: Spot) -> Entry<K, V> {
+  @directory.vacate(hash, spot)
+  @size -= 1
+  @slots[spot.slot()].take() else panic("a slot with a tag has an entry")
+}
+
+// Returns the fewest chunks that can hold this many keys, which is 0 or a power of two.
+fn chunks_for(size: Size) -> Size {
+  if size == 0 { 0 } else { 1 << u64((size - 1) / keys_per_chunk).bit_width() }
 }
 
 fn OverflowMap.rebuild(edit self, chunk_count: Size) {

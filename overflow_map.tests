@@ -68,11 +68,25 @@ fn OverflowMap.is_sound(self) -> Bool {
     and @size == @slots.size - vacancies
 }
 
+// Whether keys have gone past full chunks only, and no counter is too high.
+fn OverflowMap.is_tidy(self) -> Bool {
+  for chunk, count in @true_counts() {
+    if count > 0 and @slots[chunk * 15..chunk * 15 + 15].any(held => held is none) { return false }
+  }
+
+  @counters() == @true_counts().map(count => min(count, 255))
+}
+
 // A step works on a run of keys, so that a short list of steps can fill chunks and empty them.
 type Step =
   | put(first: u8, count: RunSize, value: u8)
   | flip(first: u8, count: RunSize)
   | remove(first: u8, count: RunSize)
+  | drop_multiples(of: RunSize)
+  | reserve(u8)
+  | shrink
+  | tidy
+  | clear
 
 type RunSize = Int where 1 <= it <= 40
 type Groups = Int where 1 <= it <= 300
@@ -92,6 +106,32 @@ test "it behaves like the built-in Map" (steps: List<Step>, groups: Groups, seed
       :remove(first, count) => for id in Int(first)..Int(first) + count {
         key = clumped(id, groups)
         expect map.remove(key) == model.swap_remove(key)
+      }
+      :drop_multiples(factor) => {
+        map.retain((key, edit value) => {
+          value +%= 1
+          key.id % factor != 0
+        })
+
+        model.retain((key, _) => key.id % factor != 0)
+        for _, edit value in model { value +%= 1 }
+      }
+      :reserve(more) => {
+        map.reserve(more)
+        expect map.capacity() >= model.size + more
+      }
+      :shrink => {
+        map.shrink_to_fit()
+        expect map.capacity() >= model.size
+        expect map.capacity() <= max(2 * model.size - 1, 12)
+      }
+      :tidy => {
+        map.tidy()
+        expect map.is_tidy()
+      }
+      :clear => {
+        map.clear()
+        model.clear()
       }
     }
 
@@ -229,4 +269,34 @@ test "a removal moves at most one chunk's keys, and none further from home" {
   }
 
   expect total_moved > 0
+}
+
+test "tidying undoes the drift of a long turnover" {
+  var (map, keys) = numbers(3072)
+  churn(edit map, edit keys, 10_000)
+  expect not map.is_tidy()
+  map.tidy()
+  expect map.is_tidy() and map.is_sound() and keys.all(key => map.get(key) == -key)
+}
+
+test "retain sees each key once, and recounts a counter that it leaves stale" {
+  var map = one_clump(400), seen = List<Int>()
+  map.retain((key, edit _) => {
+    seen.push(key.id)
+    key.id >= 380
+  })
+
+  expect seen.sorted() == List.filled_by(400, id => id)
+  expect map.probe_lengths().keys_by_distance == [15, 5] and map.counters().sum() == 5
+}
+
+test "only shrink_to_fit gives memory back" {
+  var (map, _) = numbers(100)
+  map.reserve(0)
+  map.clear()
+  expect map.capacity() == 192
+  map.shrink_to_fit()
+  expect map.capacity() == 0
+  map.reserve(13)
+  expect map.capacity() == 24
 }
