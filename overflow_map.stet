@@ -29,6 +29,7 @@ pub type OverflowMap<K: Key + Hashed + Owned, V: Owned> {
   removals_since_recount: Size = 0,
   next_to_sweep: Size = 0,
 }
+  claim @size <= @directory.chunks.size * keys_per_chunk
 
 // A probe length is the number of chunks that a lookup reads. A mean over no lookups is 0.
 pub data ProbeLengths {
@@ -61,6 +62,9 @@ pub fn OverflowMap.has(self, key: read K) -> Bool { @find(key, hash_of<K>(key, @
 
 // Stores a value, and returns the one that the key had before, if any.
 pub fn OverflowMap.put(edit self, take key: K, take value: V) -> ignorable V? {
+  claim @size == old @size + if result is none { 1 } else { 0 }
+  claim if @size <= (old self).capacity() { @capacity() == (old self).capacity() }
+
   hash = hash_of<K>(key, @seed)
   if @find(key, hash) is some(spot) { return replace(edit @entry_at(spot.slot()).value, value) }
   _ = @add(hash, Entry { key, value })
@@ -97,6 +101,9 @@ pub fn OverflowMap.get_or_insert_by<K: Key + Hashed + Owned + Copy, V: Owned, E>
 
 // Removes a key and returns its value, or returns none if the key isn't there.
 pub fn OverflowMap.remove(edit self, key: read K) -> ignorable V? {
+  claim @size == old @size - if result is none { 0 } else { 1 }
+  claim @capacity() == (old self).capacity()
+
   hash = hash_of<K>(key, @seed)
   spot = try @find(key, hash)
   entry = @take_entry(hash, spot)
@@ -254,10 +261,15 @@ inline fn OverflowMap.take_entry(edit self, hash: u64, spot: Spot) -> Entry<K, V
 
 // Returns the fewest chunks that can hold this many keys, which is 0 or a power of two.
 fn chunks_for(size: Size) -> Size {
+  claim result * keys_per_chunk >= size
+
   if size == 0 { 0 } else { 1 << u64((size - 1) / keys_per_chunk).bit_width() }
 }
 
 fn OverflowMap.rebuild(edit self, chunk_count: Size) {
+  proved require chunk_count * keys_per_chunk >= @size
+  claim @size == old @size and @directory.chunks.size == chunk_count
+
   old_slots = replace(edit @slots, List.filled_by(chunk_count * slots_per_chunk, _ => none))
   @directory = Directory.new(chunk_count)
   @next_to_sweep = 0
