@@ -300,3 +300,35 @@ test "only shrink_to_fit gives memory back" {
   map.reserve(13)
   expect map.capacity() == 24
 }
+
+test "turnover among keys that saturate counters loses nothing, and doesn't grow the table" {
+  var map = one_clump(384)
+  for id in 0..1000 {
+    expect map.remove(clumped(id, 1)) == id
+    map.put(clumped(id + 384, 1), id + 384)
+    if id % 100 == 0 { expect map.is_sound() }
+  }
+
+  expect map.capacity() == 384
+  for id in 1000..1384 { expect map.get(clumped(id, 1)) == id }
+}
+
+// The keys arrive sorted by their homes, which makes some tables quadratic.
+test "copying one map into another keeps probes short on the way" {
+  (source, _) = numbers(10_000)
+  var map = OverflowMap<Int, Int>.new(), chunks_read = 0
+  for (key, value) in source.entries() {
+    map.put(key, value)
+    chunks_read += map.probe_length(key)
+  }
+
+  expect chunks_read < 2 * source.size
+}
+
+unique type Ticket { number: Int }
+
+test "it holds values that can't be copied, under keys of several parts" {
+  var tickets = OverflowMap<(Text, u8), Ticket>.new()
+  for number in 0..50 { _ = tickets.put(("row {number}", 1), Ticket { number }) }
+  expect tickets.remove(("row 7", 1))?.number == 7 and not tickets.has(("row 8", 2))
+}
