@@ -1,6 +1,5 @@
 // Times OverflowMap beside the built-in Map, and shows what a long turnover does to its probes.
 // The arguments are the sizes to try.
-import hint
 import overflow_map { OverflowMap }
 import random
 import splitmix
@@ -38,7 +37,6 @@ fn key_number(number: Int) -> u64 { splitmix.mix(u64(number)) }
 
 // Returns the nanoseconds that each of `count` calls took, on average.
 fn time_each(count: Int, operation: fn(Int)) -> F64 {
-  hint.no_inline()
   start = Clock.monotonic()
   for at in 0..count { operation(at) }
   F64((Clock.monotonic() - start).micros()) * 1000.0 / F64(count)
