@@ -1,5 +1,5 @@
-// How keys are hashed. Integers, text, bytes, and lists, tuples, variants and `data` records of
-// those need no code of their own.
+// How keys are hashed. Integers, decimals, text and times need no code of their own, and nor do the
+// lists, tuples, variants and `data` records that are made of them.
 import type_parts { Array }
 
 // Odd constants with no pattern in their bits, from SplitMix64.
@@ -129,4 +129,20 @@ every variant of Hashed is Hashed {
       }
     }
   }
+}
+
+every Index is Hashed {
+  fn hash(self, state: u64) -> u64 { mix_word(state, u64.wrap(Int(self))) }
+}
+
+every Decimal is Hashed {
+  fn hash(self, state: u64) -> u64 { mix_word(state, u64.wrap(@units)) }
+}
+
+Duration is Hashed {
+  fn hash(self, state: u64) -> u64 { mix_word(state, u64.wrap(@micros())) }
+}
+
+Moment is Hashed {
+  fn hash(self, state: u64) -> u64 { mix_word(state, u64.wrap(@micros())) }
 }

@@ -1,3 +1,5 @@
+import uuid
+
 data Point { x: Int, y: Int }
 type Shape = dot | circle(Int) | square(Int)
 type UserId = distinct Int
@@ -42,4 +44,14 @@ test "evenly spaced numbers spread over all parts of the hash" {
     for n in 0..6400 { counts[(hash_of<Int>(n * spacing, 0) >> shift) & 63] += 1 }
     expect counts.all(count => 55 <= count <= 145)
   }
+}
+
+type Usd = Decimal(2)
+type Outline { points: List<Point> }
+type PointId = index of Outline.points
+
+test "times, decimals, indexes and UUIDs can be keys" {
+  expect all_differ([1us, 2us, 1s]) and all_differ([Moment.epoch(), Moment.epoch() + 1us])
+  expect all_differ<Usd>([0.01, 0.02, 1.00]) and all_differ([PointId(0), PointId(1)])
+  expect all_differ([uuid.v4([u8(1); 16]), uuid.v4([u8(2); 16])])
 }
