@@ -12,7 +12,7 @@ const final_multiplier: u64 = 0xbf58_476d_1ce4_e5b9
 pub trait Hashed reads { hash(self, state: u64) -> u64 uses nothing }
 
 // Returns the hash that the table uses, in which every bit depends on all of the key.
-pub inline fn hash_of<K: Hashed>(key: read K, seed: u64) -> u64 {
+pub inline fn hash_of<K: Hashed>(key: K, seed: u64) -> u64 {
   folded_product(key.hash(seed), final_multiplier)
 }
 
@@ -86,6 +86,11 @@ Char is Hashed {
 }
 
 Text is Hashed {
+  fn hash(self, state: u64) -> u64 { mix_bytes(state, @bytes) }
+}
+
+// This has to agree with Text's, since `get_str` looks for a Text by it.
+Str is Hashed {
   fn hash(self, state: u64) -> u64 { mix_bytes(state, @bytes) }
 }
 

@@ -53,12 +53,18 @@ pub fn OverflowMap.is_empty(self) -> Bool { @size == 0 }
 pub fn OverflowMap.capacity(self) -> Int { @directory.chunks.size * keys_per_chunk }
 
 // Returns the value itself, so "if edit map.get(key) is some(value)" can change it in place.
-pub fn OverflowMap.get(self, key: read K) -> edit V? {
+pub fn OverflowMap.get(self, key: K) -> edit V? {
   spot = try @find(key, hash_of<K>(key, @seed))
   @entry_at(spot.slot()).value
 }
 
-pub fn OverflowMap.has(self, key: read K) -> Bool { @find(key, hash_of<K>(key, @seed)) is not none }
+// Like `get`, for a Str. The methods accept one too, but they copy it into a Text.
+pub fn get_str<V: Owned>(map: OverflowMap<Text, V>, key: Str) -> edit V? {
+  spot = try map.directory.find(hash_of<Str>(key, map.seed), slot => map.entry_at(slot).key == key)
+  map.entry_at(spot.slot()).value
+}
+
+pub fn OverflowMap.has(self, key: K) -> Bool { @find(key, hash_of<K>(key, @seed)) is not none }
 
 // Stores a value, and returns the one that the key had before, if any.
 pub fn OverflowMap.put(edit self, take key: K, take value: V) -> ignorable V? {
@@ -72,10 +78,10 @@ pub fn OverflowMap.put(edit self, take key: K, take value: V) -> ignorable V? {
 }
 
 // Returns the key's value in place, after storing `value` if the key is new. So
-// "counts.get_or_insert(word, 0) += 1" counts a word, and copies it only the first time.
+// "counts.get_or_insert(word, 0) += 1" counts a word.
 pub fn OverflowMap.get_or_insert<K: Key + Hashed + Owned + Copy, V: Owned>(
   edit self,
-  key: read K,
+  key: K,
   take value: V,
 ) -> edit V {
   hash = hash_of<K>(key, @seed)
@@ -87,7 +93,7 @@ pub fn OverflowMap.get_or_insert<K: Key + Hashed + Owned + Copy, V: Owned>(
 // added.
 pub fn OverflowMap.get_or_insert_by<K: Key + Hashed + Owned + Copy, V: Owned, E>(
   edit self,
-  key: read K,
+  key: K,
   make: fn() -> V fails E,
 ) -> edit V fails E {
   hash = hash_of<K>(key, @seed)
@@ -100,7 +106,7 @@ pub fn OverflowMap.get_or_insert_by<K: Key + Hashed + Owned + Copy, V: Owned, E>
 }
 
 // Removes a key and returns its value, or returns none if the key isn't there.
-pub fn OverflowMap.remove(edit self, key: read K) -> ignorable V? {
+pub fn OverflowMap.remove(edit self, key: K) -> ignorable V? {
   claim @size == old @size - if result is none { 0 } else { 1 }
   claim @capacity() == (old self).capacity()
 
@@ -179,7 +185,7 @@ pub Entries<K, V> is Iterator {
 pub fn OverflowMap.drift(self) -> Size { @directory.drift }
 
 // Returns how many chunks a lookup of this key reads, whether or not it's in the map.
-pub fn OverflowMap.probe_length(self, key: read K) -> Size {
+pub fn OverflowMap.probe_length(self, key: K) -> Size {
   hash = hash_of<K>(key, @seed)
   if @find(key, hash) is some(spot) { spot.distance + 1 } else { @directory.miss_length(hash) }
 }
@@ -231,7 +237,7 @@ fn OverflowMap.recount(edit self) {
   @removals_since_recount = 0
 }
 
-inline fn OverflowMap.find(self, key: read K, hash: u64) -> Spot? {
+inline fn OverflowMap.find(self, key: K, hash: u64) -> Spot? {
   @directory.find(hash, slot => @entry_at(slot).key == key)
 }
 

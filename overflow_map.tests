@@ -9,6 +9,18 @@ test "it stores, replaces and removes values" {
   expect ages.remove("Ann") == 32 and ages.is_empty()
 }
 
+test "a Str finds a Text key" (texts: List<Text>, seed: u64) {
+  var counts = OverflowMap<Text, Int>.new(seed)
+  words = texts.map(text => text[..])
+  for word in words { counts.get_or_insert(word, 0) += 1 }
+  for word in words {
+    expect get_str(counts, word) == words.count(other => other == word)
+  }
+
+  for word in words { counts.remove(word) }
+  expect words.all(word => get_str(counts, word) is none and not counts.has(word))
+}
+
 data Refused {}
 
 test "a value is made only for a new key, and a failure adds nothing" {
