@@ -11,3 +11,12 @@
 5. Moving a key never loses it, doubles it or takes it further from home.
 6. Every search ends, however bad the hash is.
 7. The drift and the probe lengths that the map reports for its keys are the real ones.
+
+## Other rules
+- A counter that may be too high is recounted by the first removal at which the removals since the last recount are as many as the keys plus the chunks. That one call reads the whole table. `tidy` and `retain` recount at once, and a resize or `clear` counts from scratch.
+- Only `remove`, `retain`, `tidy` and a resize move keys. A lookup changes nothing.
+- One `remove` moves at most 15 other keys, and usually none.
+- The order of `entries` depends only on the seed and the calls made so far. It can change whenever keys move.
+- `put` on a key that's there replaces the value and keeps the stored key. It never grows the table.
+- A new map has no table, so its capacity and its probe lengths are 0. Any other capacity is 12 times a power of two.
+- Removals and `clear` keep the memory. Only `shrink_to_fit` gives it back.
