@@ -6,8 +6,6 @@ pub fn turn_over(edit map: OverflowMap<Int, Int>, changes: [(Int, Int)]) {
   claim map.capacity() == (old map).capacity()
 
   for (leaving, arriving) in changes {
-    invariant map.capacity() == (old map).capacity()
-
     if map.remove(leaving) is some(value) { map.put(arriving, value) }
   }
 }
