@@ -55,3 +55,28 @@ test "times, decimals, indexes and UUIDs can be keys" {
   expect all_differ<Usd>([0.01, 0.02, 1.00]) and all_differ([PointId(0), PointId(1)])
   expect all_differ([uuid.v4([u8(1); 16]), uuid.v4([u8(2); 16])])
 }
+
+// The hash of a text, with one loop for every size.
+fn plain_hash(bytes: [u8], seed: u64) -> u64 {
+  size = bytes.size
+  var words: List<u64> = [u64(size)]
+  if size >= 8 {
+    for at in 0..size by 8 { words.push(bytes.load_le64(min(at, size - 8))) }
+  } else if size >= 4 {
+    words.push(u64(bytes.load_le32(0)) + (u64(bytes.load_le32(size - 4)) << 32))
+  } else if size >= 1 {
+    words.push(u64(bytes[0]) + 256 * u64(bytes[size / 2]) + 65_536 * u64(bytes[size - 1]))
+  }
+
+  var state = seed
+  for word in words { state = mix_word(state, word) }
+  folded_product(state, final_multiplier)
+}
+
+test "a text of any size has the plain hash" (text: Text, seed: u64) {
+  var longer = text + "Any text will do here, so long as it has more than 64 bytes in all."
+  while longer.pop() is not none {
+    expect hash_of<Text>(longer, seed) == plain_hash(longer.bytes, seed)
+    expect hash_of<Str>(longer, seed) == plain_hash(longer.bytes, seed)
+  }
+}

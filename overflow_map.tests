@@ -1,4 +1,5 @@
 import random
+import ./plain { PlainMap }
 
 test "it stores, replaces and removes values" {
   var ages = OverflowMap<Text, Int>.new()
@@ -343,4 +344,102 @@ test "it holds values that can't be copied, under keys of several parts" {
   var tickets = OverflowMap<(Text, u8), Ticket>.new()
   for number in 0..50 { _ = tickets.put(("row {number}", 1), Ticket { number }) }
   expect tickets.remove(("row 7", 1))?.number == 7 and not tickets.has(("row 8", 2))
+}
+
+// Whether the entries come in the same order, and the counters are the same.
+fn OverflowMap.agrees_with<K: Key + Hashed + Owned + Copy, V: Owned + Copy + Equal>(
+  self,
+  plain: PlainMap<K, V>,
+) -> Bool {
+  var listed = List<(K, V)>()
+  for (key, value) in @entries() { listed.push((key, value)) }
+  listed == plain.entries() and @counters() == plain.counters
+}
+
+test "it puts every key where the plain map does" (steps: List<Step>, groups: Groups, seed: u64) {
+  var map = OverflowMap<Clumped, u8>.new(seed), plain = PlainMap<Clumped, u8>.new(seed)
+  for step in steps {
+    match step {
+      :put(first, count, value) => for id in Int(first)..Int(first) + count {
+        expect map.put(clumped(id, groups), value) == plain.put(clumped(id, groups), value)
+      }
+      :flip(first, count) => for id in Int(first)..Int(first) + count {
+        key = clumped(id, groups)
+        map.get_or_insert_by(key, () => 7) ^= 1
+        plain.put(key, (plain.get(key) else 7) ^ 1)
+      }
+      :remove(first, count) => for id in Int(first)..Int(first) + count {
+        expect map.remove(clumped(id, groups)) == plain.remove(clumped(id, groups))
+      }
+      :drop_multiples(factor) => {
+        map.retain((key, edit _) => key.id % factor != 0)
+        plain.retain((key, edit _) => key.id % factor != 0)
+      }
+      :reserve(more) => {
+        map.reserve(more)
+        plain.reserve(more)
+      }
+      :shrink => {
+        map.shrink_to_fit()
+        plain.shrink_to_fit()
+      }
+      :tidy => {
+        map.tidy()
+        plain.tidy()
+      }
+      :clear => {
+        map.clear()
+        plain.clear()
+      }
+    }
+
+    expect map.agrees_with(plain)
+  }
+
+  for id in 0..300 {
+    expect map.probe_length(clumped(id, groups)) == plain.probe_length(clumped(id, groups))
+  }
+}
+
+// Returns names of up to 64 bytes, many of which differ in only one.
+fn name(number: Int) -> Text { "{"-".repeat(number % 31)}{number}{"+".repeat(number % 29)}" }
+
+test "a server's table of names is the same as the plain map's" {
+  set_time_limit(120s)
+  size = each(1, 100, 3000)
+  var map = OverflowMap<Text, Int>.new(), plain = PlainMap<Text, Int>.new(0), rng = random.new(1)
+  for number in 0..size {
+    expect map.put(name(number), number) == plain.put(name(number), number)
+  }
+
+  for oldest in 0..4000 {
+    expect map.remove(name(oldest)) == plain.remove(name(oldest))
+    expect map.put(name(oldest + size), oldest) == plain.put(name(oldest + size), oldest)
+    for key in [name(oldest + 1 + rng.below(size)), name(oldest)] {
+      expect map.get(key) == plain.get(key) and get_str(map, key) == plain.get(key)
+      expect map.probe_length(key) == plain.probe_length(key)
+    }
+  }
+
+  expect map.agrees_with(plain)
+}
+
+test "resizing a table whose keys have drifted puts them where the plain map does" {
+  set_time_limit(120s)
+  groups = each(1, 7, 1000)
+  var map = OverflowMap<Clumped, Int>.new(), plain = PlainMap<Clumped, Int>.new(0)
+  for id in 0..760 {
+    expect map.put(clumped(id, groups), id) == plain.put(clumped(id, groups), id)
+    gone = clumped(id - 380, groups)
+    expect map.remove(gone) == plain.remove(gone)
+  }
+
+  expect map.agrees_with(plain)
+  more = each(5, 5000)
+  map.reserve(more)
+  plain.reserve(more)
+  expect map.agrees_with(plain) and map.is_sound()
+  map.shrink_to_fit()
+  plain.shrink_to_fit()
+  expect map.agrees_with(plain) and map.is_sound()
 }
