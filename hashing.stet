@@ -24,11 +24,23 @@ inline fn mix_word(state: u64, word: u64) -> u64 {
 }
 
 // The last word may overlap the one before it. The size goes in first, so that's not ambiguous.
-fn mix_bytes(state: u64, bytes: [u8]) -> u64 {
+// The first few words are written out, since a loop that short spends as long counting as mixing.
+inline fn mix_bytes(state: u64, bytes: [u8]) -> u64 {
   size = bytes.size
   var mixed = mix_word(state, u64(size))
-  if size >= 8 {
-    for at in 0..size - 8 by 8 { mixed = mix_word(mixed, bytes.load_le64(at)) }
+  if size > 16 {
+    mixed = mix_word(mix_word(mixed, bytes.load_le64(0)), bytes.load_le64(8))
+    if size > 24 {
+      mixed = mix_word(mixed, bytes.load_le64(16))
+      if size > 32 {
+        mixed = mix_word(mixed, bytes.load_le64(24))
+        for at in 32..size - 8 by 8 { mixed = mix_word(mixed, bytes.load_le64(at)) }
+      }
+    }
+
+    mix_word(mixed, bytes.load_le64(size - 8))
+  } else if size >= 8 {
+    if size > 8 { mixed = mix_word(mixed, bytes.load_le64(0)) }
     mix_word(mixed, bytes.load_le64(size - 8))
   } else if size >= 4 {
     mix_word(mixed, u64(bytes.load_le32(0)) | (u64(bytes.load_le32(size - 4)) << 32))
@@ -86,12 +98,12 @@ Char is Hashed {
 }
 
 Text is Hashed {
-  fn hash(self, state: u64) -> u64 { mix_bytes(state, @bytes) }
+  inline fn hash(self, state: u64) -> u64 { mix_bytes(state, @bytes) }
 }
 
 // This has to agree with Text's, since `get_str` looks for a Text by it.
 Str is Hashed {
-  fn hash(self, state: u64) -> u64 { mix_bytes(state, @bytes) }
+  inline fn hash(self, state: u64) -> u64 { mix_bytes(state, @bytes) }
 }
 
 List<T: Hashed> is Hashed {
