@@ -15,8 +15,9 @@ pub type Tag = u8 where it != vacant
 
 pub const guest_bit: u8 = 0x80
 
-// A slot whose key was removed has the same tag as one that was never used.
-const vacant: u8 = 0
+// A slot whose key was removed has the same tag as one that was never used. It's a guest's
+// tag that's given up for this, so that the common lookup can use a hash's bits as they are.
+const vacant: u8 = guest_bit
 
 const counter_at = slots_per_chunk
 
@@ -25,7 +26,11 @@ pub type Chunk { bytes: [u8; 16] }
     if (old self).is_saturated() { @is_saturated() }
   }
 
-pub fn Chunk.new() -> Chunk { Chunk { bytes: [vacant; 16] } }
+pub fn Chunk.new() -> Chunk {
+  var bytes = [vacant; 16]
+  bytes[counter_at] = 0
+  Chunk { bytes }
+}
 
 // Returns how many keys went past this chunk because it was full, and are still stored beyond it.
 pub fn Chunk.overflow(self) -> u8 { @bytes[counter_at] }
@@ -69,16 +74,16 @@ pub inline fn Chunk.tagged(self, tag: Tag) -> Lanes {
 }
 
 pub inline fn Chunk.vacancies(self) -> Lanes {
-  claim every lane in 0..15 { result.includes(lane) == (@bytes[lane] == 0) }
+  claim every lane in 0..15 { result.includes(lane) == (@bytes[lane] == 128) }
 
   @lanes_where(byte => byte == vacant)
 }
 
 // Returns the slots whose keys spilled here from another chunk.
 pub inline fn Chunk.guests(self) -> Lanes {
-  claim every lane in 0..15 { result.includes(lane) == (@bytes[lane] >= 128) }
+  claim every lane in 0..15 { result.includes(lane) == (@bytes[lane] > 128) }
 
-  @lanes_where(byte => byte >= guest_bit)
+  @lanes_where(byte => byte > guest_bit)
 }
 
 // The counter is tested along with the tags, to fill the vector, and its bit is then dropped.
@@ -88,6 +93,8 @@ inline fn Chunk.lanes_where(self, matches: fn(u8) -> Bool) -> Lanes {
 
 // Some of a chunk's slots, with a bit for each. A loop visits them from the lowest.
 pub type Lanes { bits: u64 } where bits < 1 << slots_per_chunk
+
+pub inline fn Lanes.is_empty(self) -> Bool { @bits == 0 }
 
 pub inline fn Lanes.lowest(self) -> Lane? {
   if @bits == 0 { none } else { masks.first_set_bit(@bits) }

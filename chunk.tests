@@ -12,15 +12,18 @@ fn listed(lanes: Lanes) -> List<Int> { lanes.map(lane => Int(lane)) }
 test "the vector tests find the slots that a plain loop does" (bytes: [u8; 16], tag: Tag) {
   chunk = Chunk { bytes }
   expect listed(chunk.tagged(tag)) == plain_lanes(bytes, byte => byte == tag)
-  expect listed(chunk.vacancies()) == plain_lanes(bytes, byte => byte == 0)
-  expect listed(chunk.guests()) == plain_lanes(bytes, byte => byte >= 128)
+  expect listed(chunk.vacancies()) == plain_lanes(bytes, byte => byte == 128)
+  expect listed(chunk.guests()) == plain_lanes(bytes, byte => byte > 128)
 }
 
 test "the counter is never mistaken for a slot" {
   var chunk = Chunk.new()
   for lane in 0..15 { chunk.occupy(lane, 1) }
-  expect chunk.vacancies().lowest() is none
-  for _ in 0..200 { chunk.raise_overflow() }
+  for _ in 0..200 {
+    expect chunk.vacancies().lowest() is none
+    chunk.raise_overflow()
+  }
+
   expect chunk.tagged(200).lowest() is none and chunk.guests().lowest() is none
 }
 

@@ -28,31 +28,47 @@ pub fn Directory.new(chunk_count: Size) -> Directory {
 
 // Returns the first spot on the path of `hash` whose tag fits and whose slot passes `holds_key`.
 pub inline fn Directory.find(self, hash: u64, holds_key: fn(Int) -> Bool) -> Spot? {
-  // Every counter can be above 0 at once, so the end of the path has to stop a search too.
-  for distance in 0..@chunks.size {
-    chunk = chunk_on_path(hash, distance, @chunks.size)
-    for lane in @chunks[chunk].tagged(tag_of(hash, distance)) {
-      spot = Spot { chunk, lane, distance }
-      if holds_key(spot.slot()) { return spot }
-    }
+  if @chunks.is_empty() { return none }
 
-    if @chunks[chunk].overflow() == 0 { break }
+  // Most searches end at the first slot that they try, or at a home where no tag fits. Settling
+  // those before the loop takes fewer instructions, so more lookups can wait for memory at once.
+  var chunk = home_of(hash, @chunks.size)
+  var lanes = @chunks[chunk].tagged(home_tag(hash))
+  if lanes.next() is some(lane) and holds_key(slot_of(chunk, lane)) {
+    return Spot { chunk, lane, distance: 0 }
   }
 
-  none
+  if lanes.is_empty() and @chunks[chunk].overflow() == 0 { return none }
+
+  var distance: Size = 0
+  loop {
+    while lanes.next() is some(lane) {
+      if holds_key(slot_of(chunk, lane)) { return Spot { chunk, lane, distance } }
+    }
+
+    // Every counter can be above 0 at once, so the end of the path has to stop a search too.
+    if @chunks[chunk].overflow() == 0 or distance + 1 >= @chunks.size { return none }
+    distance += 1
+    chunk = next_on_path(hash, chunk, @chunks.size)
+    lanes = @chunks[chunk].tagged(guest_tag(hash))
+  }
 }
 
 // Gives a new key the nearest vacant slot on its path. There has to be one.
 pub inline fn Directory.occupy(edit self, hash: u64) -> Spot {
-  for distance in 0..@chunks.size {
-    chunk = chunk_on_path(hash, distance, @chunks.size)
-    if @chunks[chunk].vacancies().lowest() is some(lane) {
-      @chunks[chunk].occupy(lane, tag_of(hash, distance))
-      @drift += distance
-      return Spot { chunk, lane, distance }
-    }
+  var chunk = home_of(hash, @chunks.size)
+  if @chunks[chunk].vacancies().lowest() is some(lane) {
+    @chunks[chunk].occupy(lane, home_tag(hash))
+    return Spot { chunk, lane, distance: 0 }
+  }
 
+  for distance in 1..@chunks.size {
     @chunks[chunk].raise_overflow()
+    chunk = next_on_path(hash, chunk, @chunks.size)
+    lane = @chunks[chunk].vacancies().lowest() else continue
+    @chunks[chunk].occupy(lane, guest_tag(hash))
+    @drift += distance
+    return Spot { chunk, lane, distance }
   }
 
   panic("the table grows before all of its slots are in use")
@@ -61,7 +77,7 @@ pub inline fn Directory.occupy(edit self, hash: u64) -> Spot {
 // Frees a key's slot, and retraces its path to lower the counters that it raised.
 pub inline fn Directory.vacate(edit self, hash: u64, spot: Spot) {
   @chunks[spot.chunk].vacate(spot.lane)
-  @retrace(hash, 0, spot.distance)
+  if spot.distance > 0 { @retrace(hash, 0, spot.distance) }
 }
 
 // Moves a guest to the nearest vacant slot on its path, if that's nearer to home. Returns the new
@@ -71,7 +87,7 @@ pub inline fn Directory.move_homeward(edit self, chunk: Size, lane: Lane, hash: 
   for distance in 0..old_distance {
     nearer = chunk_on_path(hash, distance, @chunks.size)
     vacancy = @chunks[nearer].vacancies().lowest() else continue
-    @chunks[nearer].occupy(vacancy, tag_of(hash, distance))
+    @chunks[nearer].occupy(vacancy, if distance == 0 { home_tag(hash) } else { guest_tag(hash) })
     @chunks[chunk].vacate(lane)
     @retrace(hash, distance, old_distance)
     return Spot { chunk: nearer, lane: vacancy, distance }
@@ -137,16 +153,28 @@ pub inline fn Directory.distance_to(self, chunk: Size, hash: u64) -> Size {
   panic("a path visits every chunk")
 }
 
-// An odd stride reaches all of a power of two of chunks before it repeats one. It comes from other
-// bits than the home does, so keys that spill from one chunk don't crowd into the same next one.
 inline fn chunk_on_path(hash: u64, distance: Size, chunk_count: Size) -> Size {
   require chunk_count > 0
 
-  stride = (hash >> 25) | 1
-  Int((hash +% u64(distance) *% stride) & u64(chunk_count - 1))
+  Int((hash +% u64(distance) *% stride_of(hash)) & u64(chunk_count - 1))
 }
 
-inline fn tag_of(hash: u64, distance: Size) -> Tag {
-  tag = max(u8(hash >> 57), 1)
-  if distance == 0 { tag } else { tag | guest_bit }
+inline fn home_of(hash: u64, chunk_count: Size) -> Size {
+  require chunk_count > 0
+
+  Int(hash & u64(chunk_count - 1))
 }
+
+inline fn next_on_path(hash: u64, chunk: Size, chunk_count: Size) -> Size {
+  require chunk_count > 0
+
+  Int((u64(chunk) + stride_of(hash)) & u64(chunk_count - 1))
+}
+
+// An odd stride reaches all of a power of two of chunks before it repeats one. It comes from other
+// bits than the home does, so keys that spill from one chunk don't crowd into the same next one.
+inline fn stride_of(hash: u64) -> u64 { (hash >> 25) | 1 }
+
+inline fn home_tag(hash: u64) -> Tag { u8(hash >> 57) }
+
+inline fn guest_tag(hash: u64) -> Tag { max(u8(hash >> 57), 1) | guest_bit }

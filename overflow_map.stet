@@ -5,6 +5,7 @@
 
 pub module
 
+import hint
 import ./chunk { slots_per_chunk }
 import ./directory { Directory, Spot, slot_of }
 import ./hashing { hash_of }
@@ -26,7 +27,7 @@ pub type OverflowMap<K: Key + Hashed + Owned, V: Owned> {
   slots: List<Entry<K, V>?>,
   seed: u64,
   pub readonly size: Size,
-  removals_since_recount: Size = 0,
+  removals_since_recount: Int = 0,
   next_to_sweep: Size = 0,
 }
   claim @size <= @directory.chunks.size * keys_per_chunk
@@ -53,7 +54,7 @@ pub fn OverflowMap.is_empty(self) -> Bool { @size == 0 }
 pub fn OverflowMap.capacity(self) -> Int { @directory.chunks.size * keys_per_chunk }
 
 // Returns the value itself, so "if edit map.get(key) is some(value)" can change it in place.
-pub fn OverflowMap.get(self, key: K) -> edit V? {
+pub inline fn OverflowMap.get(self, key: K) -> edit V? {
   spot = try @find(key, hash_of<K>(key, @seed))
   @entry_at(spot.slot()).value
 }
@@ -64,10 +65,12 @@ pub fn get_str<V: Owned>(map: OverflowMap<Text, V>, key: Str) -> edit V? {
   map.entry_at(spot.slot()).value
 }
 
-pub fn OverflowMap.has(self, key: K) -> Bool { @find(key, hash_of<K>(key, @seed)) is not none }
+pub inline fn OverflowMap.has(self, key: K) -> Bool {
+  @find(key, hash_of<K>(key, @seed)) is not none
+}
 
 // Stores a value, and returns the one that the key had before, if any.
-pub fn OverflowMap.put(edit self, take key: K, take value: V) -> ignorable V? {
+pub inline fn OverflowMap.put(edit self, take key: K, take value: V) -> ignorable V? {
   claim @size == old @size + if result is none { 1 } else { 0 }
   claim if @size <= (old self).capacity() { @capacity() == (old self).capacity() }
 
@@ -106,7 +109,7 @@ pub fn OverflowMap.get_or_insert_by<K: Key + Hashed + Owned + Copy, V: Owned, E>
 }
 
 // Removes a key and returns its value, or returns none if the key isn't there.
-pub fn OverflowMap.remove(edit self, key: K) -> ignorable V? {
+pub inline fn OverflowMap.remove(edit self, key: K) -> ignorable V? {
   claim @size == old @size - if result is none { 0 } else { 1 }
   claim @capacity() == (old self).capacity()
 
@@ -225,6 +228,7 @@ inline fn OverflowMap.maintain(edit self) {
 }
 
 fn OverflowMap.send_guests_home(edit self, chunk: Size) {
+  hint.no_inline()
   for lane in @directory.chunks[chunk].guests() {
     slot = slot_of(chunk, lane)
     spot = @directory.move_homeward(chunk, lane, hash_in(@slots, slot, @seed)) else continue
@@ -233,6 +237,7 @@ fn OverflowMap.send_guests_home(edit self, chunk: Size) {
 }
 
 fn OverflowMap.recount(edit self) {
+  hint.no_inline()
   @directory.recount(slot => hash_in(@slots, slot, @seed))
   @removals_since_recount = 0
 }
@@ -254,7 +259,7 @@ fn hash_in<K: Key + Hashed + Owned, V: Owned>(slots: [Entry<K, V>?], slot: Int, 
 inline fn OverflowMap.add(edit self, hash: u64, take entry: Entry<K, V>) -> Int {
   if @size == @capacity() { @rebuild(chunks_for(@size + 1)) }
   slot = @directory.occupy(hash).slot()
-  @slots[slot] = entry
+  if replace(edit @slots[slot], entry) is not none { panic("a slot with no tag has no entry") }
   @size += 1
   slot
 }
@@ -276,6 +281,7 @@ fn OverflowMap.rebuild(edit self, chunk_count: Size) {
   proved require chunk_count * keys_per_chunk >= @size
   claim @size == old @size and @directory.chunks.size == chunk_count
 
+  hint.no_inline()
   old_slots = replace(edit @slots, List.filled_by(chunk_count * slots_per_chunk, _ => none))
   @directory = Directory.new(chunk_count)
   @next_to_sweep = 0
