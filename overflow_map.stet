@@ -6,8 +6,8 @@
 pub module
 
 import hint
-import ./chunk { slots_per_chunk }
-import ./directory { Directory, Spot, slot_of }
+import ./chunk { Lane, slots_per_chunk }
+import ./directory { Directory, Spot }
 import ./hashing { hash_of }
 
 pub trait Hashed = hashing.Hashed
@@ -20,11 +20,18 @@ const keys_per_chunk = 12
 // sweeps.
 const removals_per_sweep = 4
 
+// A smaller table's tags are in the nearest caches, so a prefetch would gain no time on them.
+const min_chunks_to_prefetch = 4096
+
 type Entry<K: Owned, V: Owned> { key: K, value: V }
+
+// The slots of one chunk. As one item, they take one prefetch, which stops at 512 bytes however
+// large the values are.
+type Row<K: Owned, V: Owned> = [Entry<K, V>?; slots_per_chunk]
 
 pub type OverflowMap<K: Key + Hashed + Owned, V: Owned> {
   directory: Directory,
-  slots: List<Entry<K, V>?>,
+  rows: List<Row<K, V>>,
   seed: u64,
   pub readonly size: Size,
   removals_since_recount: Int = 0,
@@ -45,7 +52,7 @@ pub data ProbeLengths {
 // Returns an empty map, which allocates nothing until it gets a key. The seed decides where keys
 // go.
 pub fn OverflowMap.new(seed: u64 = 0) -> OverflowMap<K, V> {
-  OverflowMap { directory: Directory.new(0), slots: [], seed, size: 0 }
+  OverflowMap { directory: Directory.new(0), rows: [], seed, size: 0 }
 }
 
 pub fn OverflowMap.is_empty(self) -> Bool { @size == 0 }
@@ -55,14 +62,18 @@ pub fn OverflowMap.capacity(self) -> Int { @directory.chunks.size * keys_per_chu
 
 // Returns the value itself, so "if edit map.get(key) is some(value)" can change it in place.
 pub inline fn OverflowMap.get(self, key: K) -> edit V? {
-  spot = try @find(key, hash_of<K>(key, @seed))
-  @entry_at(spot.slot()).value
+  hash = hash_of<K>(key, @seed)
+  @prefetch_home(hash)
+  spot = try @find(key, hash)
+  @entry_at(spot).value
 }
 
 // Like `get`, for a Str. The methods accept one too, but they copy it into a Text.
 pub fn get_str<V: Owned>(map: OverflowMap<Text, V>, key: Str) -> edit V? {
-  spot = try map.directory.find(hash_of<Str>(key, map.seed), slot => map.entry_at(slot).key == key)
-  map.entry_at(spot.slot()).value
+  hash = hash_of<Str>(key, map.seed)
+  map.prefetch_home(hash)
+  spot = try map.directory.find(hash, (chunk, lane) => entry_in(map.rows, chunk, lane).key == key)
+  map.entry_at(spot).value
 }
 
 pub inline fn OverflowMap.has(self, key: K) -> Bool {
@@ -75,7 +86,8 @@ pub inline fn OverflowMap.put(edit self, take key: K, take value: V) -> ignorabl
   claim if @size <= (old self).capacity() { @capacity() == (old self).capacity() }
 
   hash = hash_of<K>(key, @seed)
-  if @find(key, hash) is some(spot) { return replace(edit @entry_at(spot.slot()).value, value) }
+  @prefetch_home(hash)
+  if @find(key, hash) is some(spot) { return replace(edit @entry_at(spot).value, value) }
   _ = @add(hash, Entry { key, value })
   none
 }
@@ -88,8 +100,9 @@ pub fn OverflowMap.get_or_insert<K: Key + Hashed + Owned + Copy, V: Owned>(
   take value: V,
 ) -> edit V {
   hash = hash_of<K>(key, @seed)
-  slot = if @find(key, hash) is some(spot) { spot.slot() } else { @add(hash, Entry { key, value }) }
-  @entry_at(slot).value
+  @prefetch_home(hash)
+  spot = @find(key, hash) else @add(hash, Entry { key, value })
+  @entry_at(spot).value
 }
 
 // Like `get_or_insert`, but makes the value only if the key is new. If that fails, nothing is
@@ -100,12 +113,9 @@ pub fn OverflowMap.get_or_insert_by<K: Key + Hashed + Owned + Copy, V: Owned, E>
   make: fn() -> V fails E,
 ) -> edit V fails E {
   hash = hash_of<K>(key, @seed)
-  slot = match @find(key, hash) {
-    some(spot) => spot.slot()
-    none => @add(hash, Entry { key, value: make() })
-  }
-
-  @entry_at(slot).value
+  @prefetch_home(hash)
+  spot = @find(key, hash) else @add(hash, Entry { key, value: make() })
+  @entry_at(spot).value
 }
 
 // Removes a key and returns its value, or returns none if the key isn't there.
@@ -114,6 +124,7 @@ pub inline fn OverflowMap.remove(edit self, key: K) -> ignorable V? {
   claim @capacity() == (old self).capacity()
 
   hash = hash_of<K>(key, @seed)
+  @prefetch_home(hash)
   spot = try @find(key, hash)
   entry = @take_entry(hash, spot)
   @maintain()
@@ -126,7 +137,7 @@ pub fn OverflowMap.retain(edit self, keep: fn(K, edit V) -> Bool) {
   // No key may move during this loop, or `keep` could miss it or see it twice.
   for chunk in 0..@directory.chunks.size {
     for lane in 0..slots_per_chunk {
-      edit entry = @slots[slot_of(chunk, lane)] else continue
+      edit entry = @rows[chunk][lane] else continue
       if keep(entry.key, edit entry.value) { continue }
       hash = hash_of<K>(entry.key, @seed)
       _ = @take_entry(hash, Spot { chunk, lane, distance: @directory.distance_to(chunk, hash) })
@@ -138,7 +149,10 @@ pub fn OverflowMap.retain(edit self, keep: fn(K, edit V) -> Bool) {
 
 // Removes every key, and keeps the memory.
 pub fn OverflowMap.clear(edit self) {
-  for edit slot in @slots { slot = none }
+  for edit row in @rows {
+    for edit slot in row { slot = none }
+  }
+
   @directory = Directory.new(@directory.chunks.size)
   @size = 0
 }
@@ -168,19 +182,24 @@ pub fn OverflowMap.tidy(edit self) {
 }
 
 // Lists the entries in no particular order, as in "for (key, value) in map.entries()".
-pub fn OverflowMap.entries(self) -> Entries<K, V> { Entries { slots: @slots } }
+pub fn OverflowMap.entries(self) -> Entries<K, V> { Entries { rows: @rows, slots: [] } }
 
-pub type Entries<K: Owned, V: Owned> { slots: [Entry<K, V>?] }
+pub type Entries<K: Owned, V: Owned> { slots: [Entry<K, V>?], rows: [Row<K, V>] }
 
 pub Entries<K, V> is Iterator {
   fn next(edit self) -> (read K, read V)? {
-    while not @slots.is_empty() {
-      slots = @slots
-      @slots = slots[1..]
-      if slots[0] is some(entry) { return (entry.key, entry.value) }
-    }
+    loop {
+      while not @slots.is_empty() {
+        slots = @slots
+        @slots = slots[1..]
+        if slots[0] is some(entry) { return (entry.key, entry.value) }
+      }
 
-    none
+      if @rows.is_empty() { return none }
+      rows = @rows
+      @slots = rows[0]
+      @rows = rows[1..]
+    }
   }
 }
 
@@ -198,7 +217,7 @@ pub fn OverflowMap.probe_lengths(self) -> ProbeLengths {
   var keys_by_distance: List<Size> = if @is_empty() { [] } else { [@size] }
   for at, chunk in @directory.chunks {
     for lane in chunk.guests() {
-      distance = @directory.distance_to(at, hash_in(@slots, slot_of(at, lane), @seed))
+      distance = @directory.distance_to(at, hash_in(@rows, at, lane, @seed))
       keys_by_distance.grow_to(distance + 1, 0)
       keys_by_distance[distance] += 1
       keys_by_distance[0] -= 1
@@ -230,44 +249,78 @@ inline fn OverflowMap.maintain(edit self) {
 fn OverflowMap.send_guests_home(edit self, chunk: Size) {
   hint.no_inline()
   for lane in @directory.chunks[chunk].guests() {
-    slot = slot_of(chunk, lane)
-    spot = @directory.move_homeward(chunk, lane, hash_in(@slots, slot, @seed)) else continue
-    @slots.swap(slot, spot.slot())
+    spot = @directory.move_homeward(chunk, lane, hash_in(@rows, chunk, lane, @seed)) else continue
+    store(edit @rows, spot, take_from(edit @rows, chunk, lane))
   }
 }
 
 fn OverflowMap.recount(edit self) {
   hint.no_inline()
-  @directory.recount(slot => hash_in(@slots, slot, @seed))
+  @directory.recount((chunk, lane) => hash_in(@rows, chunk, lane, @seed))
   @removals_since_recount = 0
 }
 
 inline fn OverflowMap.find(self, key: K, hash: u64) -> Spot? {
-  @directory.find(hash, slot => @entry_at(slot).key == key)
+  @directory.find(hash, (chunk, lane) => entry_in(@rows, chunk, lane).key == key)
 }
 
-fn OverflowMap.entry_at(self, slot: Int) -> edit Entry<K, V> {
-  @slots[slot] else panic("a slot with a tag has an entry")
+// Starts loading the slots that most likely hold a key, so that they arrive along with their tags.
+inline fn OverflowMap.prefetch_home(self, hash: u64) {
+  if @directory.chunks.size >= min_chunks_to_prefetch { @rows.prefetch(@directory.home(hash)) }
 }
 
-fn hash_in<K: Key + Hashed + Owned, V: Owned>(slots: [Entry<K, V>?], slot: Int, seed: u64) -> u64 {
-  entry = slots[slot] else panic("a slot with a tag has an entry")
-  hash_of<K>(entry.key, seed)
+inline fn OverflowMap.entry_at(self, spot: Spot) -> edit Entry<K, V> {
+  entry_in(edit @rows, spot.chunk, spot.lane)
 }
 
-// Stores the entry of a key that isn't in the map, and returns its slot.
-inline fn OverflowMap.add(edit self, hash: u64, take entry: Entry<K, V>) -> Int {
+inline fn entry_in<K: Owned, V: Owned>(
+  rows: [Row<K, V>],
+  chunk: Size,
+  lane: Lane,
+) -> edit Entry<K, V> {
+  rows[chunk][lane] else panic("a slot with a tag has an entry")
+}
+
+inline fn take_from<K: Owned, V: Owned>(
+  edit rows: [Row<K, V>],
+  chunk: Size,
+  lane: Lane,
+) -> Entry<K, V> {
+  rows[chunk][lane].take() else panic("a slot with a tag has an entry")
+}
+
+inline fn store<K: Owned, V: Owned>(edit rows: [Row<K, V>], spot: Spot, take entry: Entry<K, V>) {
+  if replace(edit rows[spot.chunk][spot.lane], entry) is not none {
+    panic("a slot with no tag has no entry")
+  }
+}
+
+inline fn empty_row<K: Owned, V: Owned>() -> Row<K, V> {
+  [none, none, none, none, none, none, none, none, none, none, none, none, none, none, none]
+}
+
+inline fn hash_in<K: Key + Hashed + Owned, V: Owned>(
+  rows: [Row<K, V>],
+  chunk: Size,
+  lane: Lane,
+  seed: u64,
+) -> u64 {
+  hash_of<K>(entry_in(rows, chunk, lane).key, seed)
+}
+
+// Stores the entry of a key that isn't in the map, and returns its spot.
+inline fn OverflowMap.add(edit self, hash: u64, take entry: Entry<K, V>) -> Spot {
   if @size == @capacity() { @rebuild(chunks_for(@size + 1)) }
-  slot = @directory.occupy(hash).slot()
-  if replace(edit @slots[slot], entry) is not none { panic("a slot with no tag has no entry") }
+  spot = @directory.occupy(hash)
+  store(edit @rows, spot, entry)
   @size += 1
-  slot
+  spot
 }
 
 inline fn OverflowMap.take_entry(edit self, hash: u64, spot: Spot) -> Entry<K, V> {
   @directory.vacate(hash, spot)
   @size -= 1
-  @slots[spot.slot()].take() else panic("a slot with a tag has an entry")
+  take_from(edit @rows, spot.chunk, spot.lane)
 }
 
 // Returns the fewest chunks that can hold this many keys, which is 0 or a power of two.
@@ -282,13 +335,14 @@ fn OverflowMap.rebuild(edit self, chunk_count: Size) {
   claim @size == old @size and @directory.chunks.size == chunk_count
 
   hint.no_inline()
-  old_slots = replace(edit @slots, List.filled_by(chunk_count * slots_per_chunk, _ => none))
+  var old_rows = replace(edit @rows, List.filled_by(chunk_count, _ => empty_row<K, V>()))
   @directory = Directory.new(chunk_count)
   @next_to_sweep = 0
   @removals_since_recount = 0
-  for old_slot in take old_slots {
-    entry = take old_slot else continue
-    spot = @directory.occupy(hash_of<K>(entry.key, @seed))
-    @slots[spot.slot()] = entry
+  for edit row in old_rows {
+    for edit slot in row {
+      entry = slot.take() else continue
+      store(edit @rows, @directory.occupy(hash_of<K>(entry.key, @seed)), entry)
+    }
   }
 }
