@@ -330,19 +330,36 @@ fn chunks_for(size: Size) -> Size {
   if size == 0 { 0 } else { 1 << u64((size - 1) / keys_per_chunk).bit_width() }
 }
 
+// Resizes the rows where they are, so that the map never holds two tables.
 fn OverflowMap.rebuild(edit self, chunk_count: Size) {
   proved require chunk_count * keys_per_chunk >= @size
   claim @size == old @size and @directory.chunks.size == chunk_count
 
   hint.no_inline()
-  var old_rows = replace(edit @rows, List.filled_by(chunk_count, _ => empty_row<K, V>()))
+  old_count = @rows.size
   @directory = Directory.new(chunk_count)
   @next_to_sweep = 0
   @removals_since_recount = 0
-  for edit row in old_rows {
-    for edit slot in row {
-      entry = slot.take() else continue
-      store(edit @rows, @directory.occupy(hash_of<K>(entry.key, @seed)), entry)
+  @rows.reserve_exact(max(chunk_count - old_count, 0))
+  for _ in old_count..chunk_count { @rows.push(empty_row<K, V>()) }
+
+  // Most keys go to a new row, or to a slot that this loop has already passed. The others wait.
+  var waiting = List<(Spot, Entry<K, V>)>()
+  for chunk in 0..old_count {
+    for lane in 0..slots_per_chunk {
+      entry = @rows[chunk][lane].take() else continue
+      spot = @directory.occupy(hash_of<K>(entry.key, @seed))
+      if (chunk, lane) < (spot.chunk, spot.lane) and spot.chunk < old_count {
+        waiting.push((spot, entry))
+      } else {
+        store(edit @rows, spot, entry)
+      }
     }
+  }
+
+  for (spot, entry) in take waiting { store(edit @rows, spot, entry) }
+  if chunk_count < old_count {
+    @rows.truncate(chunk_count)
+    @rows.shrink_to_fit()
   }
 }
