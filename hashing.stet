@@ -9,7 +9,14 @@ const final_multiplier: u64 = 0xbf58_476d_1ce4_e5b9
 
 // `hash` mixes a value into `state`, and returns the new state, so a key of several parts passes
 // the state through each in turn. The bits needn't be well spread, since the map scrambles them.
-pub trait Hashed reads { hash(self, state: u64) -> u64 uses nothing }
+pub trait Hashed reads {
+  hash(self, state: u64) -> u64 uses nothing
+
+  // Starts loading what `hash` will read from outside the key's slot.
+  internal prefetch_for_hash(self) uses nothing {}
+}
+
+pub inline fn prefetch_key<K: Hashed>(key: K) { key.prefetch_for_hash() }
 
 // Returns the hash that the table uses, in which every bit depends on all of the key.
 pub inline fn hash_of<K: Hashed>(key: K, seed: u64) -> u64 {
@@ -99,6 +106,11 @@ Char is Hashed {
 
 Text is Hashed {
   inline fn hash(self, state: u64) -> u64 { mix_bytes(state, @bytes) }
+
+  inline fn prefetch_for_hash(self) {
+    @bytes.prefetch(0)
+    @bytes.prefetch(@size - 1)
+  }
 }
 
 // This has to agree with Text's, since `get_str` looks for a Text by it.

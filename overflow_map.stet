@@ -8,7 +8,7 @@ pub module
 import hint
 import ./chunk { Lane, slots_per_chunk }
 import ./directory { Directory, Spot }
-import ./hashing { hash_of }
+import ./hashing { hash_of, prefetch_key }
 
 pub trait Hashed = hashing.Hashed
 
@@ -216,6 +216,7 @@ pub fn OverflowMap.probe_length(self, key: K) -> Size {
 pub fn OverflowMap.probe_lengths(self) -> ProbeLengths {
   var keys_by_distance: List<Size> = if @is_empty() { [] } else { [@size] }
   for at, chunk in @directory.chunks {
+    @prefetch_guests_after(at)
     for lane in chunk.guests() {
       distance = @directory.distance_to(at, hash_in(@rows, at, lane, @seed))
       keys_by_distance.grow_to(distance + 1, 0)
@@ -248,6 +249,7 @@ inline fn OverflowMap.maintain(edit self) {
 
 fn OverflowMap.send_guests_home(edit self, chunk: Size) {
   hint.no_inline()
+  @prefetch_guests_after(chunk)
   for lane in @directory.chunks[chunk].guests() {
     spot = @directory.move_homeward(chunk, lane, hash_in(@rows, chunk, lane, @seed)) else continue
     store(edit @rows, spot, take_from(edit @rows, chunk, lane))
@@ -267,6 +269,17 @@ inline fn OverflowMap.find(self, key: K, hash: u64) -> Spot? {
 // Starts loading the slots that most likely hold a key, so that they arrive along with their tags.
 inline fn OverflowMap.prefetch_home(self, hash: u64) {
   if @directory.chunks.size >= min_chunks_to_prefetch { @rows.prefetch(@directory.home(hash)) }
+}
+
+// For code that hashes the guests of one chunk after another. A guest's slot has to arrive before
+// its key can be asked for, so that's done a step earlier.
+inline fn OverflowMap.prefetch_guests_after(self, chunk: Size) {
+  count = @directory.chunks.size
+  if count < min_chunks_to_prefetch or chunk + 4 >= count { return }
+  for lane in @directory.chunks[chunk + 4].guests() { @rows[chunk + 4].prefetch(lane) }
+  for lane in @directory.chunks[chunk + 2].guests() {
+    prefetch_key<K>(entry_in(@rows, chunk + 2, lane).key)
+  }
 }
 
 inline fn OverflowMap.entry_at(self, spot: Spot) -> edit Entry<K, V> {
@@ -292,6 +305,12 @@ inline fn take_from<K: Owned, V: Owned>(
 inline fn store<K: Owned, V: Owned>(edit rows: [Row<K, V>], spot: Spot, take entry: Entry<K, V>) {
   if replace(edit rows[spot.chunk][spot.lane], entry) is not none {
     panic("a slot with no tag has no entry")
+  }
+}
+
+inline fn prefetch_keys<K: Hashed + Owned, V: Owned>(row: Row<K, V>) {
+  for slot in row {
+    if slot is some(entry) { prefetch_key<K>(entry.key) }
   }
 }
 
@@ -346,6 +365,7 @@ fn OverflowMap.rebuild(edit self, chunk_count: Size) {
   // Most keys go to a new row, or to a slot that this loop has already passed. The others wait.
   var waiting = List<(Spot, Entry<K, V>)>()
   for chunk in 0..old_count {
+    if chunk + 2 < old_count { prefetch_keys<K, V>(@rows[chunk + 2]) }
     for lane in 0..slots_per_chunk {
       entry = @rows[chunk][lane].take() else continue
       spot = @directory.occupy(hash_of<K>(entry.key, @seed))
