@@ -1,5 +1,6 @@
 // How keys are hashed. Integers, decimals, text and times need no code of their own, and nor do the
 // lists, tuples, variants and `data` records that are made of them.
+import masks
 import type_parts { Array }
 
 // Odd constants with no pattern in their bits, from SplitMix64.
@@ -12,9 +13,14 @@ const final_multiplier: u64 = 0xbf58_476d_1ce4_e5b9
 pub trait Hashed reads {
   hash(self, state: u64) -> u64 uses nothing
 
+  // Says whether two keys are equal, or returns none to leave that to `==`.
+  internal equals_quickly(self, _other: Self) -> Bool? uses nothing { none }
+
   // Starts loading what `hash` will read from outside the key's slot.
   internal prefetch_for_hash(self) uses nothing {}
 }
+
+pub inline fn same_key<K: Hashed + Key>(a: K, b: K) -> Bool { a.equals_quickly(b) else (a == b) }
 
 pub inline fn prefetch_key<K: Hashed>(key: K) { key.prefetch_for_hash() }
 
@@ -56,6 +62,19 @@ inline fn mix_bytes(state: u64, bytes: [u8]) -> u64 {
   } else {
     mixed
   }
+}
+
+// Three overlapping vectors cover 16 to 48 bytes, with no branch on the size for the processor to
+// guess wrong. Returns none for any other size.
+pub inline fn same_bytes(a: [u8], b: [u8]) -> Bool? {
+  size = b.size
+  if a.size != size { return false }
+  if size < 16 or size > 48 { return none }
+  last = size - 16
+  middle = last / 2
+  masks.bitmask_x16(at => {
+    ((a[at] ^ b[at]) | (a[middle + at] ^ b[middle + at]) | (a[last + at] ^ b[last + at])) == 0
+  }) == 0xffff
 }
 
 fn mix_items<T: Hashed>(state: u64, items: [T]) -> u64 {
@@ -106,6 +125,8 @@ Char is Hashed {
 
 Text is Hashed {
   inline fn hash(self, state: u64) -> u64 { mix_bytes(state, @bytes) }
+
+  inline fn equals_quickly(self, other: Text) -> Bool? { same_bytes(@bytes, other.bytes) }
 
   inline fn prefetch_for_hash(self) {
     @bytes.prefetch(0)

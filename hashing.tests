@@ -80,3 +80,14 @@ test "a text of any size has the plain hash" (text: Text, seed: u64) {
     expect hash_of<Str>(longer, seed) == plain_hash(longer.bytes, seed)
   }
 }
+
+test "texts are the same key only if every byte is the same, at every size" {
+  for size in 0..70 {
+    text = "a".repeat(size)
+    expect same_key<Text>(text, "a".repeat(size))
+    expect not same_key<Text>(text, text + "a") and not same_key<Text>(text + "a", text)
+    for at in 0..size {
+      expect not same_key<Text>(text, "a".repeat(at) + "b" + "a".repeat(size - at - 1))
+    }
+  }
+}

@@ -8,7 +8,7 @@ pub module
 import hint
 import ./chunk { Lane, slots_per_chunk }
 import ./directory { Directory, Spot }
-import ./hashing { hash_of, prefetch_key }
+import ./hashing { hash_of, prefetch_key, same_bytes, same_key }
 
 pub trait Hashed = hashing.Hashed
 
@@ -72,7 +72,11 @@ pub inline fn OverflowMap.get(self, key: K) -> edit V? {
 pub fn get_str<V: Owned>(map: OverflowMap<Text, V>, key: Str) -> edit V? {
   hash = hash_of<Str>(key, map.seed)
   map.prefetch_home(hash)
-  spot = try map.directory.find(hash, (chunk, lane) => entry_in(map.rows, chunk, lane).key == key)
+  spot = try map.directory.find(hash, (chunk, lane) => {
+    held = entry_in(map.rows, chunk, lane).key
+    same_bytes(held.bytes, key.bytes) else (held == key)
+  })
+
   map.entry_at(spot).value
 }
 
@@ -263,7 +267,7 @@ fn OverflowMap.recount(edit self) {
 }
 
 inline fn OverflowMap.find(self, key: K, hash: u64) -> Spot? {
-  @directory.find(hash, (chunk, lane) => entry_in(@rows, chunk, lane).key == key)
+  @directory.find(hash, (chunk, lane) => same_key<K>(entry_in(@rows, chunk, lane).key, key))
 }
 
 // Starts loading the slots that most likely hold a key, so that they arrive along with their tags.
