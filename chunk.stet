@@ -1,5 +1,6 @@
 // The 16 bytes that a search reads of each chunk: a tag for each of 15 slots, and a counter of the
 // keys that spilled past. They fit one vector, so one comparison tests all of the tags.
+import arrays
 import masks
 
 pub const slots_per_chunk = 15
@@ -26,11 +27,9 @@ pub type Chunk { bytes: [u8; 16] }
     if (old self).is_saturated() { @is_saturated() }
   }
 
-pub fn Chunk.new() -> Chunk {
-  var bytes = [vacant; 16]
-  bytes[counter_at] = 0
-  Chunk { bytes }
-}
+const empty_bytes: [u8; 16] = arrays.filled_by(at => if at == counter_at { 0 } else { vacant })
+
+pub fn Chunk.new() -> Chunk { Chunk { bytes: empty_bytes } }
 
 // Returns how many keys went past this chunk because it was full, and are still stored beyond it.
 pub fn Chunk.overflow(self) -> u8 { @bytes[counter_at] }

@@ -3,7 +3,7 @@
 // A hash gives a path that visits every chunk once, starting at the key's home. A key goes in the
 // first chunk on its path that has room, and is counted by each chunk that it passes.
 import splitmix
-import ./chunk { Chunk, Lane, Tag, guest_bit }
+import ./chunk { Chunk, Lane, Tag, guest_bit, slots_per_chunk }
 
 pub type Directory {
   pub readonly chunks: List<Chunk>,
@@ -15,6 +15,10 @@ pub type Directory {
 
 // Where a key is. `distance` is the number of chunks before this one on its path.
 pub data Spot { chunk: Size, lane: Lane, distance: Size }
+
+pub fn Spot.slot(self) -> Int { slot_of(@chunk, @lane) }
+
+pub fn slot_of(chunk: Size, lane: Lane) -> Int { chunk * slots_per_chunk + lane }
 
 pub fn Directory.new(chunk_count: Size) -> Directory {
   require chunk_count == 0 or chunk_count.is_power_of_two()
@@ -29,14 +33,14 @@ pub inline fn Directory.home(self, hash: u64) -> Size {
 }
 
 // Returns the first spot on the path of `hash` whose tag fits and whose slot passes `holds_key`.
-pub inline fn Directory.find(self, hash: u64, holds_key: fn(Size, Lane) -> Bool) -> Spot? {
+pub inline fn Directory.find(self, hash: u64, holds_key: fn(Int) -> Bool) -> Spot? {
   if @chunks.is_empty() { return none }
 
   // Most searches end at the first slot that they try, or at a home where no tag fits. Settling
   // those before the loop takes fewer instructions, so more lookups can wait for memory at once.
   var chunk = home_of(hash, @chunks.size)
   var lanes = @chunks[chunk].tagged(home_tag(hash))
-  if lanes.next() is some(lane) and holds_key(chunk, lane) {
+  if lanes.next() is some(lane) and holds_key(slot_of(chunk, lane)) {
     return Spot { chunk, lane, distance: 0 }
   }
 
@@ -45,7 +49,7 @@ pub inline fn Directory.find(self, hash: u64, holds_key: fn(Size, Lane) -> Bool)
   var distance: Size = 0
   loop {
     while lanes.next() is some(lane) {
-      if holds_key(chunk, lane) { return Spot { chunk, lane, distance } }
+      if holds_key(slot_of(chunk, lane)) { return Spot { chunk, lane, distance } }
     }
 
     // Every counter can be above 0 at once, so the end of the path has to stop a search too.
@@ -110,13 +114,13 @@ inline fn Directory.retrace(edit self, hash: u64, start: Size, end: Size) {
 }
 
 // Works out every counter afresh. `hash_at` returns the hash of the key in a slot.
-pub fn Directory.recount(edit self, hash_at: fn(Size, Lane) -> u64) {
+pub fn Directory.recount(edit self, hash_at: fn(Int) -> u64) {
   for edit chunk in @chunks { chunk.reset_overflow() }
 
   // A key that's at home passed no chunk, so only the guests have to be hashed.
   for chunk in 0..@chunks.size {
     for lane in @chunks[chunk].guests() {
-      hash = hash_at(chunk, lane)
+      hash = hash_at(slot_of(chunk, lane))
       for distance in 0..@distance_to(chunk, hash) {
         @chunks[chunk_on_path(hash, distance, @chunks.size)].raise_overflow()
       }

@@ -8,7 +8,7 @@ fn Directory.occupy_many(edit self, hash: u64, count: Size) -> List<Spot> {
 }
 
 fn Directory.finds(self, hash: u64, spot: Spot) -> Bool {
-  @find(hash, (chunk, lane) => chunk == spot.chunk and lane == spot.lane) == spot
+  @find(hash, slot => slot == spot.slot()) == spot
 }
 
 test "a path visits every chunk once" (hash: u64) {
@@ -42,7 +42,7 @@ test "a failed search stops at a full chunk that no key went past" {
 
   // This leaves a guest with the same tag in the next chunk on the path.
   _ = directory.occupy_many(aimed(home: 2, stride: 3), 16)
-  found = directory.find(aimed(0), (_, _) => {
+  found = directory.find(aimed(0), _ => {
     slots_tried += 1
     false
   })
@@ -55,11 +55,11 @@ test "a search ends even if no counter is 0" {
   for spot in directory.occupy_many(aimed(0), 16)[..15] { directory.vacate(aimed(0), spot) }
   _ = directory.occupy_many(aimed(1), 15)
   expect directory.counters() == [1, 1]
-  expect directory.find(aimed(0), (_, _) => false) is none
+  expect directory.find(aimed(0), _ => false) is none
 }
 
 test "a directory with no chunks finds nothing" {
-  expect Directory.new(0).find(aimed(0), (_, _) => true) is none
+  expect Directory.new(0).find(aimed(0), _ => true) is none
 }
 
 test "a guest moves to the nearest room on its path, and only if that's nearer" {

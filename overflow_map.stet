@@ -6,8 +6,8 @@
 pub module
 
 import hint
-import ./chunk { Lane, slots_per_chunk }
-import ./directory { Directory, Spot }
+import ./chunk { slots_per_chunk }
+import ./directory { Directory, Spot, slot_of }
 import ./hashing { hash_of, prefetch_key, same_bytes, same_key }
 
 pub trait Hashed = hashing.Hashed
@@ -25,13 +25,12 @@ const min_chunks_to_prefetch = 4096
 
 type Entry<K: Owned, V: Owned> { key: K, value: V }
 
-// The slots of one chunk. As one item, they take one prefetch, which stops at 512 bytes however
-// large the values are.
-type Row<K: Owned, V: Owned> = [Entry<K, V>?; slots_per_chunk]
+// `start` takes no room. Prefetching it loads just one cache line, however large the entry is.
+type Slot<K: Owned, V: Owned> { start: [u8; 0] = [], entry: Entry<K, V>? = none }
 
 pub type OverflowMap<K: Key + Hashed + Owned, V: Owned> {
   directory: Directory,
-  rows: List<Row<K, V>>,
+  slots: List<Slot<K, V>>,
   seed: u64,
   pub readonly size: Size,
   removals_since_recount: Int = 0,
@@ -52,7 +51,7 @@ pub data ProbeLengths {
 // Returns an empty map, which allocates nothing until it gets a key. The seed decides where keys
 // go.
 pub fn OverflowMap.new(seed: u64 = 0) -> OverflowMap<K, V> {
-  OverflowMap { directory: Directory.new(0), rows: [], seed, size: 0 }
+  OverflowMap { directory: Directory.new(0), slots: [], seed, size: 0 }
 }
 
 pub fn OverflowMap.is_empty(self) -> Bool { @size == 0 }
@@ -65,19 +64,19 @@ pub inline fn OverflowMap.get(self, key: K) -> edit V? {
   hash = hash_of<K>(key, @seed)
   @prefetch_home(hash)
   spot = try @find(key, hash)
-  @entry_at(spot).value
+  @entry_at(spot.slot()).value
 }
 
 // Like `get`, for a Str. The methods accept one too, but they copy it into a Text.
 pub fn get_str<V: Owned>(map: OverflowMap<Text, V>, key: Str) -> edit V? {
   hash = hash_of<Str>(key, map.seed)
   map.prefetch_home(hash)
-  spot = try map.directory.find(hash, (chunk, lane) => {
-    held = entry_in(map.rows, chunk, lane).key
+  spot = try map.directory.find(hash, slot => {
+    held = map.entry_at(slot).key
     same_bytes(held.bytes, key.bytes) else (held == key)
   })
 
-  map.entry_at(spot).value
+  map.entry_at(spot.slot()).value
 }
 
 pub inline fn OverflowMap.has(self, key: K) -> Bool {
@@ -91,7 +90,7 @@ pub inline fn OverflowMap.put(edit self, take key: K, take value: V) -> ignorabl
 
   hash = hash_of<K>(key, @seed)
   @prefetch_home(hash)
-  if @find(key, hash) is some(spot) { return replace(edit @entry_at(spot).value, value) }
+  if @find(key, hash) is some(spot) { return replace(edit @entry_at(spot.slot()).value, value) }
   _ = @add(hash, Entry { key, value })
   none
 }
@@ -106,7 +105,7 @@ pub fn OverflowMap.get_or_insert<K: Key + Hashed + Owned + Copy, V: Owned>(
   hash = hash_of<K>(key, @seed)
   @prefetch_home(hash)
   spot = @find(key, hash) else @add(hash, Entry { key, value })
-  @entry_at(spot).value
+  @entry_at(spot.slot()).value
 }
 
 // Like `get_or_insert`, but makes the value only if the key is new. If that fails, nothing is
@@ -119,7 +118,7 @@ pub fn OverflowMap.get_or_insert_by<K: Key + Hashed + Owned + Copy, V: Owned, E>
   hash = hash_of<K>(key, @seed)
   @prefetch_home(hash)
   spot = @find(key, hash) else @add(hash, Entry { key, value: make() })
-  @entry_at(spot).value
+  @entry_at(spot.slot()).value
 }
 
 // Removes a key and returns its value, or returns none if the key isn't there.
@@ -141,7 +140,7 @@ pub fn OverflowMap.retain(edit self, keep: fn(K, edit V) -> Bool) {
   // No key may move during this loop, or `keep` could miss it or see it twice.
   for chunk in 0..@directory.chunks.size {
     for lane in 0..slots_per_chunk {
-      edit entry = @rows[chunk][lane] else continue
+      edit entry = @slots[slot_of(chunk, lane)].entry else continue
       if keep(entry.key, edit entry.value) { continue }
       hash = hash_of<K>(entry.key, @seed)
       _ = @take_entry(hash, Spot { chunk, lane, distance: @directory.distance_to(chunk, hash) })
@@ -153,10 +152,7 @@ pub fn OverflowMap.retain(edit self, keep: fn(K, edit V) -> Bool) {
 
 // Removes every key, and keeps the memory.
 pub fn OverflowMap.clear(edit self) {
-  for edit row in @rows {
-    for edit slot in row { slot = none }
-  }
-
+  for edit slot in @slots { slot.entry = none }
   @directory = Directory.new(@directory.chunks.size)
   @size = 0
 }
@@ -186,24 +182,19 @@ pub fn OverflowMap.tidy(edit self) {
 }
 
 // Lists the entries in no particular order, as in "for (key, value) in map.entries()".
-pub fn OverflowMap.entries(self) -> Entries<K, V> { Entries { rows: @rows, slots: [] } }
+pub fn OverflowMap.entries(self) -> Entries<K, V> { Entries { slots: @slots } }
 
-pub type Entries<K: Owned, V: Owned> { slots: [Entry<K, V>?], rows: [Row<K, V>] }
+pub type Entries<K: Owned, V: Owned> { slots: [Slot<K, V>] }
 
 pub Entries<K, V> is Iterator {
   fn next(edit self) -> (read K, read V)? {
-    loop {
-      while not @slots.is_empty() {
-        slots = @slots
-        @slots = slots[1..]
-        if slots[0] is some(entry) { return (entry.key, entry.value) }
-      }
-
-      if @rows.is_empty() { return none }
-      rows = @rows
-      @slots = rows[0]
-      @rows = rows[1..]
+    while not @slots.is_empty() {
+      slots = @slots
+      @slots = slots[1..]
+      if slots[0].entry is some(entry) { return (entry.key, entry.value) }
     }
+
+    none
   }
 }
 
@@ -222,7 +213,7 @@ pub fn OverflowMap.probe_lengths(self) -> ProbeLengths {
   for at, chunk in @directory.chunks {
     @prefetch_guests_after(at)
     for lane in chunk.guests() {
-      distance = @directory.distance_to(at, hash_in(@rows, at, lane, @seed))
+      distance = @directory.distance_to(at, hash_in(@slots, slot_of(at, lane), @seed))
       keys_by_distance.grow_to(distance + 1, 0)
       keys_by_distance[distance] += 1
       keys_by_distance[0] -= 1
@@ -255,24 +246,29 @@ fn OverflowMap.send_guests_home(edit self, chunk: Size) {
   hint.no_inline()
   @prefetch_guests_after(chunk)
   for lane in @directory.chunks[chunk].guests() {
-    spot = @directory.move_homeward(chunk, lane, hash_in(@rows, chunk, lane, @seed)) else continue
-    store(edit @rows, spot, take_from(edit @rows, chunk, lane))
+    slot = slot_of(chunk, lane)
+    spot = @directory.move_homeward(chunk, lane, hash_in(@slots, slot, @seed)) else continue
+    @slots.swap(slot, spot.slot())
   }
 }
 
 fn OverflowMap.recount(edit self) {
   hint.no_inline()
-  @directory.recount((chunk, lane) => hash_in(@rows, chunk, lane, @seed))
+  @directory.recount(slot => hash_in(@slots, slot, @seed))
   @removals_since_recount = 0
 }
 
 inline fn OverflowMap.find(self, key: K, hash: u64) -> Spot? {
-  @directory.find(hash, (chunk, lane) => same_key<K>(entry_in(@rows, chunk, lane).key, key))
+  @directory.find(hash, slot => same_key<K>(@entry_at(slot).key, key))
 }
 
 // Starts loading the slots that most likely hold a key, so that they arrive along with their tags.
+// A chunk fills from its first slot, so its last few are usually vacant.
 inline fn OverflowMap.prefetch_home(self, hash: u64) {
-  if @directory.chunks.size >= min_chunks_to_prefetch { @rows.prefetch(@directory.home(hash)) }
+  if @directory.chunks.size < min_chunks_to_prefetch { return }
+  first = slot_of(@directory.home(hash), 0)
+  slots = @slots[first..first + keys_per_chunk]
+  for lane in 0..keys_per_chunk { slots[lane].start.prefetch(0) }
 }
 
 // For code that hashes the guests of one chunk after another. A guest's slot has to arrive before
@@ -280,62 +276,38 @@ inline fn OverflowMap.prefetch_home(self, hash: u64) {
 inline fn OverflowMap.prefetch_guests_after(self, chunk: Size) {
   count = @directory.chunks.size
   if count < min_chunks_to_prefetch or chunk + 4 >= count { return }
-  for lane in @directory.chunks[chunk + 4].guests() { @rows[chunk + 4].prefetch(lane) }
+  for lane in @directory.chunks[chunk + 4].guests() {
+    @slots[slot_of(chunk + 4, lane)].start.prefetch(0)
+  }
+
   for lane in @directory.chunks[chunk + 2].guests() {
-    prefetch_key<K>(entry_in(@rows, chunk + 2, lane).key)
+    prefetch_key<K>(@entry_at(slot_of(chunk + 2, lane)).key)
   }
 }
 
-inline fn OverflowMap.entry_at(self, spot: Spot) -> edit Entry<K, V> {
-  entry_in(edit @rows, spot.chunk, spot.lane)
+inline fn OverflowMap.entry_at(self, slot: Int) -> edit Entry<K, V> {
+  @slots[slot].entry else panic("a slot with a tag has an entry")
 }
 
-inline fn entry_in<K: Owned, V: Owned>(
-  rows: [Row<K, V>],
-  chunk: Size,
-  lane: Lane,
-) -> edit Entry<K, V> {
-  rows[chunk][lane] else panic("a slot with a tag has an entry")
-}
-
-inline fn take_from<K: Owned, V: Owned>(
-  edit rows: [Row<K, V>],
-  chunk: Size,
-  lane: Lane,
-) -> Entry<K, V> {
-  rows[chunk][lane].take() else panic("a slot with a tag has an entry")
-}
-
-inline fn store<K: Owned, V: Owned>(edit rows: [Row<K, V>], spot: Spot, take entry: Entry<K, V>) {
-  if replace(edit rows[spot.chunk][spot.lane], entry) is not none {
-    panic("a slot with no tag has no entry")
-  }
-}
-
-inline fn prefetch_keys<K: Hashed + Owned, V: Owned>(row: Row<K, V>) {
-  for slot in row {
-    if slot is some(entry) { prefetch_key<K>(entry.key) }
-  }
-}
-
-inline fn empty_row<K: Owned, V: Owned>() -> Row<K, V> {
-  [none, none, none, none, none, none, none, none, none, none, none, none, none, none, none]
+// An assignment would call a function to drop the old entry, which is slower than this test.
+inline fn Slot.fill(edit self, take entry: Entry<K, V>) {
+  if replace(edit @entry, entry) is not none { panic("a slot with no tag has no entry") }
 }
 
 inline fn hash_in<K: Key + Hashed + Owned, V: Owned>(
-  rows: [Row<K, V>],
-  chunk: Size,
-  lane: Lane,
+  slots: [Slot<K, V>],
+  slot: Int,
   seed: u64,
 ) -> u64 {
-  hash_of<K>(entry_in(rows, chunk, lane).key, seed)
+  entry = slots[slot].entry else panic("a slot with a tag has an entry")
+  hash_of<K>(entry.key, seed)
 }
 
 // Stores the entry of a key that isn't in the map, and returns its spot.
 inline fn OverflowMap.add(edit self, hash: u64, take entry: Entry<K, V>) -> Spot {
   if @size == @capacity() { @rebuild(chunks_for(@size + 1)) }
   spot = @directory.occupy(hash)
-  store(edit @rows, spot, entry)
+  @slots[spot.slot()].fill(entry)
   @size += 1
   spot
 }
@@ -343,7 +315,7 @@ inline fn OverflowMap.add(edit self, hash: u64, take entry: Entry<K, V>) -> Spot
 inline fn OverflowMap.take_entry(edit self, hash: u64, spot: Spot) -> Entry<K, V> {
   @directory.vacate(hash, spot)
   @size -= 1
-  take_from(edit @rows, spot.chunk, spot.lane)
+  @slots[spot.slot()].entry.take() else panic("a slot with a tag has an entry")
 }
 
 // Returns the fewest chunks that can hold this many keys, which is 0 or a power of two.
@@ -353,37 +325,39 @@ fn chunks_for(size: Size) -> Size {
   if size == 0 { 0 } else { 1 << u64((size - 1) / keys_per_chunk).bit_width() }
 }
 
-// Resizes the rows where they are, so that the map never holds two tables.
+// Resizes the slots where they are, so that the map never holds two tables.
 fn OverflowMap.rebuild(edit self, chunk_count: Size) {
   proved require chunk_count * keys_per_chunk >= @size
   claim @size == old @size and @directory.chunks.size == chunk_count
 
   hint.no_inline()
-  old_count = @rows.size
+  (old_count, new_count) = (@slots.size, chunk_count * slots_per_chunk)
   @directory = Directory.new(chunk_count)
   @next_to_sweep = 0
   @removals_since_recount = 0
-  @rows.reserve_exact(max(chunk_count - old_count, 0))
-  for _ in old_count..chunk_count { @rows.push(empty_row<K, V>()) }
+  @slots.reserve_exact(max(new_count - old_count, 0))
+  for _ in old_count..new_count { @slots.push(Slot {}) }
 
-  // Most keys go to a new row, or to a slot that this loop has already passed. The others wait.
-  var waiting = List<(Spot, Entry<K, V>)>()
-  for chunk in 0..old_count {
-    if chunk + 2 < old_count { prefetch_keys<K, V>(@rows[chunk + 2]) }
-    for lane in 0..slots_per_chunk {
-      entry = @rows[chunk][lane].take() else continue
-      spot = @directory.occupy(hash_of<K>(entry.key, @seed))
-      if (chunk, lane) < (spot.chunk, spot.lane) and spot.chunk < old_count {
-        waiting.push((spot, entry))
-      } else {
-        store(edit @rows, spot, entry)
-      }
+  // Most keys go to a new slot, or to one that this loop has already passed. The others wait.
+  // Each half of that test is a coin toss, so `&` makes one branch of them.
+  var waiting = List<(Int, Entry<K, V>)>()
+  for slot in 0..old_count {
+    if @slots.get(slot + 2 * slots_per_chunk) is some(ahead) and ahead.entry is some(coming) {
+      prefetch_key<K>(coming.key)
+    }
+
+    entry = @slots[slot].entry.take() else continue
+    target = @directory.occupy(hash_of<K>(entry.key, @seed)).slot()
+    if (slot < target) & (target < old_count) {
+      waiting.push((target, entry))
+    } else {
+      @slots[target].fill(entry)
     }
   }
 
-  for (spot, entry) in take waiting { store(edit @rows, spot, entry) }
-  if chunk_count < old_count {
-    @rows.truncate(chunk_count)
-    @rows.shrink_to_fit()
+  for (target, entry) in take waiting { @slots[target].fill(entry) }
+  if new_count < old_count {
+    @slots.truncate(new_count)
+    @slots.shrink_to_fit()
   }
 }

@@ -55,12 +55,10 @@ fn chunks_passed(hash: u64, chunk: Int, chunk_count: Int) -> List<Int> {
 // Returns what each counter would be if it had no maximum.
 fn OverflowMap.true_counts(self) -> List<Int> {
   var counts = List.filled(@directory.chunks.size, 0)
-  for at, row in @rows {
-    for held in row {
-      entry = held else continue
-      for chunk in chunks_passed(hash_of<K>(entry.key, @seed), at, counts.size) {
-        counts[chunk] += 1
-      }
+  for at, slot in @slots {
+    entry = slot.entry else continue
+    for chunk in chunks_passed(hash_of<K>(entry.key, @seed), at / 15, counts.size) {
+      counts[chunk] += 1
     }
   }
 
@@ -79,14 +77,16 @@ fn OverflowMap.is_sound(self) -> Bool {
 
   vacancies = @directory.chunks.sum(chunk => chunk.vacancies().count())
   @directory.drift == counts.sum()
-    and @size == @rows.sum(row => row.count(held => held is not none))
-    and @size == 15 * @rows.size - vacancies
+    and @size == @slots.count(slot => slot.entry is not none)
+    and @size == @slots.size - vacancies
 }
 
 // Whether keys have gone past full chunks only, and no counter is too high.
 fn OverflowMap.is_tidy(self) -> Bool {
   for chunk, count in @true_counts() {
-    if count > 0 and @rows[chunk].any(held => held is none) { return false }
+    if count > 0 and @slots[chunk * 15..chunk * 15 + 15].any(slot => slot.entry is none) {
+      return false
+    }
   }
 
   @counters() == @true_counts().map(count => min(count, 255))

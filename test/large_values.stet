@@ -1,0 +1,16 @@
+// A value may be as large as the stack has room for, so the map can't put a chunk of them there.
+import overflow_map { OverflowMap }
+
+const value_size = 5_000_000
+
+fn main() {
+  var map = OverflowMap<Int, [u8; value_size]>.new()
+  for key in 0..13 { map.put(key, [u8(key); value_size]) }
+  map.remove(3)
+  map.shrink_to_fit()
+  for (key, value) in map.entries() {
+    if Int(value[value_size - 1]) != key { panic("a value changed") }
+  }
+
+  if map.size != 12 or map.capacity() != 12 { panic("the table is the wrong size") }
+}
