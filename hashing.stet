@@ -67,6 +67,8 @@ inline fn mix_bytes(state: u64, bytes: [u8]) -> u64 {
 // Three overlapping vectors cover 16 to 48 bytes, with no branch on the size for the processor to
 // guess wrong. Returns none for any other size.
 pub inline fn same_bytes(a: [u8], b: [u8]) -> Bool? {
+  claim if result is some(is_same) { is_same == (a == b) }
+
   size = b.size
   if a.size != size { return false }
   if size < 16 or size > 48 { return none }
