@@ -63,7 +63,8 @@ fn main() {
 - A key goes in the first chunk on its path that has room. A lookup follows the same path, and stops at a chunk whose counter is 0. A removal retraces the path and lowers the counters.
 - Every fourth removal moves the keys that had spilled into one chunk back toward home, if there's room. The chunks take turns.
 - A counter that reaches 255 stays there until a recount. That takes a very bad hash.
-- The table doubles when a new key would make it more than 80% full, and at no other time unless you `reserve`.
+- The table doubles when a new key would make it more than 80% full, and at no other time unless you `reserve`. It's resized in place, without a second table.
+- Once there's room for 49,152 keys, a lookup prefetches its home chunk's entries while it waits for the tags.
 
 demo/main.stet keeps a full table of sessions under turnover. `stet build demo/main.stet -o tmp/demo && tmp/demo` prints this, where a hit and a miss are in chunks read:
 
@@ -77,25 +78,37 @@ idle ones closed     6106 of 12288 keys, drift 0, hit 1.00, miss 1.00
 ```
 
 ## Speed
-`stet build bench/main.stet -o tmp/bench && tmp/bench` times it beside the built-in Map, with u64 keys and values. These are nanoseconds a call on a noisy 2.1 GHz Xeon, with the built-in Map's in parentheses. Lookups are timed after the turnover.
+The map is tuned for a server's tables under steady turnover. `stet build bench/server.stet -o tmp/server && tmp/server` fills six maps from empty, and gives each 2,000,000 rounds of one removal, one insertion, two hits and two misses. These are the milliseconds that each map takes, including the time to make its keys. The peak memory is 277 MB, of which about 100 MB is the benchmark's own keys.
+
+| Keys | u64 ids and values | Names of 20 to 40 bytes, with records of four Ints |
+|-:|-:|-:|
+| 3,000 | 116 | 309 |
+| 70,000 | 112 | 945 |
+| 1,500,000 | 792 | 2,710 |
+
+All the times here are medians on a shared 2.6 GHz EPYC. The large tables mostly wait for memory, so their times vary a lot with what else is using the cache.
+
+`stet build bench/main.stet -o tmp/bench && tmp/bench` times each call by itself, with u64 keys and values. These are nanoseconds a call, with the built-in Map's in parentheses. Lookups are timed after the turnover.
 
 | Keys | Of capacity | Fill | Remove and put | Hit | Miss |
 |-:|-:|-:|-:|-:|-:|
-| 3,072 | 100% | 51 (51) | 60 (23) | 10 (6) | 19 (5) |
-| 98,304 | 100% | 44 (21) | 67 (61) | 16 (16) | 22 (9) |
-| 1,572,864 | 100% | 82 (51) | 223 (192) | 52 (63) | 32 (25) |
-| 8,388,608 | 67% | 125 (67) | 215 (264) | 69 (64) | 35 (48) |
+| 3,072 | 100% | 31 (30) | 37 (16) | 8 (4) | 14 (4) |
+| 98,304 | 100% | 23 (17) | 49 (48) | 13 (9) | 18 (8) |
+| 1,572,864 | 100% | 63 (52) | 142 (215) | 52 (56) | 32 (30) |
+| 8,388,608 | 67% | 111 (72) | 142 (304) | 60 (70) | 44 (54) |
 
-So the built-in Map is quicker to fill, and quicker when it's small, and the two are close when they're large.
+So the built-in Map is quicker to fill, and quicker when it's small. When they're large, this map is quicker under turnover, and their lookups are close. For a key that's probably not there, prefer `has` to `get`, since it doesn't prefetch any entries.
 
 ## What's proved
 - `remove` never changes the capacity, and `put` changes it only when the keys no longer fit. So however many times you remove a key and put one in, the table doesn't grow. This is checked for maps of Int and of u64.
 - Raising or lowering a counter that's at its maximum leaves it there, and below that it moves by exactly one. Filling or emptying a slot leaves the counter alone. That nothing but a recount resets a counter is only tested.
 - The vector comparison of a chunk marks exactly the slots whose tags fit. Looping over those marks is only tested.
+- The vector comparison of two texts gives the same answer as comparing their bytes.
 
 ## What's only tested
 - A search never stops before its key, and moving keys loses none. The map is compared with the built-in Map on generated steps, with hashes that range from good to all the same.
 - The counters, the drift and the reported probe lengths agree with a plain count of where the keys are.
+- Every key is in the same slot as in the plain map of plain.tests, which has no tags, vectors or prefetching and resizes by copying. Text hashes as a plain loop would hash it.
 - A stale counter is recounted, every search ends, and probes stay short under a long turnover.
 
 Indexes and sums that aren't proved are checked at run time.
