@@ -1,6 +1,5 @@
 // The 16 bytes that a search reads of each chunk: a tag for each of 15 slots, and a counter of the
 // keys that spilled past. They fit one vector, so one comparison tests all of the tags.
-import arrays
 import masks
 
 pub const slots_per_chunk = 15
@@ -27,7 +26,14 @@ pub type Chunk { bytes: [u8; 16] }
     if (old self).is_saturated() { @is_saturated() }
   }
 
-const empty_bytes: [u8; 16] = arrays.filled_by(at => if at == counter_at { 0 } else { vacant })
+// This is made at build time. A vector that's read just after one of its bytes was written stalls.
+const empty_bytes: [u8; 16] = vacant_and_uncounted()
+
+fn vacant_and_uncounted() -> [u8; 16] {
+  var bytes = [vacant; 16]
+  bytes[counter_at] = 0
+  bytes
+}
 
 pub fn Chunk.new() -> Chunk { Chunk { bytes: empty_bytes } }
 

@@ -5,7 +5,6 @@
 
 pub module
 
-import hint
 import ./chunk { slots_per_chunk }
 import ./directory { Directory, Spot, slot_of }
 import ./hashing { hash_of, prefetch_key, same_bytes, same_key }
@@ -243,7 +242,6 @@ inline fn OverflowMap.maintain(edit self) {
 }
 
 fn OverflowMap.send_guests_home(edit self, chunk: Size) {
-  hint.no_inline()
   @prefetch_guests_after(chunk)
   for lane in @directory.chunks[chunk].guests() {
     slot = slot_of(chunk, lane)
@@ -253,7 +251,6 @@ fn OverflowMap.send_guests_home(edit self, chunk: Size) {
 }
 
 fn OverflowMap.recount(edit self) {
-  hint.no_inline()
   @directory.recount(slot => hash_in(@slots, slot, @seed))
   @removals_since_recount = 0
 }
@@ -330,7 +327,6 @@ fn OverflowMap.rebuild(edit self, chunk_count: Size) {
   proved require chunk_count * keys_per_chunk >= @size
   claim @size == old @size and @directory.chunks.size == chunk_count
 
-  hint.no_inline()
   (old_count, new_count) = (@slots.size, chunk_count * slots_per_chunk)
   @directory = Directory.new(chunk_count)
   @next_to_sweep = 0
