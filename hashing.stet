@@ -14,13 +14,21 @@ pub trait Hashed reads {
   hash(self, state: u64) -> u64 uses nothing
 
   // Says whether two keys are equal, or returns none to leave that to `==`.
-  internal equals_quickly(self, _other: Self) -> Bool? uses nothing { none }
+  internal equals_quickly(self, _other: Self) -> Bool? uses nothing {
+    claim if result is some(is_same) { is_same == identical(self, _other) }
+
+    none
+  }
 
   // Starts loading what `hash` will read from outside the key's slot.
   internal prefetch_for_hash(self) uses nothing {}
 }
 
-pub inline fn same_key<K: Hashed + Key>(a: K, b: K) -> Bool { a.equals_quickly(b) else (a == b) }
+pub inline fn same_key<K: Hashed + Key>(a: K, b: K) -> Bool {
+  claim result == (a == b)
+
+  a.equals_quickly(b) else (a == b)
+}
 
 pub inline fn prefetch_key<K: Hashed>(key: K) { key.prefetch_for_hash() }
 
