@@ -17,7 +17,7 @@ pub const guest_bit: u8 = 0x80
 
 // A slot whose key was removed has the same tag as one that was never used. It's a guest's
 // tag that's given up for this, so that the common lookup can use a hash's bits as they are.
-const vacant: u8 = guest_bit
+pub const vacant: u8 = guest_bit
 
 const counter_at = slots_per_chunk
 
@@ -35,7 +35,17 @@ fn vacant_and_uncounted() -> [u8; 16] {
   bytes
 }
 
-pub fn Chunk.new() -> Chunk { Chunk { bytes: empty_bytes } }
+pub fn Chunk.new() -> Chunk {
+  claim result.overflow() == 0 and every lane in 0..15 { result.tag(lane) == vacant }
+
+  Chunk { bytes: empty_bytes }
+}
+
+pub spec fn Chunk.tag(self, lane: Lane) -> u8 { @bytes[lane] }
+
+pub spec fn Chunk.has_tags_of(self, other: Chunk) -> Bool {
+  every lane in 0..15 { @tag(lane) == other.tag(lane) }
+}
 
 // Returns how many keys went past this chunk because it was full, and are still stored beyond it.
 pub fn Chunk.overflow(self) -> u8 { @bytes[counter_at] }
@@ -44,7 +54,7 @@ pub fn Chunk.is_saturated(self) -> Bool { @overflow() == max_overflow }
 
 pub fn Chunk.raise_overflow(edit self) {
   claim @overflow() == min(Int((old self).overflow()) + 1, 255)
-  claim @bytes[..slots_per_chunk] == (old @bytes)[..slots_per_chunk]
+  claim @has_tags_of(old self)
 
   if not @is_saturated() { @bytes[counter_at] += 1 }
 }
@@ -52,41 +62,51 @@ pub fn Chunk.raise_overflow(edit self) {
 pub fn Chunk.lower_overflow(edit self) {
   require @overflow() > 0
   claim if (old self).overflow() < 255 { @overflow() == (old self).overflow() - 1 }
-  claim @bytes[..slots_per_chunk] == (old @bytes)[..slots_per_chunk]
+  claim @has_tags_of(old self)
 
   if not @is_saturated() { @bytes[counter_at] -= 1 }
 }
 
 // Only a recount may call this, since it has to count the keys again before the next search.
-pub fn Chunk.reset_overflow(edit self) { @bytes[counter_at] = 0 }
+pub fn Chunk.reset_overflow(edit self) {
+  claim @overflow() == 0 and @has_tags_of(old self)
+
+  @bytes[counter_at] = 0
+}
 
 pub fn Chunk.occupy(edit self, lane: Lane, tag: Tag) {
   claim @overflow() == (old self).overflow()
+  claim every at in 0..15 {
+    @tag(at) == if at == lane { tag } else { (old self).tag(at) }
+  }
 
   @bytes[lane] = tag
 }
 
 pub fn Chunk.vacate(edit self, lane: Lane) {
   claim @overflow() == (old self).overflow()
+  claim every at in 0..15 {
+    @tag(at) == if at == lane { vacant } else { (old self).tag(at) }
+  }
 
   @bytes[lane] = vacant
 }
 
 pub inline fn Chunk.tagged(self, tag: Tag) -> Lanes {
-  claim every lane in 0..15 { result.includes(lane) == (@bytes[lane] == tag) }
+  claim every lane in 0..15 { result.includes(lane) == (@tag(lane) == tag) }
 
   @lanes_where(byte => byte == tag)
 }
 
 pub inline fn Chunk.vacancies(self) -> Lanes {
-  claim every lane in 0..15 { result.includes(lane) == (@bytes[lane] == 128) }
+  claim every lane in 0..15 { result.includes(lane) == (@tag(lane) == 128) }
 
   @lanes_where(byte => byte == vacant)
 }
 
 // Returns the slots whose keys spilled here from another chunk.
 pub inline fn Chunk.guests(self) -> Lanes {
-  claim every lane in 0..15 { result.includes(lane) == (@bytes[lane] > 128) }
+  claim every lane in 0..15 { result.includes(lane) == (@tag(lane) > 128) }
 
   @lanes_where(byte => byte > guest_bit)
 }
@@ -99,18 +119,30 @@ inline fn Chunk.lanes_where(self, matches: fn(u8) -> Bool) -> Lanes {
 // Some of a chunk's slots, with a bit for each. A loop visits them from the lowest.
 pub type Lanes { bits: u64 } where bits < 1 << slots_per_chunk
 
-pub inline fn Lanes.is_empty(self) -> Bool { @bits == 0 }
+pub inline fn Lanes.is_empty(self) -> Bool {
+  claim result == every lane in 0..15 { not @includes(lane) }
+
+  @bits == 0
+}
 
 pub inline fn Lanes.lowest(self) -> Lane? {
+  claim if result is some(lane) { @includes(lane) }
+  claim every lane in 0..(result else 15) { not @includes(lane) }
+
   if @bits == 0 { none } else { masks.first_set_bit(@bits) }
 }
 
 pub Lanes is Iterator {
   fn next(edit self) -> Lane? {
+    claim result == (old self).lowest()
+    claim every lane in 0..15 {
+      @includes(lane) == ((old self).includes(lane) and result != lane)
+    }
+
     lane = try @lowest()
     @bits = masks.clear_first_set_bit(@bits)
     lane
   }
 }
 
-spec fn Lanes.includes(self, lane: Lane) -> Bool { ((@bits >> lane) & 1) == 1 }
+pub spec fn Lanes.includes(self, lane: Lane) -> Bool { ((@bits >> lane) & 1) == 1 }
