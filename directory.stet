@@ -4,6 +4,7 @@
 // first chunk on its path that has room, and is counted by each chunk that it passes.
 import splitmix
 import ./chunk { Chunk, Lane, Tag, guest_bit, slots_per_chunk }
+import ./path { chunk_on_path, home_of, next_on_path }
 
 pub type Directory {
   pub readonly chunks: List<Chunk>,
@@ -158,28 +159,6 @@ pub inline fn Directory.distance_to(self, chunk: Size, hash: u64) -> Size {
 
   panic("a path visits every chunk")
 }
-
-inline fn chunk_on_path(hash: u64, distance: Size, chunk_count: Size) -> Size {
-  require chunk_count > 0
-
-  Int((hash +% u64(distance) *% stride_of(hash)) & u64(chunk_count - 1))
-}
-
-inline fn home_of(hash: u64, chunk_count: Size) -> Size {
-  require chunk_count > 0
-
-  Int(hash & u64(chunk_count - 1))
-}
-
-inline fn next_on_path(hash: u64, chunk: Size, chunk_count: Size) -> Size {
-  require chunk_count > 0
-
-  Int((u64(chunk) + stride_of(hash)) & u64(chunk_count - 1))
-}
-
-// An odd stride reaches all of a power of two of chunks before it repeats one. It comes from other
-// bits than the home does, so keys that spill from one chunk don't crowd into the same next one.
-inline fn stride_of(hash: u64) -> u64 { (hash >> 25) | 1 }
 
 inline fn home_tag(hash: u64) -> Tag { u8(hash >> 57) }
 

@@ -11,13 +11,6 @@ fn Directory.finds(self, hash: u64, spot: Spot) -> Bool {
   @find(hash, slot => slot == spot.slot()) == spot
 }
 
-test "a path visits every chunk once" (hash: u64) {
-  for chunk_count in [1, 2, 4, 8, 64, 256] {
-    path = List.filled_by(chunk_count, distance => Int(chunk_on_path(hash, distance, chunk_count)))
-    expect path.sorted() == List.filled_by(chunk_count, chunk => chunk)
-  }
-}
-
 test "each chunk counts the keys that went past it, until they're removed" {
   var directory = Directory.new(4)
   hash = aimed(home: 1, stride: 3)
