@@ -3,8 +3,8 @@
 // A hash gives a path that visits every chunk once, starting at the key's home. A key goes in the
 // first chunk on its path that has room, and is counted by each chunk that it passes.
 import splitmix
-import ./chunk { Chunk, Lane, Tag, guest_bit, slots_per_chunk }
-import ./path { chunk_on_path, home_of, next_on_path }
+import ./chunk { Chunk, Lane, Tag, guest_bit, slots_per_chunk, vacant }
+import ./path { chunk_at, chunk_on_path, distance_of, home_of, next_on_path }
 
 pub type Directory {
   pub readonly chunks: List<Chunk>,
@@ -12,6 +12,36 @@ pub type Directory {
   pub readonly drift: Size = 0,
   // Whether a key has left from beyond a saturated counter, which may now be too high.
   pub readonly has_stale_counter: Bool = false,
+  // The key in each slot, if there is one. The map's claims tie this to its entries.
+  pub readonly residents: ProofOnly<List<Resident?>>,
+}
+  claim @chunks.is_empty() or @chunks.size.is_power_of_two()
+  claim are_tagged(@chunks, @residents)
+
+pub spec data Resident { hash: u64, distance: Int }
+
+// Each key is on its path and has the tag that a search looks for. The other slots are vacant.
+spec fn are_tagged(chunks: [Chunk], residents: [Resident?]) -> Bool {
+  residents.size == chunks.size * 15 and every slot, resident in residents {
+    tag = chunks[slot / 15].tag(slot % 15)
+    if resident is some(key) {
+      0 <= key.distance < chunks.size
+        and chunk_at(key.hash, key.distance, chunks.size) == slot / 15
+        and tag == if key.distance == 0 { home_tag(key.hash) } else { guest_tag(key.hash) }
+    } else {
+      tag == vacant
+    }
+  }
+}
+
+// Whether this is a spot of the table, on the path of `hash`.
+pub spec fn Directory.is_on_path(self, hash: u64, spot: Spot) -> Bool {
+  spot.distance < @chunks.size and spot.chunk == chunk_at(hash, spot.distance, @chunks.size)
+}
+
+// Whether the key in this slot has this hash.
+pub spec fn Directory.has_hash_at(self, slot: Int, hash: u64) -> Bool {
+  0 <= slot < @residents.size and @residents[slot] is some(key) and key.hash == hash
 }
 
 // Where a key is. `distance` is the number of chunks before this one on its path.
@@ -23,8 +53,19 @@ pub fn slot_of(chunk: Size, lane: Lane) -> Int { chunk * slots_per_chunk + lane 
 
 pub fn Directory.new(chunk_count: Size) -> Directory {
   require chunk_count == 0 or chunk_count.is_power_of_two()
+  claim result.chunks.size == chunk_count
+  claim every resident in result.residents { resident is none }
 
-  Directory { chunks: List.filled(chunk_count, Chunk.new()) }
+  Directory {
+    chunks: List.filled(chunk_count, Chunk.new()),
+    residents: proof_only(vacancies(chunk_count * slots_per_chunk)),
+  }
+}
+
+spec fn vacancies(count: Int) -> List<Resident?> {
+  claim result.size == max(count, 0) and every resident in result { resident is none }
+
+  if count <= 0 { [] } else { vacancies(count - 1) + [none] }
 }
 
 pub inline fn Directory.home(self, hash: u64) -> Size {
@@ -35,6 +76,10 @@ pub inline fn Directory.home(self, hash: u64) -> Size {
 
 // Returns the first spot on the path of `hash` whose tag fits and whose slot passes `holds_key`.
 pub inline fn Directory.find(self, hash: u64, holds_key: fn(Int) -> Bool) -> Spot? {
+  claim if result is some(spot) {
+    @is_on_path(hash, spot) and @residents[spot.slot()] is not none and holds_key(spot.slot())
+  }
+
   if @chunks.is_empty() { return none }
 
   // Most searches end at the first slot that they try, or at a home where no tag fits. Settling
@@ -49,7 +94,16 @@ pub inline fn Directory.find(self, hash: u64, holds_key: fn(Int) -> Bool) -> Spo
 
   var distance: Size = 0
   loop {
+    invariant distance < @chunks.size and chunk == chunk_at(hash, distance, @chunks.size)
+    invariant every lane in 0..15 {
+      if lanes.includes(lane) { @chunks[chunk].tag(lane) != vacant }
+    }
+
     while lanes.next() is some(lane) {
+      invariant every at in 0..15 {
+        if lanes.includes(at) { @chunks[chunk].tag(at) != vacant }
+      }
+
       if holds_key(slot_of(chunk, lane)) { return Spot { chunk, lane, distance } }
     }
 
@@ -63,18 +117,30 @@ pub inline fn Directory.find(self, hash: u64, holds_key: fn(Int) -> Bool) -> Spo
 
 // Gives a new key the nearest vacant slot on its path. There has to be one.
 pub inline fn Directory.occupy(edit self, hash: u64) -> Spot {
+  claim @chunks.size == old @chunks.size and @is_on_path(hash, result)
+  claim (old @residents)[result.slot()] is none
+  claim @residents
+    == (old @residents).with_item_at(result.slot(), Resident { hash, distance: result.distance })
+
   var chunk = home_of(hash, @chunks.size)
   if @chunks[chunk].vacancies().lowest() is some(lane) {
     @chunks[chunk].occupy(lane, home_tag(hash))
+    @residents =
+      proof_only(@residents.with_item_at(slot_of(chunk, lane), Resident { hash, distance: 0 }))
     return Spot { chunk, lane, distance: 0 }
   }
 
   for distance in 1..@chunks.size {
+    invariant have_same_tags(@chunks, old @chunks) and @residents == old @residents
+    invariant chunk == chunk_at(hash, distance - 1, @chunks.size)
+
     @chunks[chunk].raise_overflow()
     chunk = next_on_path(hash, chunk, @chunks.size)
     lane = @chunks[chunk].vacancies().lowest() else continue
     @chunks[chunk].occupy(lane, guest_tag(hash))
     @drift += distance
+    @residents =
+      proof_only(@residents.with_item_at(slot_of(chunk, lane), Resident { hash, distance }))
     return Spot { chunk, lane, distance }
   }
 
@@ -83,19 +149,45 @@ pub inline fn Directory.occupy(edit self, hash: u64) -> Spot {
 
 // Frees a key's slot, and retraces its path to lower the counters that it raised.
 pub inline fn Directory.vacate(edit self, hash: u64, spot: Spot) {
+  proved require @is_on_path(hash, spot) and @has_hash_at(spot.slot(), hash)
+  claim @chunks.size == old @chunks.size
+  claim @residents == (old @residents).with_item_at(spot.slot(), none)
+
   @chunks[spot.chunk].vacate(spot.lane)
+  @residents = proof_only(@residents.with_item_at(spot.slot(), none))
   if spot.distance > 0 { @retrace(hash, 0, spot.distance) }
 }
 
 // Moves a guest to the nearest vacant slot on its path, if that's nearer to home. Returns the new
 // spot, to which the caller has to move the entry.
 pub inline fn Directory.move_homeward(edit self, chunk: Size, lane: Lane, hash: u64) -> Spot? {
+  spec slot = slot_of(chunk, lane)
+
+  proved require chunk < @chunks.size and @has_hash_at(slot, hash)
+  claim @chunks.size == old @chunks.size
+  claim if result is some(spot) {
+    @is_on_path(hash, spot)
+      and spot.distance < distance_of(hash, chunk, @chunks.size)
+      and (old @residents)[spot.slot()] is none
+      and @residents
+        == (old @residents)
+          .with_item_at(spot.slot(), Resident { hash, distance: spot.distance })
+          .with_item_at(slot, none)
+  } else {
+    identical(self, old self)
+  }
+
   old_distance = @distance_to(chunk, hash)
   for distance in 0..old_distance {
     nearer = chunk_on_path(hash, distance, @chunks.size)
     vacancy = @chunks[nearer].vacancies().lowest() else continue
     @chunks[nearer].occupy(vacancy, if distance == 0 { home_tag(hash) } else { guest_tag(hash) })
     @chunks[chunk].vacate(lane)
+    @residents = proof_only(
+      @residents
+        .with_item_at(slot_of(nearer, vacancy), Resident { hash, distance })
+        .with_item_at(slot, none)
+    )
     @retrace(hash, distance, old_distance)
     return Spot { chunk: nearer, lane: vacancy, distance }
   }
@@ -105,7 +197,11 @@ pub inline fn Directory.move_homeward(edit self, chunk: Size, lane: Lane, hash: 
 
 // Stops counting a key in the part of its path from `start` up to `end`.
 inline fn Directory.retrace(edit self, hash: u64, start: Size, end: Size) {
+  claim have_same_tags(@chunks, old @chunks) and @residents == old @residents
+
   for distance in start..end {
+    invariant have_same_tags(@chunks, old @chunks)
+
     edit passed = @chunks[chunk_on_path(hash, distance, @chunks.size)]
     if passed.is_saturated() { @has_stale_counter = true }
     passed.lower_overflow()
@@ -116,13 +212,25 @@ inline fn Directory.retrace(edit self, hash: u64, start: Size, end: Size) {
 
 // Works out every counter afresh. `hash_at` returns the hash of the key in a slot.
 pub fn Directory.recount(edit self, hash_at: fn(Int) -> u64) {
-  for edit chunk in @chunks { chunk.reset_overflow() }
+  claim @chunks.size == old @chunks.size and @residents == old @residents
+
+  for edit chunk in @chunks {
+    invariant have_same_tags(@chunks, old @chunks)
+
+    chunk.reset_overflow()
+  }
 
   // A key that's at home passed no chunk, so only the guests have to be hashed.
   for chunk in 0..@chunks.size {
+    invariant have_same_tags(@chunks, old @chunks)
+
     for lane in @chunks[chunk].guests() {
+      invariant have_same_tags(@chunks, old @chunks)
+
       hash = hash_at(slot_of(chunk, lane))
       for distance in 0..@distance_to(chunk, hash) {
+        invariant have_same_tags(@chunks, old @chunks)
+
         @chunks[chunk_on_path(hash, distance, @chunks.size)].raise_overflow()
       }
     }
@@ -153,6 +261,9 @@ pub fn Directory.mean_miss_length(self) -> F64 {
 }
 
 pub inline fn Directory.distance_to(self, chunk: Size, hash: u64) -> Size {
+  claim result < @chunks.size and chunk_at(hash, result, @chunks.size) == chunk
+  claim result == distance_of(hash, chunk, @chunks.size)
+
   for distance in 0..@chunks.size {
     if chunk_on_path(hash, distance, @chunks.size) == chunk { return distance }
   }
@@ -163,3 +274,7 @@ pub inline fn Directory.distance_to(self, chunk: Size, hash: u64) -> Size {
 inline fn home_tag(hash: u64) -> Tag { u8(hash >> 57) }
 
 inline fn guest_tag(hash: u64) -> Tag { max(u8(hash >> 57), 1) | guest_bit }
+
+spec fn have_same_tags(chunks: [Chunk], others: [Chunk]) -> Bool {
+  chunks.size == others.size and every at, chunk in chunks { chunk.has_tags_of(others[at]) }
+}

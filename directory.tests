@@ -19,7 +19,8 @@ test "each chunk counts the keys that went past it, until they're removed" {
   expect spots.all(spot => directory.finds(hash, spot))
 
   for spot in spots { directory.vacate(hash, spot) }
-  expect directory == Directory.new(4)
+  expect directory.chunks == Directory.new(4).chunks
+  expect directory.drift == 0 and not directory.has_stale_counter
 }
 
 test "a search goes on past a chunk that's been emptied" {

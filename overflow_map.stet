@@ -6,7 +6,7 @@
 pub module
 
 import ./chunk { slots_per_chunk }
-import ./directory { Directory, Spot, slot_of }
+import ./directory { Directory, Resident, Spot, slot_of }
 import ./hashing { hash_of, prefetch_key, same_bytes, same_key }
 
 pub trait Hashed = hashing.Hashed
@@ -36,6 +36,27 @@ pub type OverflowMap<K: Key + Hashed + Owned, V: Owned> {
   next_to_sweep: Size = 0,
 }
   claim @size <= @directory.chunks.size * keys_per_chunk
+  claim @size == key_count(@slots)
+  claim are_listed(@slots, @directory.residents, @seed)
+
+spec fn key_count<K: Owned, V: Owned>(slots: [Slot<K, V>]) -> Int {
+  slots.count(slot => slot.entry is not none)
+}
+
+// The directory has each entry's hash for its slot, and nothing for an empty slot.
+spec fn are_listed<K: Hashed + Owned, V: Owned>(
+  slots: [Slot<K, V>],
+  residents: [Resident?],
+  seed: u64,
+) -> Bool {
+  slots.size == residents.size and every at, slot in slots {
+    if slot.entry is some(entry) {
+      residents[at] is some(resident) and resident.hash == hash_of<K>(entry.key, seed)
+    } else {
+      residents[at] is none
+    }
+  }
+}
 
 // A probe length is the number of chunks that a lookup reads. A mean over no lookups is 0.
 pub data ProbeLengths {
@@ -242,6 +263,8 @@ inline fn OverflowMap.maintain(edit self) {
 }
 
 fn OverflowMap.send_guests_home(edit self, chunk: Size) {
+  claim @size == old @size and @capacity() == (old self).capacity()
+
   @prefetch_guests_after(chunk)
   for lane in @directory.chunks[chunk].guests() {
     slot = slot_of(chunk, lane)
@@ -251,11 +274,19 @@ fn OverflowMap.send_guests_home(edit self, chunk: Size) {
 }
 
 fn OverflowMap.recount(edit self) {
+  claim @size == old @size and @capacity() == (old self).capacity()
+
   @directory.recount(slot => hash_in(@slots, slot, @seed))
   @removals_since_recount = 0
 }
 
 inline fn OverflowMap.find(self, key: K, hash: u64) -> Spot? {
+  claim if result is some(spot) {
+    @directory.is_on_path(hash, spot)
+      and @slots[spot.slot()].entry is some(entry)
+      and entry.key == key
+  }
+
   @directory.find(hash, slot => same_key<K>(@entry_at(slot).key, key))
 }
 
@@ -302,6 +333,8 @@ inline fn hash_in<K: Key + Hashed + Owned, V: Owned>(
 
 // Stores the entry of a key that isn't in the map, and returns its spot.
 inline fn OverflowMap.add(edit self, hash: u64, take entry: Entry<K, V>) -> Spot {
+  proved require hash == hash_of<K>(entry.key, @seed)
+
   if @size == @capacity() { @rebuild(chunks_for(@size + 1)) }
   spot = @directory.occupy(hash)
   @slots[spot.slot()].fill(entry)
@@ -310,6 +343,8 @@ inline fn OverflowMap.add(edit self, hash: u64, take entry: Entry<K, V>) -> Spot
 }
 
 inline fn OverflowMap.take_entry(edit self, hash: u64, spot: Spot) -> Entry<K, V> {
+  proved require @directory.is_on_path(hash, spot) and @directory.has_hash_at(spot.slot(), hash)
+
   @directory.vacate(hash, spot)
   @size -= 1
   @slots[spot.slot()].entry.take() else panic("a slot with a tag has an entry")
@@ -325,25 +360,50 @@ fn chunks_for(size: Size) -> Size {
 // Resizes the slots where they are, so that the map never holds two tables.
 fn OverflowMap.rebuild(edit self, chunk_count: Size) {
   proved require chunk_count * keys_per_chunk >= @size
-  claim @size == old @size and @directory.chunks.size == chunk_count
+  claim @size == old @size and @directory.chunks.size == chunk_count and @seed == old @seed
 
   (old_count, new_count) = (@slots.size, chunk_count * slots_per_chunk)
   @directory = Directory.new(chunk_count)
   @next_to_sweep = 0
   @removals_since_recount = 0
   @slots.reserve_exact(max(new_count - old_count, 0))
-  for _ in old_count..new_count { @slots.push(Slot {}) }
+  for count in old_count..new_count {
+    invariant identical(@slots, old @slots + empty_slots<K, V>(count - old_count))
+
+    @slots.push(Slot {})
+  }
+
+  // What a resize that copied the entries to a second table would have in that table so far.
+  spec var table = empty_slots<K, V>(new_count)
 
   // Most keys go to a new slot, or to one that this loop has already passed. The others wait.
   // Each half of that test is a coin toss, so `&` makes one branch of them.
   var waiting = List<(Int, Entry<K, V>)>()
   for slot in 0..old_count {
+    invariant @slots.size == max(old_count, new_count) and @directory.chunks.size == chunk_count
+    invariant are_listed(table, @directory.residents, @seed)
+    invariant key_count(table) == key_count((old @slots)[..slot])
+    invariant every at in slot..old_count { identical(@slots[at], (old @slots)[at]) }
+    invariant every (at, entry) in waiting {
+      0 <= at < new_count and identical(table[at].entry, some(entry))
+    }
+
+    invariant every at in 0..new_count {
+      waiting.any(waiter => waiter.0 == at)
+        or if slot <= at < old_count {
+          table[at].entry is none
+        } else {
+          identical(@slots[at], table[at])
+        }
+    }
+
     if @slots.get(slot + 2 * slots_per_chunk) is some(ahead) and ahead.entry is some(coming) {
       prefetch_key<K>(coming.key)
     }
 
     entry = @slots[slot].entry.take() else continue
     target = @directory.occupy(hash_of<K>(entry.key, @seed)).slot()
+    spec table = table.with_item_at(target, Slot { entry })
     if (slot < target) & (target < old_count) {
       waiting.push((target, entry))
     } else {
@@ -351,9 +411,26 @@ fn OverflowMap.rebuild(edit self, chunk_count: Size) {
     }
   }
 
-  for (target, entry) in take waiting { @slots[target].fill(entry) }
+  spec late = waiting
+  for done, (target, entry) in take waiting {
+    invariant @slots.size == max(old_count, new_count)
+    invariant every at in 0..new_count {
+      identical(@slots[at], table[at]) or any later in done..late.size { late[later].0 == at }
+    }
+
+    @slots[target].fill(entry)
+  }
+
   if new_count < old_count {
     @slots.truncate(new_count)
     @slots.shrink_to_fit()
   }
+
+  prove identical(@slots, table)
+}
+
+spec fn empty_slots<K: Owned, V: Owned>(count: Int) -> List<Slot<K, V>> {
+  claim result.size == max(count, 0) and every slot in result { identical(slot, Slot<K, V> {}) }
+
+  if count <= 0 { [] } else { empty_slots<K, V>(count - 1) + [Slot<K, V> {}] }
 }
