@@ -2,9 +2,11 @@
 //
 // A hash gives a path that visits every chunk once, starting at the key's home. A key goes in the
 // first chunk on its path that has room, and is counted by each chunk that it passes.
+part proofs/directory
+
 import splitmix
 import ./chunk { Chunk, Lane, Tag, guest_bit, slots_per_chunk, vacant }
-import ./path { chunk_at, chunk_on_path, distance_of, home_of, next_on_path }
+import ./path { chunk_at, chunk_on_path, distance_of, distance_to, home_of, next_on_path }
 
 pub type Directory {
   pub readonly chunks: List<Chunk>,
@@ -17,6 +19,13 @@ pub type Directory {
 }
   claim @chunks.is_empty() or @chunks.size.is_power_of_two()
   claim are_tagged(@chunks, @residents)
+  // A counter is the number of keys that spilled past its chunk, up to its maximum. Only one that's
+  // at the maximum can be too high, and then it's known to be stale.
+  claim every at, chunk in @chunks {
+    chunk.overflow() == min(spilled_past(@residents, at, @chunks.size), 255)
+      or (chunk.overflow() == 255 and @has_stale_counter)
+  }
+  claim @drift == @residents.sum(resident => resident?.distance else 0)
 
 pub spec data Resident { hash: u64, distance: Int }
 
@@ -32,6 +41,17 @@ spec fn are_tagged(chunks: [Chunk], residents: [Resident?]) -> Bool {
       tag == vacant
     }
   }
+}
+
+// How many keys are further along their paths than this chunk.
+pub spec fn spilled_past(residents: [Resident?], chunk: Int, chunk_count: Int) -> Int {
+  claim result >= 0
+
+  residents.count(resident => is_beyond(resident, chunk, chunk_count))
+}
+
+spec fn is_beyond(resident: Resident?, chunk: Int, chunk_count: Int) -> Bool {
+  resident is some(key) and distance_of(key.hash, chunk, chunk_count) < key.distance
 }
 
 // Whether this is a spot of the table, on the path of `hash`.
@@ -133,6 +153,7 @@ pub inline fn Directory.occupy(edit self, hash: u64) -> Spot {
   for distance in 1..@chunks.size {
     invariant have_same_tags(@chunks, old @chunks) and @residents == old @residents
     invariant chunk == chunk_at(hash, distance - 1, @chunks.size)
+    invariant are_raised(@chunks, old @chunks, hash, distance - 1)
 
     @chunks[chunk].raise_overflow()
     chunk = next_on_path(hash, chunk, @chunks.size)
@@ -155,7 +176,10 @@ pub inline fn Directory.vacate(edit self, hash: u64, spot: Spot) {
 
   @chunks[spot.chunk].vacate(spot.lane)
   @residents = proof_only(@residents.with_item_at(spot.slot(), none))
-  if spot.distance > 0 { @retrace(hash, 0, spot.distance) }
+  if spot.distance > 0 {
+    retrace(edit @chunks, edit @has_stale_counter, hash, 0, spot.distance)
+    @drift -= spot.distance
+  }
 }
 
 // Moves a guest to the nearest vacant slot on its path, if that's nearer to home. Returns the new
@@ -177,7 +201,7 @@ pub inline fn Directory.move_homeward(edit self, chunk: Size, lane: Lane, hash: 
     identical(self, old self)
   }
 
-  old_distance = @distance_to(chunk, hash)
+  old_distance = distance_to(chunk, hash, @chunks.size)
   for distance in 0..old_distance {
     nearer = chunk_on_path(hash, distance, @chunks.size)
     vacancy = @chunks[nearer].vacancies().lowest() else continue
@@ -188,7 +212,8 @@ pub inline fn Directory.move_homeward(edit self, chunk: Size, lane: Lane, hash: 
         .with_item_at(slot_of(nearer, vacancy), Resident { hash, distance })
         .with_item_at(slot, none)
     )
-    @retrace(hash, distance, old_distance)
+    retrace(edit @chunks, edit @has_stale_counter, hash, distance, old_distance)
+    @drift -= old_distance - distance
     return Spot { chunk: nearer, lane: vacancy, distance }
   }
 
@@ -196,26 +221,35 @@ pub inline fn Directory.move_homeward(edit self, chunk: Size, lane: Lane, hash: 
 }
 
 // Stops counting a key in the part of its path from `start` up to `end`.
-inline fn Directory.retrace(edit self, hash: u64, start: Size, end: Size) {
-  claim have_same_tags(@chunks, old @chunks) and @residents == old @residents
+inline fn retrace(edit chunks: [Chunk], edit is_stale: Bool, hash: u64, start: Size, end: Size) {
+  proved require chunks.size.is_power_of_two() and start <= end < chunks.size
+  claim have_same_tags(chunks, old chunks)
+  claim are_lowered(chunks, old chunks, hash, start, end, is_stale)
+    and (is_stale or not old is_stale)
 
   for distance in start..end {
-    invariant have_same_tags(@chunks, old @chunks)
+    invariant have_same_tags(chunks, old chunks)
+    invariant are_lowered(chunks, old chunks, hash, start, distance, is_stale)
+      and (is_stale or not old is_stale)
 
-    edit passed = @chunks[chunk_on_path(hash, distance, @chunks.size)]
-    if passed.is_saturated() { @has_stale_counter = true }
+    edit passed = chunks[chunk_on_path(hash, distance, chunks.size)]
+    if passed.is_saturated() { is_stale = true }
     passed.lower_overflow()
   }
-
-  @drift -= end - start
 }
 
 // Works out every counter afresh. `hash_at` returns the hash of the key in a slot.
 pub fn Directory.recount(edit self, hash_at: fn(Int) -> u64) {
-  claim @chunks.size == old @chunks.size and @residents == old @residents
+  proved require every slot, resident in @residents {
+    if resident is some(key) { hash_at(slot) == key.hash }
+  }
 
-  for edit chunk in @chunks {
+  claim @chunks.size == old @chunks.size and @residents == old @residents
+  claim not @has_stale_counter
+
+  for done, edit chunk in @chunks {
     invariant have_same_tags(@chunks, old @chunks)
+    invariant every at in 0..done { @chunks[at].overflow() == 0 }
 
     chunk.reset_overflow()
   }
@@ -223,17 +257,32 @@ pub fn Directory.recount(edit self, hash_at: fn(Int) -> u64) {
   // A key that's at home passed no chunk, so only the guests have to be hashed.
   for chunk in 0..@chunks.size {
     invariant have_same_tags(@chunks, old @chunks)
+    invariant are_counted(@chunks, @residents, chunk * 15)
 
+    spec var counted = chunk * 15
     for lane in @chunks[chunk].guests() {
       invariant have_same_tags(@chunks, old @chunks)
+      invariant chunk * 15 <= counted <= chunk * 15 + 15
+        and are_counted(@chunks, @residents, counted)
+      invariant every at in 0..15 {
+        _rest.includes(at) == (chunk * 15 + at >= counted and is_guest(@residents[chunk * 15 + at]))
+      }
 
+      proof only_guests_count(@chunks, @residents, counted, slot_of(chunk, lane))
+      spec before = @chunks
       hash = hash_at(slot_of(chunk, lane))
-      for distance in 0..@distance_to(chunk, hash) {
+      for distance in 0..distance_to(chunk, hash, @chunks.size) {
         invariant have_same_tags(@chunks, old @chunks)
+        invariant are_raised(@chunks, before, hash, distance)
 
         @chunks[chunk_on_path(hash, distance, @chunks.size)].raise_overflow()
       }
+
+      proof one_more_counts(@chunks, before, @residents, slot_of(chunk, lane), hash)
+      spec counted = slot_of(chunk, lane) + 1
     }
+
+    proof only_guests_count(@chunks, @residents, counted, chunk * 15 + 15)
   }
 
   @has_stale_counter = false
@@ -260,21 +309,6 @@ pub fn Directory.mean_miss_length(self) -> F64 {
   F64(total) / F64(@chunks.size)
 }
 
-pub inline fn Directory.distance_to(self, chunk: Size, hash: u64) -> Size {
-  claim result < @chunks.size and chunk_at(hash, result, @chunks.size) == chunk
-  claim result == distance_of(hash, chunk, @chunks.size)
-
-  for distance in 0..@chunks.size {
-    if chunk_on_path(hash, distance, @chunks.size) == chunk { return distance }
-  }
-
-  panic("a path visits every chunk")
-}
-
 inline fn home_tag(hash: u64) -> Tag { u8(hash >> 57) }
 
 inline fn guest_tag(hash: u64) -> Tag { max(u8(hash >> 57), 1) | guest_bit }
-
-spec fn have_same_tags(chunks: [Chunk], others: [Chunk]) -> Bool {
-  chunks.size == others.size and every at, chunk in chunks { chunk.has_tags_of(others[at]) }
-}

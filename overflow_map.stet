@@ -8,6 +8,7 @@ pub module
 import ./chunk { slots_per_chunk }
 import ./directory { Directory, Resident, Spot, slot_of }
 import ./hashing { hash_of, prefetch_key, same_bytes, same_key }
+import ./path { distance_to }
 
 pub trait Hashed = hashing.Hashed
 
@@ -163,7 +164,11 @@ pub fn OverflowMap.retain(edit self, keep: fn(K, edit V) -> Bool) {
       edit entry = @slots[slot_of(chunk, lane)].entry else continue
       if keep(entry.key, edit entry.value) { continue }
       hash = hash_of<K>(entry.key, @seed)
-      _ = @take_entry(hash, Spot { chunk, lane, distance: @directory.distance_to(chunk, hash) })
+      _ = @take_entry(hash, Spot {
+        chunk,
+        lane,
+        distance: distance_to(chunk, hash, @directory.chunks.size),
+      })
     }
   }
 
@@ -233,7 +238,7 @@ pub fn OverflowMap.probe_lengths(self) -> ProbeLengths {
   for at, chunk in @directory.chunks {
     @prefetch_guests_after(at)
     for lane in chunk.guests() {
-      distance = @directory.distance_to(at, hash_in(@slots, slot_of(at, lane), @seed))
+      distance = distance_to(at, hash_in(@slots, slot_of(at, lane), @seed), @directory.chunks.size)
       keys_by_distance.grow_to(distance + 1, 0)
       keys_by_distance[distance] += 1
       keys_by_distance[0] -= 1

@@ -32,6 +32,20 @@ pub inline fn next_on_path(hash: u64, chunk: Size, chunk_count: Size) -> Size {
   Int((u64(chunk) + stride_of(hash)) & u64(chunk_count - 1))
 }
 
+pub inline fn distance_to(chunk: Size, hash: u64, chunk_count: Size) -> Size {
+  claim if chunk_count.is_power_of_two() {
+    result < chunk_count
+      and chunk_at(hash, result, chunk_count) == chunk
+      and result == distance_of(hash, chunk, chunk_count)
+  }
+
+  for distance in 0..chunk_count {
+    if chunk_on_path(hash, distance, chunk_count) == chunk { return distance }
+  }
+
+  panic("a path visits every chunk")
+}
+
 // An odd stride reaches all of a power of two of chunks before it repeats one. It comes from other
 // bits than the home does, so keys that spill from one chunk don't crowd into the same next one.
 inline fn stride_of(hash: u64) -> u64 {

@@ -1,0 +1,85 @@
+part of directory
+
+spec fn have_same_tags(chunks: [Chunk], others: [Chunk]) -> Bool {
+  chunks.size == others.size and every at, chunk in chunks { chunk.has_tags_of(others[at]) }
+}
+
+// Whether one more key has been counted in the first `end` chunks of its path.
+spec fn are_raised(chunks: [Chunk], before: [Chunk], hash: u64, end: Int) -> Bool {
+  chunks.size == before.size and every at, chunk in chunks {
+    is_passed = distance_of(hash, at, chunks.size) < end
+    chunk.overflow() == min(before[at].overflow() + Int(is_passed), 255)
+  }
+}
+
+// Whether a key has been taken off the counters from `start` up to `end` on its path.
+spec fn are_lowered(
+  chunks: [Chunk],
+  before: [Chunk],
+  hash: u64,
+  start: Int,
+  end: Int,
+  is_stale: Bool,
+) -> Bool {
+  chunks.size == before.size and every at, chunk in chunks {
+    is_passed = start <= distance_of(hash, at, chunks.size) < end
+    if before[at].overflow() == 255 {
+      chunk.overflow() == 255 and (is_stale or not is_passed)
+    } else {
+      chunk.overflow() == before[at].overflow() - Int(is_passed)
+    }
+  }
+}
+
+proof fn one_slot_changes_the_count(
+  residents: [Resident?],
+  slot: Int,
+  resident: Resident?,
+  chunk: Int,
+  chunk_count: Int,
+) {
+  require 0 <= slot < residents.size
+
+  about spilled_past(residents.with_item_at(slot, resident), chunk, chunk_count)
+  claim spilled_past(residents.with_item_at(slot, resident), chunk, chunk_count)
+    == spilled_past(residents, chunk, chunk_count)
+      - Int(is_beyond(residents[slot], chunk, chunk_count))
+      + Int(is_beyond(resident, chunk, chunk_count))
+}
+
+spec fn is_guest(resident: Resident?) -> Bool { resident is some(key) and key.distance > 0 }
+
+// Whether the counters are right for the keys in the slots below `end`.
+spec fn are_counted(chunks: [Chunk], residents: [Resident?], end: Int) -> Bool {
+  0 <= end <= residents.size and every at, chunk in chunks {
+    chunk.overflow() == min(spilled_past(residents[..end], at, chunks.size), 255)
+  }
+}
+
+proof fn only_guests_count(chunks: [Chunk], residents: [Resident?], start: Int, end: Int) {
+  require are_counted(chunks, residents, start), start <= end <= residents.size
+  require every slot in start..end { not is_guest(residents[slot]) }
+  decreases end - start
+  claim are_counted(chunks, residents, end)
+
+  if start < end {
+    only_guests_count(chunks, residents, start, end - 1)
+    prove residents[..end] == residents[..end - 1] + [residents[end - 1]]
+  }
+}
+
+proof fn one_more_counts(
+  chunks: [Chunk],
+  before: [Chunk],
+  residents: [Resident?],
+  slot: Int,
+  hash: u64,
+) {
+  require are_counted(before, residents, slot), slot < residents.size
+  require residents[slot] is some(key)
+    and key.hash == hash
+    and are_raised(chunks, before, hash, key.distance)
+  claim are_counted(chunks, residents, slot + 1)
+
+  prove residents[..slot + 1] == residents[..slot] + [residents[slot]]
+}
