@@ -5,7 +5,7 @@
 part proofs/directory
 
 import splitmix
-import ./chunk { Chunk, Lane, Tag, guest_bit, slots_per_chunk, vacant }
+import ./chunk { Chunk, Lane, Lanes, Tag, guest_bit, slots_per_chunk, vacant }
 import ./path { chunk_at, chunk_on_path, distance_of, distance_to, home_of, next_on_path }
 
 pub type Directory {
@@ -100,6 +100,13 @@ pub inline fn Directory.find(self, hash: u64, holds_key: fn(Int) -> Bool) -> Spo
     @is_on_path(hash, spot) and @residents[spot.slot()] is not none and holds_key(spot.slot())
   }
 
+  // It never stops before a chunk that holds the key.
+  claim every slot in 0..@residents.size {
+    if @has_hash_at(slot, hash) and holds_key(slot) returns true { result is not none }
+  }
+
+  claim terminates
+
   if @chunks.is_empty() { return none }
 
   // Most searches end at the first slot that they try, or at a home where no tag fits. Settling
@@ -110,6 +117,7 @@ pub inline fn Directory.find(self, hash: u64, holds_key: fn(Int) -> Bool) -> Spo
     return Spot { chunk, lane, distance: 0 }
   }
 
+  proof nothing_is_beyond_zero(self, hash, 0)
   if lanes.is_empty() and @chunks[chunk].overflow() == 0 { return none }
 
   var distance: Size = 0
@@ -119,13 +127,29 @@ pub inline fn Directory.find(self, hash: u64, holds_key: fn(Int) -> Bool) -> Spo
       if lanes.includes(lane) { @chunks[chunk].tag(lane) != vacant }
     }
 
+    invariant every slot in 0..@residents.size {
+      if @has_hash_at(slot, hash) and holds_key(slot) returns true {
+        @is_still_ahead(slot, distance, lanes)
+      }
+    }
+
+    decreases @chunks.size - distance
+
     while lanes.next() is some(lane) {
+      invariant every slot in 0..@residents.size {
+        if @has_hash_at(slot, hash) and holds_key(slot) returns true {
+          @is_still_ahead(slot, distance, lanes)
+        }
+      }
+
       invariant every at in 0..15 {
         if lanes.includes(at) { @chunks[chunk].tag(at) != vacant }
       }
 
       if holds_key(slot_of(chunk, lane)) { return Spot { chunk, lane, distance } }
     }
+
+    proof nothing_is_beyond_zero(self, hash, distance)
 
     // Every counter can be above 0 at once, so the end of the path has to stop a search too.
     if @chunks[chunk].overflow() == 0 or distance + 1 >= @chunks.size { return none }
@@ -241,7 +265,7 @@ inline fn retrace(edit chunks: [Chunk], edit is_stale: Bool, hash: u64, start: S
 // Works out every counter afresh. `hash_at` returns the hash of the key in a slot.
 pub fn Directory.recount(edit self, hash_at: fn(Int) -> u64) {
   proved require every slot, resident in @residents {
-    if resident is some(key) { hash_at(slot) == key.hash }
+    if resident is some(key) and hash_at(slot) returns hash { hash == key.hash }
   }
 
   claim @chunks.size == old @chunks.size and @residents == old @residents

@@ -292,6 +292,10 @@ inline fn OverflowMap.find(self, key: K, hash: u64) -> Spot? {
       and entry.key == key
   }
 
+  claim if result is none and hash == hash_of<K>(key, @seed) {
+    every slot in @slots { not (slot.entry is some(entry) and entry.key == key) }
+  }
+
   @directory.find(hash, slot => same_key<K>(@entry_at(slot).key, key))
 }
 

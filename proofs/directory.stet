@@ -83,3 +83,20 @@ proof fn one_more_counts(
 
   prove residents[..slot + 1] == residents[..slot] + [residents[slot]]
 }
+
+// Whether a search that has come this far, and has these lanes left to try, will get to a slot.
+spec fn Directory.is_still_ahead(self, slot: Int, distance: Int, lanes: Lanes) -> Bool {
+  0 <= slot < @residents.size
+    and @residents[slot] is some(key)
+    and (key.distance > distance or (key.distance == distance and lanes.includes(slot % 15)))
+}
+
+// This is why a search may stop at a counter that's 0.
+proof fn nothing_is_beyond_zero(directory: Directory, hash: u64, distance: Size) {
+  require distance < directory.chunks.size
+  claim if directory.chunks[chunk_at(hash, distance, directory.chunks.size)].overflow() == 0 {
+    every resident in directory.residents {
+      if resident is some(key) and key.hash == hash { key.distance <= distance }
+    }
+  }
+}
