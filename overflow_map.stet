@@ -5,6 +5,8 @@
 
 pub module
 
+part proofs/overflow_map
+
 import ./chunk { slots_per_chunk }
 import ./directory { Directory, Resident, Spot, slot_of }
 import ./hashing { hash_of, prefetch_key, same_bytes, same_key }
@@ -39,6 +41,33 @@ pub type OverflowMap<K: Key + Hashed + Owned, V: Owned> {
   claim @size <= @directory.chunks.size * keys_per_chunk
   claim @size == key_count(@slots)
   claim are_listed(@slots, @directory.residents, @seed)
+  claim has_no_key_twice(@slots)
+
+// The value that's stored under a key. This looks in every slot, and knows nothing about hashes.
+pub spec fn OverflowMap.value_of(self, key: K) -> V? { value_in(@slots, key) }
+
+pub spec fn OverflowMap.has_entries_of(self, other: OverflowMap<K, V>) -> Bool {
+  @size == other.size and every key: K { identical(@value_of(key), other.value_of(key)) }
+}
+
+spec fn value_in<K: Key + Owned, V: Owned>(slots: [Slot<K, V>], key: K) -> V? {
+  opaque
+
+  at = try slots.find_where(slot => slot.holds(key))
+  slots[at].entry?.value
+}
+
+spec fn Slot.holds<K: Key + Owned, V: Owned>(self, key: K) -> Bool {
+  @entry is some(entry) and entry.key == key
+}
+
+spec fn has_no_key_twice<K: Key + Owned, V: Owned>(slots: [Slot<K, V>]) -> Bool {
+  every at, slot in slots {
+    every other in 0..slots.size {
+      if slot.entry is some(entry) and slots[other].holds(entry.key) { other == at }
+    }
+  }
+}
 
 spec fn key_count<K: Owned, V: Owned>(slots: [Slot<K, V>]) -> Int {
   slots.count(slot => slot.entry is not none)
@@ -184,11 +213,15 @@ pub fn OverflowMap.clear(edit self) {
 
 // Makes room for `more` keys, so that adding them doesn't grow the table.
 pub fn OverflowMap.reserve(edit self, more: Size) {
+  claim @has_entries_of(old self)
+
   if @size + more > @capacity() { @rebuild(chunks_for(@size + more)) }
 }
 
 // Moves to the smallest table that holds the keys. Nothing else makes a table smaller.
 pub fn OverflowMap.shrink_to_fit(edit self) {
+  claim @has_entries_of(old self)
+
   chunk_count = chunks_for(@size)
   if chunk_count < @directory.chunks.size { @rebuild(chunk_count) }
 }
@@ -196,10 +229,19 @@ pub fn OverflowMap.shrink_to_fit(edit self) {
 // Does at once the upkeep that removals do bit by bit. Afterward no key has a vacant slot nearer to
 // its home, and no counter is too high. It suits a map that's about to be only read.
 pub fn OverflowMap.tidy(edit self) {
+  claim @has_entries_of(old self)
+
   // A key that moves may leave room for one that this pass has already tried.
   loop {
+    invariant @has_entries_of(old self)
+
     drift_before = @drift()
-    for chunk in 0..@directory.chunks.size { @send_guests_home(chunk) }
+    for chunk in 0..@directory.chunks.size {
+      invariant @has_entries_of(old self)
+
+      @send_guests_home(chunk)
+    }
+
     if @drift() >= drift_before { break }
   }
 
@@ -255,6 +297,8 @@ pub fn OverflowMap.probe_lengths(self) -> ProbeLengths {
 
 // Only a removal makes room or leaves a counter stale, so each one does a share of the upkeep.
 inline fn OverflowMap.maintain(edit self) {
+  claim @has_entries_of(old self)
+
   @removals_since_recount += 1
   if @removals_since_recount % removals_per_sweep == 0 and @drift() > 0 {
     @send_guests_home(@next_to_sweep)
@@ -268,18 +312,21 @@ inline fn OverflowMap.maintain(edit self) {
 }
 
 fn OverflowMap.send_guests_home(edit self, chunk: Size) {
-  claim @size == old @size and @capacity() == (old self).capacity()
+  claim @has_entries_of(old self) and @capacity() == (old self).capacity()
 
   @prefetch_guests_after(chunk)
   for lane in @directory.chunks[chunk].guests() {
+    invariant @has_entries_of(old self)
+
     slot = slot_of(chunk, lane)
     spot = @directory.move_homeward(chunk, lane, hash_in(@slots, slot, @seed)) else continue
+    proof moving_an_entry(@slots, slot, spot.slot())
     @slots.swap(slot, spot.slot())
   }
 }
 
 fn OverflowMap.recount(edit self) {
-  claim @size == old @size and @capacity() == (old self).capacity()
+  claim @has_entries_of(old self) and @capacity() == (old self).capacity()
 
   @directory.recount(slot => hash_in(@slots, slot, @seed))
   @removals_since_recount = 0
@@ -292,10 +339,9 @@ inline fn OverflowMap.find(self, key: K, hash: u64) -> Spot? {
       and entry.key == key
   }
 
-  claim if result is none and hash == hash_of<K>(key, @seed) {
-    every slot in @slots { not (slot.entry is some(entry) and entry.key == key) }
-  }
+  claim if result is none and hash == hash_of<K>(key, @seed) { @value_of(key) is none }
 
+  proof finding_a_value(@slots, key)
   @directory.find(hash, slot => same_key<K>(@entry_at(slot).key, key))
 }
 
@@ -342,10 +388,11 @@ inline fn hash_in<K: Key + Hashed + Owned, V: Owned>(
 
 // Stores the entry of a key that isn't in the map, and returns its spot.
 inline fn OverflowMap.add(edit self, hash: u64, take entry: Entry<K, V>) -> Spot {
-  proved require hash == hash_of<K>(entry.key, @seed)
+  proved require hash == hash_of<K>(entry.key, @seed) and @value_of(entry.key) is none
 
   if @size == @capacity() { @rebuild(chunks_for(@size + 1)) }
   spot = @directory.occupy(hash)
+  proof adding_an_entry(@slots, spot.slot(), entry)
   @slots[spot.slot()].fill(entry)
   @size += 1
   spot
@@ -369,7 +416,7 @@ fn chunks_for(size: Size) -> Size {
 // Resizes the slots where they are, so that the map never holds two tables.
 fn OverflowMap.rebuild(edit self, chunk_count: Size) {
   proved require chunk_count * keys_per_chunk >= @size
-  claim @size == old @size and @directory.chunks.size == chunk_count and @seed == old @seed
+  claim @has_entries_of(old self) and @directory.chunks.size == chunk_count and @seed == old @seed
 
   (old_count, new_count) = (@slots.size, chunk_count * slots_per_chunk)
   @directory = Directory.new(chunk_count)
@@ -392,6 +439,11 @@ fn OverflowMap.rebuild(edit self, chunk_count: Size) {
     invariant @slots.size == max(old_count, new_count) and @directory.chunks.size == chunk_count
     invariant are_listed(table, @directory.residents, @seed)
     invariant key_count(table) == key_count((old @slots)[..slot])
+    invariant has_no_key_twice(table)
+    invariant every key: K {
+      identical(value_in(table, key), value_in((old @slots)[..slot], key))
+    }
+
     invariant every at in slot..old_count { identical(@slots[at], (old @slots)[at]) }
     invariant every (at, entry) in waiting {
       0 <= at < new_count and identical(table[at].entry, some(entry))
@@ -410,8 +462,10 @@ fn OverflowMap.rebuild(edit self, chunk_count: Size) {
       prefetch_key<K>(coming.key)
     }
 
+    proof one_more_slot(old @slots, slot)
     entry = @slots[slot].entry.take() else continue
     target = @directory.occupy(hash_of<K>(entry.key, @seed)).slot()
+    proof adding_an_entry(table, target, entry)
     spec table = table.with_item_at(target, Slot { entry })
     if (slot < target) & (target < old_count) {
       waiting.push((target, entry))
@@ -436,10 +490,4 @@ fn OverflowMap.rebuild(edit self, chunk_count: Size) {
   }
 
   prove identical(@slots, table)
-}
-
-spec fn empty_slots<K: Owned, V: Owned>(count: Int) -> List<Slot<K, V>> {
-  claim result.size == max(count, 0) and every slot in result { identical(slot, Slot<K, V> {}) }
-
-  if count <= 0 { [] } else { empty_slots<K, V>(count - 1) + [Slot<K, V> {}] }
 }

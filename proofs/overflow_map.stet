@@ -1,0 +1,93 @@
+part of overflow_map
+
+spec fn empty_slots<K: Owned, V: Owned>(count: Int) -> List<Slot<K, V>> {
+  claim result.size == max(count, 0) and every slot in result { identical(slot, Slot<K, V> {}) }
+
+  if count <= 0 { [] } else { empty_slots<K, V>(count - 1) + [Slot<K, V> {}] }
+}
+
+proof fn finding_a_value<K: Key + Owned, V: Owned>(slots: [Slot<K, V>], key: K) {
+  about value_in(slots, key)
+  claim (value_in(slots, key) is none) == every slot in slots { not slot.holds(key) }
+  claim every slot in slots {
+    if has_no_key_twice(slots) and slot.holds(key) {
+      identical(value_in(slots, key), slot.entry?.value)
+    }
+  }
+
+  unfold value_in(slots, key)
+}
+
+// Writing to a slot changes the values of the key that was there and the key that comes, and no
+// other.
+proof fn writing_a_slot<K: Key + Owned, V: Owned>(slots: [Slot<K, V>], at: Int, slot: Slot<K, V>) {
+  spec after = slots.with_item_at(at, slot)
+
+  require has_no_key_twice(slots), 0 <= at < slots.size
+  require if slot.entry is some(entry) {
+    slots[at].holds(entry.key) or value_in(slots, entry.key) is none
+  }
+
+  claim has_no_key_twice(after)
+  claim every key: K {
+    identical(
+      value_in(after, key),
+      if slot.holds(key) {
+        slot.entry?.value
+      } else if slots[at].holds(key) {
+        none
+      } else {
+        value_in(slots, key)
+      },
+    )
+  } by {
+    finding_a_value(slots, key)
+    finding_a_value(after, key)
+  }
+}
+
+proof fn adding_an_entry<K: Key + Owned, V: Owned>(
+  slots: [Slot<K, V>],
+  at: Int,
+  entry: Entry<K, V>,
+) {
+  spec after = slots.with_item_at(at, Slot { entry })
+
+  require has_no_key_twice(slots), 0 <= at < slots.size
+  require slots[at].entry is none, value_in(slots, entry.key) is none
+
+  claim has_no_key_twice(after)
+  claim every key: K {
+    identical(
+      value_in(after, key),
+      if key == entry.key { some(entry.value) } else { value_in(slots, key) },
+    )
+  }
+
+  writing_a_slot(slots, at, Slot { entry })
+}
+
+proof fn moving_an_entry<K: Key + Owned, V: Owned>(slots: [Slot<K, V>], from: Int, to: Int) {
+  spec after = slots.with_item_at(from, slots[to]).with_item_at(to, slots[from])
+
+  require has_no_key_twice(slots), 0 <= from < slots.size, 0 <= to < slots.size
+  require slots[to].entry is none
+
+  claim has_no_key_twice(after)
+  claim every key: K { identical(value_in(after, key), value_in(slots, key)) }
+
+  writing_a_slot(slots, from, slots[to])
+  writing_a_slot(slots.with_item_at(from, slots[to]), to, slots[from])
+}
+
+proof fn one_more_slot<K: Key + Owned, V: Owned>(slots: [Slot<K, V>], at: Int) {
+  require has_no_key_twice(slots), 0 <= at < slots.size
+  claim every key: K {
+    if slots[at].holds(key) {
+      value_in(slots[..at], key) is none
+        and identical(value_in(slots[..at + 1], key), slots[at].entry?.value)
+    } else {
+      identical(value_in(slots[..at + 1], key), value_in(slots[..at], key))
+    }
+  }
+}
