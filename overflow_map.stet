@@ -50,6 +50,18 @@ pub spec fn OverflowMap.has_entries_of(self, other: OverflowMap<K, V>) -> Bool {
   @size == other.size and every key: K { identical(@value_of(key), other.value_of(key)) }
 }
 
+// Whether `key` now has this value, or none, and every other key has what it had before.
+pub spec fn OverflowMap.differs_only_at(
+  self,
+  before: OverflowMap<K, V>,
+  key: K,
+  value: V?,
+) -> Bool {
+  every other: K {
+    identical(@value_of(other), if other == key { value } else { before.value_of(other) })
+  }
+}
+
 spec fn value_in<K: Key + Owned, V: Owned>(slots: [Slot<K, V>], key: K) -> V? {
   opaque
 
@@ -101,6 +113,9 @@ pub data ProbeLengths {
 // Returns an empty map, which allocates nothing until it gets a key. The seed decides where keys
 // go.
 pub fn OverflowMap.new(seed: u64 = 0) -> OverflowMap<K, V> {
+  claim result.size == 0 and result.capacity() == 0
+  claim every key: K { result.value_of(key) is none }
+
   OverflowMap { directory: Directory.new(0), slots: [], seed, size: 0 }
 }
 
@@ -130,17 +145,24 @@ pub fn get_str<V: Owned>(map: OverflowMap<Text, V>, key: Str) -> edit V? {
 }
 
 pub inline fn OverflowMap.has(self, key: K) -> Bool {
+  claim result == (@value_of(key) is not none)
+
   @find(key, hash_of<K>(key, @seed)) is not none
 }
 
 // Stores a value, and returns the one that the key had before, if any.
 pub inline fn OverflowMap.put(edit self, take key: K, take value: V) -> ignorable V? {
+  claim identical(result, (old self).value_of(key)) and @differs_only_at(old self, key, value)
   claim @size == old @size + if result is none { 1 } else { 0 }
   claim if @size <= (old self).capacity() { @capacity() == (old self).capacity() }
 
   hash = hash_of<K>(key, @seed)
   @prefetch_home(hash)
-  if @find(key, hash) is some(spot) { return replace(edit @entry_at(spot.slot()).value, value) }
+  if @find(key, hash) is some(spot) {
+    proof writing_a_slot(@slots, spot.slot(), Slot { entry: Entry { key, value } })
+    return replace(edit @entry_at(spot.slot()).value, value)
+  }
+
   _ = @add(hash, Entry { key, value })
   none
 }
@@ -173,6 +195,7 @@ pub fn OverflowMap.get_or_insert_by<K: Key + Hashed + Owned + Copy, V: Owned, E>
 
 // Removes a key and returns its value, or returns none if the key isn't there.
 pub inline fn OverflowMap.remove(edit self, key: K) -> ignorable V? {
+  claim identical(result, (old self).value_of(key)) and @differs_only_at(old self, key, none)
   claim @size == old @size - if result is none { 0 } else { 1 }
   claim @capacity() == (old self).capacity()
 
@@ -187,9 +210,17 @@ pub inline fn OverflowMap.remove(edit self, key: K) -> ignorable V? {
 // Lets `keep` change each value, and removes the keys for which it returns false. It ends by
 // tidying.
 pub fn OverflowMap.retain(edit self, keep: fn(K, edit V) -> Bool) {
+  claim every key: K {
+    @value_of(key) is none or (old self).value_of(key) is not none
+  }
+
   // No key may move during this loop, or `keep` could miss it or see it twice.
   for chunk in 0..@directory.chunks.size {
+    invariant has_no_new_key(@slots, old @slots)
+
     for lane in 0..slots_per_chunk {
+      invariant has_no_new_key(@slots, old @slots)
+
       edit entry = @slots[slot_of(chunk, lane)].entry else continue
       if keep(entry.key, edit entry.value) { continue }
       hash = hash_of<K>(entry.key, @seed)
@@ -206,6 +237,8 @@ pub fn OverflowMap.retain(edit self, keep: fn(K, edit V) -> Bool) {
 
 // Removes every key, and keeps the memory.
 pub fn OverflowMap.clear(edit self) {
+  claim @size == 0 and every key: K { @value_of(key) is none }
+
   for edit slot in @slots { slot.entry = none }
   @directory = Directory.new(@directory.chunks.size)
   @size = 0
@@ -389,6 +422,8 @@ inline fn hash_in<K: Key + Hashed + Owned, V: Owned>(
 // Stores the entry of a key that isn't in the map, and returns its spot.
 inline fn OverflowMap.add(edit self, hash: u64, take entry: Entry<K, V>) -> Spot {
   proved require hash == hash_of<K>(entry.key, @seed) and @value_of(entry.key) is none
+  claim @size == old @size + 1 and @differs_only_at(old self, entry.key, entry.value)
+  claim result.slot() < @slots.size and identical(@slots[result.slot()].entry, some(entry))
 
   if @size == @capacity() { @rebuild(chunks_for(@size + 1)) }
   spot = @directory.occupy(hash)
@@ -400,7 +435,11 @@ inline fn OverflowMap.add(edit self, hash: u64, take entry: Entry<K, V>) -> Spot
 
 inline fn OverflowMap.take_entry(edit self, hash: u64, spot: Spot) -> Entry<K, V> {
   proved require @directory.is_on_path(hash, spot) and @directory.has_hash_at(spot.slot(), hash)
+  claim identical(some(result), (old @slots)[spot.slot()].entry)
+  claim identical(@slots, (old @slots).with_item_at(spot.slot(), Slot {}))
+  claim @size == old @size - 1 and @differs_only_at(old self, result.key, none)
 
+  proof writing_a_slot(@slots, spot.slot(), Slot {})
   @directory.vacate(hash, spot)
   @size -= 1
   @slots[spot.slot()].entry.take() else panic("a slot with a tag has an entry")

@@ -91,3 +91,12 @@ proof fn one_more_slot<K: Key + Owned, V: Owned>(slots: [Slot<K, V>], at: Int) {
     }
   }
 }
+
+spec fn has_no_new_key<K: Key + Owned, V: Owned>(
+  slots: [Slot<K, V>],
+  before: [Slot<K, V>],
+) -> Bool {
+  slots.size == before.size and every at, slot in slots {
+    if slot.entry is some(entry) { before[at].holds(entry.key) }
+  }
+}
