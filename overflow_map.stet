@@ -42,6 +42,10 @@ pub type OverflowMap<K: Key + Hashed + Owned, V: Owned> {
   claim @size == key_count(@slots)
   claim are_listed(@slots, @directory.residents, @seed)
   claim has_no_key_twice(@slots)
+  // The calls that lend a value can't have claims, so proved.stet says the same of those.
+  claim every pub method except [reserve, shrink_to_fit, get, get_or_insert, get_or_insert_by] {
+    @grew_only_if_full(old self)
+  }
 
 // The value that's stored under a key. This looks in every slot, and knows nothing about hashes.
 pub spec fn OverflowMap.value_of(self, key: K) -> V? { value_in(@slots, key) }
@@ -59,6 +63,15 @@ pub spec fn OverflowMap.differs_only_at(
 ) -> Bool {
   every other: K {
     identical(@value_of(other), if other == key { value } else { before.value_of(other) })
+  }
+}
+
+// Whether the table is the size that it was, unless the keys outgrew it and it has doubled.
+pub spec fn OverflowMap.grew_only_if_full(self, before: OverflowMap<K, V>) -> Bool {
+  if @size <= before.capacity() {
+    @capacity() == before.capacity()
+  } else {
+    @capacity() == max(2 * before.capacity(), 12)
   }
 }
 
@@ -122,7 +135,11 @@ pub fn OverflowMap.new(seed: u64 = 0) -> OverflowMap<K, V> {
 pub fn OverflowMap.is_empty(self) -> Bool { @size == 0 }
 
 // Returns how many keys the map can hold before it has to grow.
-pub fn OverflowMap.capacity(self) -> Int { @directory.chunks.size * keys_per_chunk }
+pub fn OverflowMap.capacity(self) -> Int {
+  claim result == @slots.size / 15 * 12 and result >= @size
+
+  @directory.chunks.size * keys_per_chunk
+}
 
 // Returns the value itself, so "if edit map.get(key) is some(value)" can change it in place.
 pub inline fn OverflowMap.get(self, key: K) -> edit V? {
@@ -214,6 +231,8 @@ pub fn OverflowMap.retain(edit self, keep: fn(K, edit V) -> Bool) {
     @value_of(key) is none or (old self).value_of(key) is not none
   }
 
+  claim @capacity() == (old self).capacity()
+
   // No key may move during this loop, or `keep` could miss it or see it twice.
   for chunk in 0..@directory.chunks.size {
     invariant has_no_new_key(@slots, old @slots)
@@ -246,7 +265,8 @@ pub fn OverflowMap.clear(edit self) {
 
 // Makes room for `more` keys, so that adding them doesn't grow the table.
 pub fn OverflowMap.reserve(edit self, more: Size) {
-  claim @has_entries_of(old self)
+  claim @has_entries_of(old self) and @capacity() >= @size + more
+  claim if @size + more <= (old self).capacity() { identical(self, old self) }
 
   if @size + more > @capacity() { @rebuild(chunks_for(@size + more)) }
 }
@@ -254,6 +274,8 @@ pub fn OverflowMap.reserve(edit self, more: Size) {
 // Moves to the smallest table that holds the keys. Nothing else makes a table smaller.
 pub fn OverflowMap.shrink_to_fit(edit self) {
   claim @has_entries_of(old self)
+  claim @capacity() <= (old self).capacity()
+  claim if @size == 0 { @capacity() == 0 } else { @capacity() == 12 or @capacity() < 2 * @size }
 
   chunk_count = chunks_for(@size)
   if chunk_count < @directory.chunks.size { @rebuild(chunk_count) }
@@ -262,7 +284,7 @@ pub fn OverflowMap.shrink_to_fit(edit self) {
 // Does at once the upkeep that removals do bit by bit. Afterward no key has a vacant slot nearer to
 // its home, and no counter is too high. It suits a map that's about to be only read.
 pub fn OverflowMap.tidy(edit self) {
-  claim @has_entries_of(old self)
+  claim @has_entries_of(old self) and @capacity() == (old self).capacity()
 
   // A key that moves may leave room for one that this pass has already tried.
   loop {
@@ -422,6 +444,7 @@ inline fn hash_in<K: Key + Hashed + Owned, V: Owned>(
 // Stores the entry of a key that isn't in the map, and returns its spot.
 inline fn OverflowMap.add(edit self, hash: u64, take entry: Entry<K, V>) -> Spot {
   proved require hash == hash_of<K>(entry.key, @seed) and @value_of(entry.key) is none
+  claim @grew_only_if_full(old self)
   claim @size == old @size + 1 and @differs_only_at(old self, entry.key, entry.value)
   claim result.slot() < @slots.size and identical(@slots[result.slot()].entry, some(entry))
 
@@ -448,6 +471,11 @@ inline fn OverflowMap.take_entry(edit self, hash: u64, spot: Spot) -> Entry<K, V
 // Returns the fewest chunks that can hold this many keys, which is 0 or a power of two.
 fn chunks_for(size: Size) -> Size {
   claim result * keys_per_chunk >= size
+  claim if size == 0 {
+    result == 0
+  } else {
+    result.is_power_of_two() and result / 2 * keys_per_chunk < size
+  }
 
   if size == 0 { 0 } else { 1 << u64((size - 1) / keys_per_chunk).bit_width() }
 }

@@ -21,6 +21,7 @@ pub fn write_through_get<K: Key + Hashed + Owned, V: Owned>(
   key: K,
   take value: V,
 ) {
+  claim map.capacity() == (old map).capacity()
   claim if (old map).value_of(key) is none {
     map.has_entries_of(old map)
   } else {
@@ -41,6 +42,7 @@ pub fn swap_or_insert<K: Key + Hashed + Owned + Copy, V: Owned>(
   claim identical(result, (old map).value_of(key) else default)
   claim map.differs_only_at(old map, key, value)
   claim map.size == old map.size + Int((old map).value_of(key) is none)
+  claim map.grew_only_if_full(old map)
 
   replace(edit map.get_or_insert(key, default), value)
 }
@@ -57,6 +59,7 @@ pub fn swap_or_make<K: Key + Hashed + Owned + Copy, V: Owned + Copy>(
 ) -> V {
   claim fails == ((old map).value_of(key) is none and default is none)
   claim if fails { identical(map, old map) }
+  claim map.grew_only_if_full(old map)
   claim if succeeds {
     identical(some(result), (old map).value_of(key) else default)
       and map.differs_only_at(old map, key, value)
@@ -66,11 +69,33 @@ pub fn swap_or_make<K: Key + Hashed + Owned + Copy, V: Owned + Copy>(
   replace(edit map.get_or_insert_by(key, () => default else fail NotMade {}), value)
 }
 
+pub type Arrival = put | get_or_insert | get_or_insert_by
+
+pub data Turn<K: Owned> { leaving: K, should_tidy: Bool, arriving: K, arrival: Arrival }
+
 // However long a turnover at a constant size goes on, the table doesn't grow.
-pub fn turn_over(edit map: OverflowMap<Int, Int>, changes: [(Int, Int)]) {
+pub fn turn_over<K: Key + Hashed + Owned + Copy, V: Owned + Copy>(
+  edit map: OverflowMap<K, V>,
+  turns: [Turn<K>],
+) {
   claim map.capacity() == (old map).capacity()
 
-  for (leaving, arriving) in changes {
-    if map.remove(leaving) is some(value) { map.put(arriving, value) }
+  for turn in turns {
+    invariant map.capacity() == (old map).capacity()
+
+    value = map.remove(turn.leaving) else continue
+    if turn.should_tidy { map.tidy() }
+    match turn.arrival {
+      :put => map.put(turn.arriving, value)
+      :get_or_insert => _ = map.get_or_insert(turn.arriving, value)
+      :get_or_insert_by => _ = map.get_or_insert_by(turn.arriving, () => value)
+    }
   }
+}
+
+// Text has a hash and a comparison of its own, so this has the claims proved on that code too.
+pub fn turn_over_names(edit map: OverflowMap<Text, Int>, turns: [Turn<Text>]) {
+  claim map.capacity() == (old map).capacity()
+
+  turn_over(edit map, turns)
 }
