@@ -26,6 +26,7 @@ pub type Directory {
       or (chunk.overflow() == 255 and @has_stale_counter)
   }
   claim @drift == @residents.sum(resident => resident?.distance else 0)
+  claim every pub method except [recount] { @keeps_maxima_of(old self) }
 
 pub spec data Resident { hash: u64, distance: Int }
 
@@ -54,6 +55,13 @@ spec fn is_beyond(resident: Resident?, chunk: Int, chunk_count: Int) -> Bool {
   resident is some(key) and distance_of(key.hash, chunk, chunk_count) < key.distance
 }
 
+// Whether every counter that was at its maximum still is.
+pub spec fn Directory.keeps_maxima_of(self, before: Directory) -> Bool {
+  @chunks.size == before.chunks.size and every at, chunk in before.chunks {
+    if chunk.overflow() == 255 { @chunks[at].overflow() == 255 }
+  }
+}
+
 // Whether this is a spot of the table, on the path of `hash`.
 pub spec fn Directory.is_on_path(self, hash: u64, spot: Spot) -> Bool {
   spot.distance < @chunks.size and spot.chunk == chunk_at(hash, spot.distance, @chunks.size)
@@ -73,7 +81,7 @@ pub fn slot_of(chunk: Size, lane: Lane) -> Int { chunk * slots_per_chunk + lane 
 
 pub fn Directory.new(chunk_count: Size) -> Directory {
   require chunk_count == 0 or chunk_count.is_power_of_two()
-  claim result.chunks.size == chunk_count
+  claim result.chunks.size == chunk_count and not result.has_stale_counter
   claim every resident in result.residents { resident is none }
 
   Directory {
@@ -163,6 +171,7 @@ pub inline fn Directory.find(self, hash: u64, holds_key: fn(Int) -> Bool) -> Spo
 pub inline fn Directory.occupy(edit self, hash: u64) -> Spot {
   claim @chunks.size == old @chunks.size and @is_on_path(hash, result)
   claim (old @residents)[result.slot()] is none
+  claim @has_stale_counter == old @has_stale_counter
   claim @residents
     == (old @residents).with_item_at(result.slot(), Resident { hash, distance: result.distance })
 

@@ -7,10 +7,12 @@ pub module
 
 part proofs/overflow_map
 
-import ./chunk { slots_per_chunk }
-import ./directory { Directory, Resident, Spot, slot_of }
+import ./chunk { Chunk, slots_per_chunk }
+import ./directory { Directory, Resident, Spot, slot_of, spilled_past }
 import ./hashing { hash_of, prefetch_key, same_bytes, same_key }
 import ./path { distance_to }
+
+claim never uses Chunk.reset_overflow except [Directory.recount]
 
 pub trait Hashed = hashing.Hashed
 
@@ -46,6 +48,9 @@ pub type OverflowMap<K: Key + Hashed + Owned, V: Owned> {
   claim every pub method except [reserve, shrink_to_fit, get, get_or_insert, get_or_insert_by] {
     @grew_only_if_full(old self)
   }
+  claim every pub method except [get, get_or_insert, get_or_insert_by] {
+    @keeps_maxima_of(old self) or @is_freshly_counted()
+  }
 
 // The value that's stored under a key. This looks in every slot, and knows nothing about hashes.
 pub spec fn OverflowMap.value_of(self, key: K) -> V? { value_in(@slots, key) }
@@ -72,6 +77,18 @@ pub spec fn OverflowMap.grew_only_if_full(self, before: OverflowMap<K, V>) -> Bo
     @capacity() == before.capacity()
   } else {
     @capacity() == max(2 * before.capacity(), 12)
+  }
+}
+
+// Whether every counter that was at its maximum still is.
+internal spec fn OverflowMap.keeps_maxima_of(self, before: OverflowMap<K, V>) -> Bool {
+  @directory.keeps_maxima_of(before.directory)
+}
+
+// Whether no counter is too high, which is how a recount, a resize and `clear` leave them.
+spec fn OverflowMap.is_freshly_counted(self) -> Bool {
+  every at, chunk in @directory.chunks {
+    chunk.overflow() == min(spilled_past(@directory.residents, at, @directory.chunks.size), 255)
   }
 }
 
@@ -170,6 +187,7 @@ pub inline fn OverflowMap.has(self, key: K) -> Bool {
 // Stores a value, and returns the one that the key had before, if any.
 pub inline fn OverflowMap.put(edit self, take key: K, take value: V) -> ignorable V? {
   claim identical(result, (old self).value_of(key)) and @differs_only_at(old self, key, value)
+  claim @keeps_maxima_of(old self) or @capacity() > (old self).capacity()
   claim @size == old @size + if result is none { 1 } else { 0 }
   claim if @size <= (old self).capacity() { @capacity() == (old self).capacity() }
 
@@ -231,14 +249,14 @@ pub fn OverflowMap.retain(edit self, keep: fn(K, edit V) -> Bool) {
     @value_of(key) is none or (old self).value_of(key) is not none
   }
 
-  claim @capacity() == (old self).capacity()
+  claim @capacity() == (old self).capacity() and @is_freshly_counted()
 
   // No key may move during this loop, or `keep` could miss it or see it twice.
   for chunk in 0..@directory.chunks.size {
-    invariant has_no_new_key(@slots, old @slots)
+    invariant has_no_new_key(@slots, old @slots) and @keeps_maxima_of(old self)
 
     for lane in 0..slots_per_chunk {
-      invariant has_no_new_key(@slots, old @slots)
+      invariant has_no_new_key(@slots, old @slots) and @keeps_maxima_of(old self)
 
       edit entry = @slots[slot_of(chunk, lane)].entry else continue
       if keep(entry.key, edit entry.value) { continue }
@@ -285,14 +303,17 @@ pub fn OverflowMap.shrink_to_fit(edit self) {
 // its home, and no counter is too high. It suits a map that's about to be only read.
 pub fn OverflowMap.tidy(edit self) {
   claim @has_entries_of(old self) and @capacity() == (old self).capacity()
+  claim @is_freshly_counted()
 
   // A key that moves may leave room for one that this pass has already tried.
   loop {
     invariant @has_entries_of(old self)
+    invariant @keeps_maxima_of(old self)
 
     drift_before = @drift()
     for chunk in 0..@directory.chunks.size {
       invariant @has_entries_of(old self)
+      invariant @keeps_maxima_of(old self)
 
       @send_guests_home(chunk)
     }
@@ -352,7 +373,10 @@ pub fn OverflowMap.probe_lengths(self) -> ProbeLengths {
 
 // Only a removal makes room or leaves a counter stale, so each one does a share of the upkeep.
 inline fn OverflowMap.maintain(edit self) {
+  spec is_recount_due = old @removals_since_recount + 1 >= old @size + old @directory.chunks.size
+
   claim @has_entries_of(old self)
+  claim if is_recount_due { @is_freshly_counted() } else { @keeps_maxima_of(old self) }
 
   @removals_since_recount += 1
   if @removals_since_recount % removals_per_sweep == 0 and @drift() > 0 {
@@ -367,11 +391,13 @@ inline fn OverflowMap.maintain(edit self) {
 }
 
 fn OverflowMap.send_guests_home(edit self, chunk: Size) {
+  claim @keeps_maxima_of(old self)
   claim @has_entries_of(old self) and @capacity() == (old self).capacity()
 
   @prefetch_guests_after(chunk)
   for lane in @directory.chunks[chunk].guests() {
     invariant @has_entries_of(old self)
+    invariant @keeps_maxima_of(old self)
 
     slot = slot_of(chunk, lane)
     spot = @directory.move_homeward(chunk, lane, hash_in(@slots, slot, @seed)) else continue
@@ -382,6 +408,7 @@ fn OverflowMap.send_guests_home(edit self, chunk: Size) {
 
 fn OverflowMap.recount(edit self) {
   claim @has_entries_of(old self) and @capacity() == (old self).capacity()
+  claim not @directory.has_stale_counter
 
   @directory.recount(slot => hash_in(@slots, slot, @seed))
   @removals_since_recount = 0
@@ -445,6 +472,12 @@ inline fn hash_in<K: Key + Hashed + Owned, V: Owned>(
 inline fn OverflowMap.add(edit self, hash: u64, take entry: Entry<K, V>) -> Spot {
   proved require hash == hash_of<K>(entry.key, @seed) and @value_of(entry.key) is none
   claim @grew_only_if_full(old self)
+  claim if @capacity() == (old self).capacity() {
+    @keeps_maxima_of(old self)
+  } else {
+    not @directory.has_stale_counter
+  }
+
   claim @size == old @size + 1 and @differs_only_at(old self, entry.key, entry.value)
   claim result.slot() < @slots.size and identical(@slots[result.slot()].entry, some(entry))
 
@@ -458,6 +491,7 @@ inline fn OverflowMap.add(edit self, hash: u64, take entry: Entry<K, V>) -> Spot
 
 inline fn OverflowMap.take_entry(edit self, hash: u64, spot: Spot) -> Entry<K, V> {
   proved require @directory.is_on_path(hash, spot) and @directory.has_hash_at(spot.slot(), hash)
+  claim @keeps_maxima_of(old self)
   claim identical(some(result), (old @slots)[spot.slot()].entry)
   claim identical(@slots, (old @slots).with_item_at(spot.slot(), Slot {}))
   claim @size == old @size - 1 and @differs_only_at(old self, result.key, none)
@@ -484,6 +518,7 @@ fn chunks_for(size: Size) -> Size {
 fn OverflowMap.rebuild(edit self, chunk_count: Size) {
   proved require chunk_count * keys_per_chunk >= @size
   claim @has_entries_of(old self) and @directory.chunks.size == chunk_count and @seed == old @seed
+  claim not @directory.has_stale_counter
 
   (old_count, new_count) = (@slots.size, chunk_count * slots_per_chunk)
   @directory = Directory.new(chunk_count)
@@ -507,6 +542,7 @@ fn OverflowMap.rebuild(edit self, chunk_count: Size) {
     invariant are_listed(table, @directory.residents, @seed)
     invariant key_count(table) == key_count((old @slots)[..slot])
     invariant has_no_key_twice(table)
+    invariant not @directory.has_stale_counter
     invariant every key: K {
       identical(value_in(table, key), value_in((old @slots)[..slot], key))
     }

@@ -21,7 +21,7 @@ pub fn write_through_get<K: Key + Hashed + Owned, V: Owned>(
   key: K,
   take value: V,
 ) {
-  claim map.capacity() == (old map).capacity()
+  claim map.capacity() == (old map).capacity() and map.keeps_maxima_of(old map)
   claim if (old map).value_of(key) is none {
     map.has_entries_of(old map)
   } else {
@@ -43,6 +43,7 @@ pub fn swap_or_insert<K: Key + Hashed + Owned + Copy, V: Owned>(
   claim map.differs_only_at(old map, key, value)
   claim map.size == old map.size + Int((old map).value_of(key) is none)
   claim map.grew_only_if_full(old map)
+  claim map.keeps_maxima_of(old map) or map.capacity() > (old map).capacity()
 
   replace(edit map.get_or_insert(key, default), value)
 }
@@ -60,6 +61,7 @@ pub fn swap_or_make<K: Key + Hashed + Owned + Copy, V: Owned + Copy>(
   claim fails == ((old map).value_of(key) is none and default is none)
   claim if fails { identical(map, old map) }
   claim map.grew_only_if_full(old map)
+  claim map.keeps_maxima_of(old map) or map.capacity() > (old map).capacity()
   claim if succeeds {
     identical(some(result), (old map).value_of(key) else default)
       and map.differs_only_at(old map, key, value)
