@@ -10,7 +10,7 @@ part proofs/overflow_map
 import ./chunk { Chunk, slots_per_chunk }
 import ./directory { Directory, Resident, Spot, slot_of, spilled_past }
 import ./hashing { hash_of, prefetch_key, same_bytes, same_key }
-import ./path { distance_to }
+import ./path { distance_of, distance_to }
 
 claim never uses Chunk.reset_overflow except [Directory.recount]
 
@@ -78,6 +78,26 @@ pub spec fn OverflowMap.grew_only_if_full(self, before: OverflowMap<K, V>) -> Bo
   } else {
     @capacity() == max(2 * before.capacity(), 12)
   }
+}
+
+// How many chunks come before a key's own on its path, or 0 if it isn't in the map.
+spec fn OverflowMap.distance_from_home(self, key: K) -> Int { distance_in(@slots, key, @seed) }
+
+spec fn distance_in<K: Key + Hashed + Owned, V: Owned>(
+  slots: [Slot<K, V>],
+  key: K,
+  seed: u64,
+) -> Int {
+  opaque
+
+  claim result >= 0
+
+  at = slots.find_where(slot => slot.holds(key)) else return 0
+  distance_of(hash_of<K>(key, seed), at / 15, slots.size / 15)
+}
+
+spec fn OverflowMap.has_no_key_further_than(self, before: OverflowMap<K, V>) -> Bool {
+  every key: K { @distance_from_home(key) <= before.distance_from_home(key) }
 }
 
 // Whether every counter that was at its maximum still is.
@@ -231,6 +251,7 @@ pub fn OverflowMap.get_or_insert_by<K: Key + Hashed + Owned + Copy, V: Owned, E>
 // Removes a key and returns its value, or returns none if the key isn't there.
 pub inline fn OverflowMap.remove(edit self, key: K) -> ignorable V? {
   claim identical(result, (old self).value_of(key)) and @differs_only_at(old self, key, none)
+  claim @has_no_key_further_than(old self)
   claim @size == old @size - if result is none { 0 } else { 1 }
   claim @capacity() == (old self).capacity()
 
@@ -304,16 +325,17 @@ pub fn OverflowMap.shrink_to_fit(edit self) {
 pub fn OverflowMap.tidy(edit self) {
   claim @has_entries_of(old self) and @capacity() == (old self).capacity()
   claim @is_freshly_counted()
+  claim @has_no_key_further_than(old self)
 
   // A key that moves may leave room for one that this pass has already tried.
   loop {
     invariant @has_entries_of(old self)
-    invariant @keeps_maxima_of(old self)
+    invariant @keeps_maxima_of(old self) and @has_no_key_further_than(old self)
 
     drift_before = @drift()
     for chunk in 0..@directory.chunks.size {
       invariant @has_entries_of(old self)
-      invariant @keeps_maxima_of(old self)
+      invariant @keeps_maxima_of(old self) and @has_no_key_further_than(old self)
 
       @send_guests_home(chunk)
     }
@@ -342,10 +364,25 @@ pub Entries<K, V> is Iterator {
 }
 
 // Returns the sum of the keys' distances from home, in chunks. It takes constant time.
-pub fn OverflowMap.drift(self) -> Size { @directory.drift }
+pub fn OverflowMap.drift(self) -> Size {
+  claim result == range_list(0, @slots.size).sum(at => @distance_at(at)) by { drift_adds_up(self) }
+
+  @directory.drift
+}
+
+// How far the key in a slot is from its home, or 0 if the slot is empty.
+spec fn OverflowMap.distance_at(self, at: Int) -> Int {
+  if @slots.get(at) is some(slot) and slot.entry is some(entry) {
+    @distance_from_home(entry.key)
+  } else {
+    0
+  }
+}
 
 // Returns how many chunks a lookup of this key reads, whether or not it's in the map.
 pub fn OverflowMap.probe_length(self, key: K) -> Size {
+  claim if @value_of(key) is not none { result == @distance_from_home(key) + 1 }
+
   hash = hash_of<K>(key, @seed)
   if @find(key, hash) is some(spot) { spot.distance + 1 } else { @directory.miss_length(hash) }
 }
@@ -377,6 +414,7 @@ inline fn OverflowMap.maintain(edit self) {
 
   claim @has_entries_of(old self)
   claim if is_recount_due { @is_freshly_counted() } else { @keeps_maxima_of(old self) }
+  claim @has_no_key_further_than(old self)
 
   @removals_since_recount += 1
   if @removals_since_recount % removals_per_sweep == 0 and @drift() > 0 {
@@ -391,13 +429,14 @@ inline fn OverflowMap.maintain(edit self) {
 }
 
 fn OverflowMap.send_guests_home(edit self, chunk: Size) {
+  claim @has_no_key_further_than(old self)
   claim @keeps_maxima_of(old self)
   claim @has_entries_of(old self) and @capacity() == (old self).capacity()
 
   @prefetch_guests_after(chunk)
   for lane in @directory.chunks[chunk].guests() {
     invariant @has_entries_of(old self)
-    invariant @keeps_maxima_of(old self)
+    invariant @keeps_maxima_of(old self) and @has_no_key_further_than(old self)
 
     slot = slot_of(chunk, lane)
     spot = @directory.move_homeward(chunk, lane, hash_in(@slots, slot, @seed)) else continue
@@ -408,7 +447,7 @@ fn OverflowMap.send_guests_home(edit self, chunk: Size) {
 
 fn OverflowMap.recount(edit self) {
   claim @has_entries_of(old self) and @capacity() == (old self).capacity()
-  claim not @directory.has_stale_counter
+  claim not @directory.has_stale_counter and identical(@slots, old @slots) and @seed == old @seed
 
   @directory.recount(slot => hash_in(@slots, slot, @seed))
   @removals_since_recount = 0
@@ -495,6 +534,7 @@ inline fn OverflowMap.take_entry(edit self, hash: u64, spot: Spot) -> Entry<K, V
   claim identical(some(result), (old @slots)[spot.slot()].entry)
   claim identical(@slots, (old @slots).with_item_at(spot.slot(), Slot {}))
   claim @size == old @size - 1 and @differs_only_at(old self, result.key, none)
+  claim @has_no_key_further_than(old self)
 
   proof writing_a_slot(@slots, spot.slot(), Slot {})
   @directory.vacate(hash, spot)

@@ -100,3 +100,27 @@ spec fn has_no_new_key<K: Key + Owned, V: Owned>(
     if slot.entry is some(entry) { before[at].holds(entry.key) }
   }
 }
+
+proof fn finding_a_distance<K: Key + Hashed + Owned, V: Owned>(
+  slots: [Slot<K, V>],
+  key: K,
+  seed: u64,
+) {
+  about distance_in(slots, key, seed)
+  claim if value_in(slots, key) is none { distance_in(slots, key, seed) == 0 }
+  claim every at, slot in slots {
+    if has_no_key_twice(slots) and slot.holds(key) {
+      distance_in(slots, key, seed) == distance_of(hash_of<K>(key, seed), at / 15, slots.size / 15)
+    }
+  }
+
+  unfold distance_in(slots, key, seed)
+}
+
+proof fn drift_adds_up<K: Key + Hashed + Owned, V: Owned>(map: OverflowMap<K, V>) {
+  claim map.directory.drift == range_list(0, map.slots.size).sum(at => map.distance_at(at))
+
+  prove every at, resident in map.directory.residents {
+    map.distance_at(at) == (resident?.distance else 0)
+  }
+}
