@@ -135,6 +135,7 @@ pub inline fn Lanes.lowest(self) -> Lane? {
 pub Lanes is Iterator {
   fn next(edit self) -> Lane? {
     claim result == (old self).lowest()
+    claim result is none or @mask() < (old self).mask()
     claim every lane in 0..15 {
       @includes(lane) == ((old self).includes(lane) and result != lane)
     }
@@ -146,3 +147,6 @@ pub Lanes is Iterator {
 }
 
 pub spec fn Lanes.includes(self, lane: Lane) -> Bool { ((@bits >> lane) & 1) == 1 }
+
+// This gets smaller at each lane that a loop visits.
+pub spec fn Lanes.mask(self) -> Int { @bits }

@@ -169,6 +169,8 @@ pub inline fn Directory.find(self, hash: u64, holds_key: fn(Int) -> Bool) -> Spo
 
 // Gives a new key the nearest vacant slot on its path. There has to be one.
 pub inline fn Directory.occupy(edit self, hash: u64) -> Spot {
+  proved require @residents.any(resident => resident is none)
+  claim never panics except [drift_after]
   claim @chunks.size == old @chunks.size and @is_on_path(hash, result)
   claim (old @residents)[result.slot()] is none
   claim @has_stale_counter == old @has_stale_counter
@@ -187,12 +189,15 @@ pub inline fn Directory.occupy(edit self, hash: u64) -> Spot {
     invariant have_same_tags(@chunks, old @chunks) and @residents == old @residents
     invariant chunk == chunk_at(hash, distance - 1, @chunks.size)
     invariant are_raised(@chunks, old @chunks, hash, distance - 1)
+    invariant every slot, resident in @residents {
+      if resident is none { distance_of(hash, slot / 15, @chunks.size) >= distance }
+    }
 
     @chunks[chunk].raise_overflow()
     chunk = next_on_path(hash, chunk, @chunks.size)
     lane = @chunks[chunk].vacancies().lowest() else continue
     @chunks[chunk].occupy(lane, guest_tag(hash))
-    @drift += distance
+    @drift = drift_after(@drift, distance)
     @residents =
       proof_only(@residents.with_item_at(slot_of(chunk, lane), Resident { hash, distance }))
     return Spot { chunk, lane, distance }
@@ -201,12 +206,18 @@ pub inline fn Directory.occupy(edit self, hash: u64) -> Spot {
   panic("the table grows before all of its slots are in use")
 }
 
+// This takes billions of keys and a very bad hash to overflow. It has a name so that the claims
+// about panics can leave it out.
+pub inline fn drift_after(drift: Size, distance: Size) -> Size { drift + distance }
+
 // Frees a key's slot, and retraces its path to lower the counters that it raised.
 pub inline fn Directory.vacate(edit self, hash: u64, spot: Spot) {
   proved require @is_on_path(hash, spot) and @has_hash_at(spot.slot(), hash)
   claim @chunks.size == old @chunks.size
+  claim never panics
   claim @residents == (old @residents).with_item_at(spot.slot(), none)
 
+  proof each_key_is_counted(self, spot.slot())
   @chunks[spot.chunk].vacate(spot.lane)
   @residents = proof_only(@residents.with_item_at(spot.slot(), none))
   if spot.distance > 0 {
@@ -221,6 +232,7 @@ pub inline fn Directory.move_homeward(edit self, chunk: Size, lane: Lane, hash: 
   spec slot = slot_of(chunk, lane)
 
   proved require chunk < @chunks.size and @has_hash_at(slot, hash)
+  claim never panics
   claim @chunks.size == old @chunks.size
   claim if result is some(spot) {
     @is_on_path(hash, spot)
@@ -234,6 +246,7 @@ pub inline fn Directory.move_homeward(edit self, chunk: Size, lane: Lane, hash: 
     identical(self, old self)
   }
 
+  proof each_key_is_counted(self, slot)
   old_distance = distance_to(chunk, hash, @chunks.size)
   for distance in 0..old_distance {
     nearer = chunk_on_path(hash, distance, @chunks.size)
@@ -256,6 +269,11 @@ pub inline fn Directory.move_homeward(edit self, chunk: Size, lane: Lane, hash: 
 // Stops counting a key in the part of its path from `start` up to `end`.
 inline fn retrace(edit chunks: [Chunk], edit is_stale: Bool, hash: u64, start: Size, end: Size) {
   proved require chunks.size.is_power_of_two() and start <= end < chunks.size
+  proved require every at, chunk in chunks {
+    if start <= distance_of(hash, at, chunks.size) < end { chunk.overflow() > 0 }
+  }
+
+  claim never panics
   claim have_same_tags(chunks, old chunks)
   claim are_lowered(chunks, old chunks, hash, start, end, is_stale)
     and (is_stale or not old is_stale)
@@ -300,6 +318,8 @@ pub fn Directory.recount(edit self, hash_at: fn(Int) -> u64) {
       invariant every at in 0..15 {
         _rest.includes(at) == (chunk * 15 + at >= counted and is_guest(@residents[chunk * 15 + at]))
       }
+
+      decreases _rest.mask()
 
       proof only_guests_count(@chunks, @residents, counted, slot_of(chunk, lane))
       spec before = @chunks

@@ -44,6 +44,7 @@ pub type OverflowMap<K: Key + Hashed + Owned, V: Owned> {
   claim @size == key_count(@slots)
   claim are_listed(@slots, @directory.residents, @seed)
   claim has_no_key_twice(@slots)
+  claim @next_to_sweep == 0 or @next_to_sweep < @directory.chunks.size
   // The calls that lend a value can't have claims, so proved.stet says the same of those.
   claim every pub method except [reserve, shrink_to_fit, get, get_or_insert, get_or_insert_by] {
     @grew_only_if_full(old self)
@@ -110,6 +111,11 @@ spec fn OverflowMap.is_freshly_counted(self) -> Bool {
   every at, chunk in @directory.chunks {
     chunk.overflow() == min(spilled_past(@directory.residents, at, @directory.chunks.size), 255)
   }
+}
+
+// Within these limits, the table can double and another removal can be counted.
+internal spec fn OverflowMap.is_far_from_overflow(self) -> Bool {
+  @capacity() <= 1 << 40 and @removals_since_recount < 1 << 62
 }
 
 spec fn value_in<K: Key + Owned, V: Owned>(slots: [Slot<K, V>], key: K) -> V? {
@@ -332,6 +338,8 @@ pub fn OverflowMap.tidy(edit self) {
     invariant @has_entries_of(old self)
     invariant @keeps_maxima_of(old self) and @has_no_key_further_than(old self)
 
+    decreases @drift()
+
     drift_before = @drift()
     for chunk in 0..@directory.chunks.size {
       invariant @has_entries_of(old self)
@@ -429,6 +437,7 @@ inline fn OverflowMap.maintain(edit self) {
 }
 
 fn OverflowMap.send_guests_home(edit self, chunk: Size) {
+  proved require chunk < @directory.chunks.size
   claim @has_no_key_further_than(old self)
   claim @keeps_maxima_of(old self)
   claim @has_entries_of(old self) and @capacity() == (old self).capacity()
@@ -436,6 +445,13 @@ fn OverflowMap.send_guests_home(edit self, chunk: Size) {
   @prefetch_guests_after(chunk)
   for lane in @directory.chunks[chunk].guests() {
     invariant @has_entries_of(old self)
+    invariant @directory.chunks.size == old @directory.chunks.size
+    invariant every at in 0..15 {
+      if _rest.includes(at) { @slots[chunk * 15 + at].entry is not none }
+    }
+
+    decreases _rest.mask()
+
     invariant @keeps_maxima_of(old self) and @has_no_key_further_than(old self)
 
     slot = slot_of(chunk, lane)
@@ -481,10 +497,18 @@ inline fn OverflowMap.prefetch_guests_after(self, chunk: Size) {
   count = @directory.chunks.size
   if count < min_chunks_to_prefetch or chunk + 4 >= count { return }
   for lane in @directory.chunks[chunk + 4].guests() {
+    decreases _rest.mask()
+
     @slots[slot_of(chunk + 4, lane)].start.prefetch(0)
   }
 
   for lane in @directory.chunks[chunk + 2].guests() {
+    invariant every at in 0..15 {
+      if _rest.includes(at) { @slots[(chunk + 2) * 15 + at].entry is not none }
+    }
+
+    decreases _rest.mask()
+
     prefetch_key<K>(@entry_at(slot_of(chunk + 2, lane)).key)
   }
 }
@@ -557,6 +581,7 @@ fn chunks_for(size: Size) -> Size {
 // Resizes the slots where they are, so that the map never holds two tables.
 fn OverflowMap.rebuild(edit self, chunk_count: Size) {
   proved require chunk_count * keys_per_chunk >= @size
+  proved require chunk_count == 0 or chunk_count.is_power_of_two()
   claim @has_entries_of(old self) and @directory.chunks.size == chunk_count and @seed == old @seed
   claim not @directory.has_stale_counter
 
@@ -582,6 +607,11 @@ fn OverflowMap.rebuild(edit self, chunk_count: Size) {
     invariant are_listed(table, @directory.residents, @seed)
     invariant key_count(table) == key_count((old @slots)[..slot])
     invariant has_no_key_twice(table)
+    invariant waiting.all_distinct(waiter => waiter.0)
+    invariant every (at, _) in waiting {
+      at < old_count and (at >= slot or @slots[at].entry is none)
+    }
+
     invariant not @directory.has_stale_counter
     invariant every key: K {
       identical(value_in(table, key), value_in((old @slots)[..slot], key))
@@ -607,6 +637,8 @@ fn OverflowMap.rebuild(edit self, chunk_count: Size) {
 
     proof one_more_slot(old @slots, slot)
     entry = @slots[slot].entry.take() else continue
+    prove key_count(table) < @size by { counting_up_to(old @slots, slot) }
+    proof finding_room(table, @directory.residents, @seed)
     target = @directory.occupy(hash_of<K>(entry.key, @seed)).slot()
     proof adding_an_entry(table, target, entry)
     spec table = table.with_item_at(target, Slot { entry })
@@ -620,6 +652,7 @@ fn OverflowMap.rebuild(edit self, chunk_count: Size) {
   spec late = waiting
   for done, (target, entry) in take waiting {
     invariant @slots.size == max(old_count, new_count)
+    invariant every later in done..late.size { @slots[late[later].0].entry is none }
     invariant every at in 0..new_count {
       identical(@slots[at], table[at]) or any later in done..late.size { late[later].0 == at }
     }

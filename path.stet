@@ -33,13 +33,14 @@ pub inline fn next_on_path(hash: u64, chunk: Size, chunk_count: Size) -> Size {
 }
 
 pub inline fn distance_to(chunk: Size, hash: u64, chunk_count: Size) -> Size {
-  claim if chunk_count.is_power_of_two() {
-    result < chunk_count
-      and chunk_at(hash, result, chunk_count) == chunk
-      and result == distance_of(hash, chunk, chunk_count)
-  }
+  proved require chunk_count.is_power_of_two() and chunk < chunk_count
+  claim result < chunk_count and chunk_at(hash, result, chunk_count) == chunk
+  claim result == distance_of(hash, chunk, chunk_count)
+  claim never panics
 
   for distance in 0..chunk_count {
+    invariant distance <= distance_of(hash, chunk, chunk_count)
+
     if chunk_on_path(hash, distance, chunk_count) == chunk { return distance }
   }
 

@@ -1,4 +1,5 @@
 // This file is only here for its proofs, and the package's users can't import it.
+import ./directory { drift_after }
 import ./overflow_map { Hashed, OverflowMap, get_str }
 
 // The calls that lend a value in place can't have claims of their own, so theirs are here.
@@ -100,4 +101,51 @@ pub fn turn_over_names(edit map: OverflowMap<Text, Int>, turns: [Turn<Text>]) {
   claim map.capacity() == (old map).capacity()
 
   turn_over(edit map, turns)
+}
+
+// The other claims are about calls that return. The rest say that the calls do return.
+
+pub fn lookups_return(map: OverflowMap<Text, Int>, key: Text) {
+  claim never panics
+  claim terminates
+
+  _ = (map.has(key), map.get(key), get_str(map, key), map.probe_length(key))
+}
+
+pub fn insertions_return(edit map: OverflowMap<Text, Int>, key: Text, arrival: Arrival) {
+  proved require map.is_far_from_overflow()
+  claim never panics except [drift_after]
+  claim terminates
+
+  match arrival {
+    :put => map.put(key, 0)
+    :get_or_insert => _ = map.get_or_insert(key, 0)
+    :get_or_insert_by => _ = map.get_or_insert_by(key, () => 0)
+  }
+}
+
+pub fn removals_return(edit map: OverflowMap<Text, Int>, key: Text) {
+  proved require map.is_far_from_overflow()
+  claim never panics
+  claim terminates
+
+  map.remove(key)
+  map.retain((_, edit value) => value > 0)
+  map.clear()
+}
+
+pub fn upkeep_returns(edit map: OverflowMap<Text, Int>) {
+  proved require map.is_far_from_overflow()
+  claim never panics
+  claim terminates
+
+  map.tidy()
+}
+
+pub fn resizes_return(edit map: OverflowMap<Text, Int>, more: Size?) {
+  proved require map.is_far_from_overflow() and (more else 0) <= 1 << 40
+  claim never panics except [drift_after]
+  claim terminates
+
+  if more is some(count) { map.reserve(count) } else { map.shrink_to_fit() }
 }

@@ -100,3 +100,11 @@ proof fn nothing_is_beyond_zero(directory: Directory, hash: u64, distance: Size)
     }
   }
 }
+
+proof fn each_key_is_counted(directory: Directory, slot: Int) {
+  require 0 <= slot < directory.residents.size
+  claim directory.drift >= (directory.residents[slot]?.distance else 0)
+  claim every at, chunk in directory.chunks {
+    if is_beyond(directory.residents[slot], at, directory.chunks.size) { chunk.overflow() > 0 }
+  }
+}

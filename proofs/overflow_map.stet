@@ -124,3 +124,19 @@ proof fn drift_adds_up<K: Key + Hashed + Owned, V: Owned>(map: OverflowMap<K, V>
     map.distance_at(at) == (resident?.distance else 0)
   }
 }
+
+proof fn counting_up_to<K: Owned, V: Owned>(slots: [Slot<K, V>], at: Int) {
+  require 0 <= at < slots.size, slots[at].entry is not none
+  claim key_count(slots[..at]) < key_count(slots)
+
+  prove identical(slots, slots[..at] + slots[at..])
+}
+
+proof fn finding_room<K: Hashed + Owned, V: Owned>(
+  slots: [Slot<K, V>],
+  residents: [Resident?],
+  seed: u64,
+) {
+  require are_listed(slots, residents, seed), key_count(slots) < slots.size
+  claim residents.any(resident => resident is none)
+}
