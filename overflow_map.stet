@@ -355,13 +355,42 @@ pub fn OverflowMap.tidy(edit self) {
 }
 
 // Lists the entries in no particular order, as in "for (key, value) in map.entries()".
-pub fn OverflowMap.entries(self) -> Entries<K, V> { Entries { slots: @slots } }
+pub fn OverflowMap.entries(self) -> Entries<K, V> {
+  claim result.remaining().size == @size
+  claim every (key, value) in result.remaining() { identical(@value_of(key), some(value)) }
+  claim every key: K {
+    @value_of(key) is none or result.remaining().any(entry => entry.0 == key)
+  }
+
+  proof listing_the_entries(@slots)
+  Entries { slots: @slots }
+}
 
 pub type Entries<K: Owned, V: Owned> { slots: [Slot<K, V>] }
 
+// The keys and values that a loop has yet to visit.
+pub spec fn Entries.remaining(self) -> List<(K, V)> { entries_in(@slots) }
+
+spec fn entries_in<K: Owned, V: Owned>(slots: [Slot<K, V>]) -> List<(K, V)> {
+  first = slots.first() else return []
+  if first.entry is some(entry) {
+    [(entry.key, entry.value)] + entries_in(slots[1..])
+  } else {
+    entries_in(slots[1..])
+  }
+}
+
 pub Entries<K, V> is Iterator {
   fn next(edit self) -> (read K, read V)? {
+    claim if result is some((key, value)) {
+      identical((old self).remaining(), [(key, value)] + @remaining())
+    } else {
+      (old self).remaining().is_empty()
+    }
+
     while not @slots.is_empty() {
+      invariant identical(@remaining(), (old self).remaining())
+
       slots = @slots
       @slots = slots[1..]
       if slots[0].entry is some(entry) { return (entry.key, entry.value) }

@@ -72,6 +72,26 @@ pub fn swap_or_make<K: Key + Hashed + Owned + Copy, V: Owned + Copy>(
   replace(edit map.get_or_insert_by(key, () => default else fail NotMade {}), value)
 }
 
+// A loop over `entries` visits each key once, with its value.
+pub fn list<K: Key + Hashed + Owned + Copy, V: Owned + Copy>(
+  map: OverflowMap<K, V>,
+) -> List<(K, V)> {
+  claim result.size == map.size
+  claim every (key, value) in result { identical(map.value_of(key), some(value)) }
+  claim every key: K {
+    map.value_of(key) is none or result.any(entry => entry.0 == key)
+  }
+
+  var listed = List<(K, V)>()
+  for (key, value) in map.entries() {
+    invariant identical(listed + _rest.remaining(), map.entries().remaining())
+
+    listed.push((key, value))
+  }
+
+  listed
+}
+
 pub type Arrival = put | get_or_insert | get_or_insert_by
 
 pub data Turn<K: Owned> { leaving: K, should_tidy: Bool, arriving: K, arrival: Arrival }

@@ -140,3 +140,18 @@ proof fn finding_room<K: Hashed + Owned, V: Owned>(
   require are_listed(slots, residents, seed), key_count(slots) < slots.size
   claim residents.any(resident => resident is none)
 }
+
+proof fn listing_the_entries<K: Key + Owned, V: Owned>(slots: [Slot<K, V>]) {
+  claim entries_in(slots).size == key_count(slots)
+  claim every (key, value) in entries_in(slots) {
+    any slot in slots {
+      slot.holds(key) and identical(slot.entry?.value, some(value))
+    }
+  }
+
+  claim every slot in slots {
+    if slot.entry is some(entry) { entries_in(slots).any(listed => listed.0 == entry.key) }
+  }
+
+  if not slots.is_empty() { listing_the_entries(slots[1..]) }
+}
