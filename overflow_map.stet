@@ -5,7 +5,7 @@
 
 pub module
 
-part proofs/overflow_map
+part terms, proofs/overflow_map
 
 import ./chunk { Chunk, slots_per_chunk }
 import ./directory { Directory, Resident, Spot, slot_of, spilled_past }
@@ -40,121 +40,17 @@ pub type OverflowMap<K: Key + Hashed + Owned, V: Owned> {
   removals_since_recount: Int = 0,
   next_to_sweep: Size = 0,
 }
-  claim @size <= @directory.chunks.size * keys_per_chunk
-  claim @size == key_count(@slots)
-  claim are_listed(@slots, @directory.residents, @seed)
-  claim has_no_key_twice(@slots)
-  claim @next_to_sweep == 0 or @next_to_sweep < @directory.chunks.size
-  // The calls that lend a value can't have claims, so proved.stet says the same of those.
-  claim every pub method except [reserve, shrink_to_fit, get, get_or_insert, get_or_insert_by] {
-    @grew_only_if_full(old self)
-  }
+  // The methods that lend a value can't have claims, so proved.stet has the same ones for those.
   claim every pub method except [get, get_or_insert, get_or_insert_by] {
-    @keeps_maxima_of(old self) or @is_freshly_counted()
+    if (old self).is_valid() { @is_valid() }
   }
-
-// The value that's stored under a key. This looks in every slot, and knows nothing about hashes.
-pub spec fn OverflowMap.value_of(self, key: K) -> V? { value_in(@slots, key) }
-
-pub spec fn OverflowMap.has_entries_of(self, other: OverflowMap<K, V>) -> Bool {
-  @size == other.size and every key: K { identical(@value_of(key), other.value_of(key)) }
-}
-
-// Whether `key` now has this value, or none, and every other key has what it had before.
-pub spec fn OverflowMap.differs_only_at(
-  self,
-  before: OverflowMap<K, V>,
-  key: K,
-  value: V?,
-) -> Bool {
-  every other: K {
-    identical(@value_of(other), if other == key { value } else { before.value_of(other) })
+  // Only a recount lowers a counter that's at its maximum.
+  claim every pub method except [get, get_or_insert, get_or_insert_by] {
+    if (old self).is_valid() { @keeps_maxima_of(old self) or @is_freshly_counted() }
   }
-}
-
-// Whether the table is the size that it was, unless the keys outgrew it and it has doubled.
-pub spec fn OverflowMap.grew_only_if_full(self, before: OverflowMap<K, V>) -> Bool {
-  if @size <= before.capacity() {
-    @capacity() == before.capacity()
-  } else {
-    @capacity() == max(2 * before.capacity(), 12)
+  claim every pub method except [reserve, shrink_to_fit, get, get_or_insert, get_or_insert_by] {
+    if (old self).is_valid() { @grew_only_if_full(old self) }
   }
-}
-
-// How many chunks come before a key's own on its path, or 0 if it isn't in the map.
-spec fn OverflowMap.distance_from_home(self, key: K) -> Int { distance_in(@slots, key, @seed) }
-
-spec fn distance_in<K: Key + Hashed + Owned, V: Owned>(
-  slots: [Slot<K, V>],
-  key: K,
-  seed: u64,
-) -> Int {
-  opaque
-
-  claim result >= 0
-
-  at = slots.find_where(slot => slot.holds(key)) else return 0
-  distance_of(hash_of<K>(key, seed), at / 15, slots.size / 15)
-}
-
-spec fn OverflowMap.has_no_key_further_than(self, before: OverflowMap<K, V>) -> Bool {
-  every key: K { @distance_from_home(key) <= before.distance_from_home(key) }
-}
-
-// Whether every counter that was at its maximum still is.
-internal spec fn OverflowMap.keeps_maxima_of(self, before: OverflowMap<K, V>) -> Bool {
-  @directory.keeps_maxima_of(before.directory)
-}
-
-// Whether no counter is too high, which is how a recount, a resize and `clear` leave them.
-spec fn OverflowMap.is_freshly_counted(self) -> Bool {
-  every at, chunk in @directory.chunks {
-    chunk.overflow() == min(spilled_past(@directory.residents, at, @directory.chunks.size), 255)
-  }
-}
-
-// Within these limits, the table can double and another removal can be counted.
-internal spec fn OverflowMap.is_far_from_overflow(self) -> Bool {
-  @capacity() <= 1 << 40 and @removals_since_recount < 1 << 62
-}
-
-spec fn value_in<K: Key + Owned, V: Owned>(slots: [Slot<K, V>], key: K) -> V? {
-  opaque
-
-  at = try slots.find_where(slot => slot.holds(key))
-  slots[at].entry?.value
-}
-
-spec fn Slot.holds<K: Key + Owned, V: Owned>(self, key: K) -> Bool {
-  @entry is some(entry) and entry.key == key
-}
-
-spec fn has_no_key_twice<K: Key + Owned, V: Owned>(slots: [Slot<K, V>]) -> Bool {
-  every at, slot in slots {
-    every other in 0..slots.size {
-      if slot.entry is some(entry) and slots[other].holds(entry.key) { other == at }
-    }
-  }
-}
-
-spec fn key_count<K: Owned, V: Owned>(slots: [Slot<K, V>]) -> Int {
-  slots.count(slot => slot.entry is not none)
-}
-
-// The directory has each entry's hash for its slot, and nothing for an empty slot.
-spec fn are_listed<K: Hashed + Owned, V: Owned>(
-  slots: [Slot<K, V>],
-  residents: [Resident?],
-  seed: u64,
-) -> Bool {
-  slots.size == residents.size and every at, slot in slots {
-    if slot.entry is some(entry) {
-      residents[at] is some(resident) and resident.hash == hash_of<K>(entry.key, seed)
-    } else {
-      residents[at] is none
-    }
-  }
-}
 
 // A probe length is the number of chunks that a lookup reads. A mean over no lookups is 0.
 pub data ProbeLengths {
@@ -169,7 +65,7 @@ pub data ProbeLengths {
 // Returns an empty map, which allocates nothing until it gets a key. The seed decides where keys
 // go.
 pub fn OverflowMap.new(seed: u64 = 0) -> OverflowMap<K, V> {
-  claim result.size == 0 and result.capacity() == 0
+  claim result.is_valid() and result.size == 0 and result.capacity() == 0
   claim every key: K { result.value_of(key) is none }
 
   OverflowMap { directory: Directory.new(0), slots: [], seed, size: 0 }
@@ -179,7 +75,7 @@ pub fn OverflowMap.is_empty(self) -> Bool { @size == 0 }
 
 // Returns how many keys the map can hold before it has to grow.
 pub fn OverflowMap.capacity(self) -> Int {
-  claim result == @slots.size / 15 * 12 and result >= @size
+  claim if @is_valid() { result == @slots.size / 15 * 12 and result >= @size }
 
   @directory.chunks.size * keys_per_chunk
 }
@@ -205,22 +101,30 @@ pub fn get_str<V: Owned>(map: OverflowMap<Text, V>, key: Str) -> edit V? {
 }
 
 pub inline fn OverflowMap.has(self, key: K) -> Bool {
-  claim result == (@value_of(key) is not none)
+  claim if @is_valid() { result == (@value_of(key) is not none) }
 
   @find(key, hash_of<K>(key, @seed)) is not none
 }
 
 // Stores a value, and returns the one that the key had before, if any.
 pub inline fn OverflowMap.put(edit self, take key: K, take value: V) -> ignorable V? {
-  claim identical(result, (old self).value_of(key)) and @differs_only_at(old self, key, value)
-  claim @keeps_maxima_of(old self) or @capacity() > (old self).capacity()
-  claim @size == old @size + if result is none { 1 } else { 0 }
-  claim if @size <= (old self).capacity() { @capacity() == (old self).capacity() }
+  claim if (old self).is_valid() {
+    identical(result, (old self).value_of(key))
+      and @differs_only_at(old self, key, value)
+      and @size == old @size + if result is none { 1 } else { 0 }
+  }
+
+  claim if (old self).is_valid() {
+    @keeps_maxima_of(old self) or @capacity() > (old self).capacity()
+  }
 
   hash = hash_of<K>(key, @seed)
   @prefetch_home(hash)
   if @find(key, hash) is some(spot) {
-    proof writing_a_slot(@slots, spot.slot(), Slot { entry: Entry { key, value } })
+    proof if @is_valid() {
+      writing_a_slot(@slots, spot.slot(), Slot { entry: Entry { key, value } })
+    }
+
     return replace(edit @entry_at(spot.slot()).value, value)
   }
 
@@ -256,10 +160,15 @@ pub fn OverflowMap.get_or_insert_by<K: Key + Hashed + Owned + Copy, V: Owned, E>
 
 // Removes a key and returns its value, or returns none if the key isn't there.
 pub inline fn OverflowMap.remove(edit self, key: K) -> ignorable V? {
-  claim identical(result, (old self).value_of(key)) and @differs_only_at(old self, key, none)
-  claim @has_no_key_further_than(old self)
-  claim @size == old @size - if result is none { 0 } else { 1 }
-  claim @capacity() == (old self).capacity()
+  claim if (old self).is_valid() {
+    identical(result, (old self).value_of(key))
+      and @differs_only_at(old self, key, none)
+      and @size == old @size - if result is none { 0 } else { 1 }
+  }
+
+  claim if (old self).is_valid() {
+    @capacity() == (old self).capacity() and @has_no_key_further_than(old self)
+  }
 
   hash = hash_of<K>(key, @seed)
   @prefetch_home(hash)
@@ -272,27 +181,31 @@ pub inline fn OverflowMap.remove(edit self, key: K) -> ignorable V? {
 // Lets `keep` change each value, and removes the keys for which it returns false. It ends by
 // tidying.
 pub fn OverflowMap.retain(edit self, keep: fn(K, edit V) -> Bool) {
-  claim every key: K {
-    @value_of(key) is none or (old self).value_of(key) is not none
+  claim if (old self).is_valid() {
+    @capacity() == (old self).capacity()
+      and @is_freshly_counted()
+      and @has_no_key_further_than(old self)
+      and every key: K {
+        @value_of(key) is none or (old self).value_of(key) is not none
+      }
   }
-
-  claim @capacity() == (old self).capacity() and @is_freshly_counted()
 
   // No key may move during this loop, or `keep` could miss it or see it twice.
   for chunk in 0..@directory.chunks.size {
-    invariant has_no_new_key(@slots, old @slots) and @keeps_maxima_of(old self)
+    invariant if (old self).is_valid() {
+      @is_valid() and has_no_new_key(@slots, old @slots) and @seed == old @seed
+    }
 
     for lane in 0..slots_per_chunk {
-      invariant has_no_new_key(@slots, old @slots) and @keeps_maxima_of(old self)
+      invariant if (old self).is_valid() {
+        @is_valid() and has_no_new_key(@slots, old @slots) and @seed == old @seed
+      }
 
       edit entry = @slots[slot_of(chunk, lane)].entry else continue
       if keep(entry.key, edit entry.value) { continue }
       hash = hash_of<K>(entry.key, @seed)
-      _ = @take_entry(hash, Spot {
-        chunk,
-        lane,
-        distance: distance_to(chunk, hash, @directory.chunks.size),
-      })
+      distance = distance_to(chunk, hash, @directory.chunks.size)
+      _ = @take_entry(hash, Spot { chunk, lane, distance })
     }
   }
 
@@ -310,17 +223,21 @@ pub fn OverflowMap.clear(edit self) {
 
 // Makes room for `more` keys, so that adding them doesn't grow the table.
 pub fn OverflowMap.reserve(edit self, more: Size) {
-  claim @has_entries_of(old self) and @capacity() >= @size + more
-  claim if @size + more <= (old self).capacity() { identical(self, old self) }
+  claim if (old self).is_valid() { @has_entries_of(old self) and @capacity() >= @size + more }
+  claim if old @size + more <= (old self).capacity() { identical(self, old self) }
 
   if @size + more > @capacity() { @rebuild(chunks_for(@size + more)) }
 }
 
 // Moves to the smallest table that holds the keys. Nothing else makes a table smaller.
 pub fn OverflowMap.shrink_to_fit(edit self) {
-  claim @has_entries_of(old self)
-  claim @capacity() <= (old self).capacity()
-  claim if @size == 0 { @capacity() == 0 } else { @capacity() == 12 or @capacity() < 2 * @size }
+  claim if (old self).is_valid() {
+    @has_entries_of(old self) and @capacity() <= (old self).capacity()
+  }
+
+  claim if (old self).is_valid() {
+    if @size == 0 { @capacity() == 0 } else { @capacity() == 12 or @capacity() < 2 * @size }
+  }
 
   chunk_count = chunks_for(@size)
   if chunk_count < @directory.chunks.size { @rebuild(chunk_count) }
@@ -329,21 +246,16 @@ pub fn OverflowMap.shrink_to_fit(edit self) {
 // Does at once the upkeep that removals do bit by bit. Afterward no key has a vacant slot nearer to
 // its home, and no counter is too high. It suits a map that's about to be only read.
 pub fn OverflowMap.tidy(edit self) {
-  claim @has_entries_of(old self) and @capacity() == (old self).capacity()
-  claim @is_freshly_counted()
-  claim @has_no_key_further_than(old self)
+  claim if (old self).is_valid() { @only_moved_keys_home(old self) and @is_freshly_counted() }
 
   // A key that moves may leave room for one that this pass has already tried.
   loop {
-    invariant @has_entries_of(old self)
-    invariant @keeps_maxima_of(old self) and @has_no_key_further_than(old self)
-
+    invariant if (old self).is_valid() { @is_valid() and @only_moved_keys_home(old self) }
     decreases @drift()
 
     drift_before = @drift()
     for chunk in 0..@directory.chunks.size {
-      invariant @has_entries_of(old self)
-      invariant @keeps_maxima_of(old self) and @has_no_key_further_than(old self)
+      invariant if (old self).is_valid() { @is_valid() and @only_moved_keys_home(old self) }
 
       @send_guests_home(chunk)
     }
@@ -356,29 +268,13 @@ pub fn OverflowMap.tidy(edit self) {
 
 // Lists the entries in no particular order, as in "for (key, value) in map.entries()".
 pub fn OverflowMap.entries(self) -> Entries<K, V> {
-  claim result.remaining().size == @size
-  claim every (key, value) in result.remaining() { identical(@value_of(key), some(value)) }
-  claim every key: K {
-    @value_of(key) is none or result.remaining().any(entry => entry.0 == key)
-  }
+  claim if @is_valid() { @is_listed_in(result.remaining()) }
 
   proof listing_the_entries(@slots)
   Entries { slots: @slots }
 }
 
 pub type Entries<K: Owned, V: Owned> { slots: [Slot<K, V>] }
-
-// The keys and values that a loop has yet to visit.
-pub spec fn Entries.remaining(self) -> List<(K, V)> { entries_in(@slots) }
-
-spec fn entries_in<K: Owned, V: Owned>(slots: [Slot<K, V>]) -> List<(K, V)> {
-  first = slots.first() else return []
-  if first.entry is some(entry) {
-    [(entry.key, entry.value)] + entries_in(slots[1..])
-  } else {
-    entries_in(slots[1..])
-  }
-}
 
 pub Entries<K, V> is Iterator {
   fn next(edit self) -> (read K, read V)? {
@@ -402,23 +298,18 @@ pub Entries<K, V> is Iterator {
 
 // Returns the sum of the keys' distances from home, in chunks. It takes constant time.
 pub fn OverflowMap.drift(self) -> Size {
-  claim result == range_list(0, @slots.size).sum(at => @distance_at(at)) by { drift_adds_up(self) }
+  claim if @is_valid() {
+    result == range_list(0, @slots.size).sum(at => @distance_at(at))
+  } by {
+    drift_adds_up(self)
+  }
 
   @directory.drift
 }
 
-// How far the key in a slot is from its home, or 0 if the slot is empty.
-spec fn OverflowMap.distance_at(self, at: Int) -> Int {
-  if @slots.get(at) is some(slot) and slot.entry is some(entry) {
-    @distance_from_home(entry.key)
-  } else {
-    0
-  }
-}
-
 // Returns how many chunks a lookup of this key reads, whether or not it's in the map.
 pub fn OverflowMap.probe_length(self, key: K) -> Size {
-  claim if @value_of(key) is not none { result == @distance_from_home(key) + 1 }
+  claim if @is_valid() and @value_of(key) is not none { result == @distance_from_home(key) + 1 }
 
   hash = hash_of<K>(key, @seed)
   if @find(key, hash) is some(spot) { spot.distance + 1 } else { @directory.miss_length(hash) }
@@ -449,9 +340,10 @@ pub fn OverflowMap.probe_lengths(self) -> ProbeLengths {
 inline fn OverflowMap.maintain(edit self) {
   spec is_recount_due = old @removals_since_recount + 1 >= old @size + old @directory.chunks.size
 
-  claim @has_entries_of(old self)
-  claim if is_recount_due { @is_freshly_counted() } else { @keeps_maxima_of(old self) }
-  claim @has_no_key_further_than(old self)
+  claim if (old self).is_valid() { @is_valid() and @only_moved_keys_home(old self) }
+  claim if (old self).is_valid() {
+    if is_recount_due { @is_freshly_counted() } else { @keeps_maxima_of(old self) }
+  }
 
   @removals_since_recount += 1
   if @removals_since_recount % removals_per_sweep == 0 and @drift() > 0 {
@@ -466,46 +358,46 @@ inline fn OverflowMap.maintain(edit self) {
 }
 
 fn OverflowMap.send_guests_home(edit self, chunk: Size) {
-  proved require chunk < @directory.chunks.size
-  claim @has_no_key_further_than(old self)
-  claim @keeps_maxima_of(old self)
-  claim @has_entries_of(old self) and @capacity() == (old self).capacity()
+  spec was_valid = (old self).is_valid()
+
+  claim if was_valid {
+    @is_valid() and @only_moved_keys_home(old self) and @keeps_maxima_of(old self)
+  }
 
   @prefetch_guests_after(chunk)
   for lane in @directory.chunks[chunk].guests() {
-    invariant @has_entries_of(old self)
-    invariant @directory.chunks.size == old @directory.chunks.size
-    invariant every at in 0..15 {
-      if _rest.includes(at) { @slots[chunk * 15 + at].entry is not none }
+    invariant if was_valid {
+      @is_valid() and @only_moved_keys_home(old self) and @keeps_maxima_of(old self)
     }
 
     decreases _rest.mask()
 
-    invariant @keeps_maxima_of(old self) and @has_no_key_further_than(old self)
-
     slot = slot_of(chunk, lane)
     spot = @directory.move_homeward(chunk, lane, hash_in(@slots, slot, @seed)) else continue
-    proof moving_an_entry(@slots, slot, spot.slot())
+    proof if was_valid { moving_an_entry(@slots, slot, spot.slot()) }
     @slots.swap(slot, spot.slot())
   }
 }
 
 fn OverflowMap.recount(edit self) {
-  claim @has_entries_of(old self) and @capacity() == (old self).capacity()
-  claim not @directory.has_stale_counter and identical(@slots, old @slots) and @seed == old @seed
+  claim if (old self).is_valid() {
+    @is_valid() and @only_moved_keys_home(old self) and @is_freshly_counted()
+  }
 
   @directory.recount(slot => hash_in(@slots, slot, @seed))
   @removals_since_recount = 0
 }
 
 inline fn OverflowMap.find(self, key: K, hash: u64) -> Spot? {
-  claim if result is some(spot) {
+  claim if @is_valid() and result is some(spot) {
     @directory.is_on_path(hash, spot)
       and @slots[spot.slot()].entry is some(entry)
       and entry.key == key
   }
 
-  claim if result is none and hash == hash_of<K>(key, @seed) { @value_of(key) is none }
+  claim if @is_valid() and result is none and hash == hash_of<K>(key, @seed) {
+    @value_of(key) is none
+  }
 
   proof finding_a_value(@slots, key)
   @directory.find(hash, slot => same_key<K>(@entry_at(slot).key, key))
@@ -532,10 +424,6 @@ inline fn OverflowMap.prefetch_guests_after(self, chunk: Size) {
   }
 
   for lane in @directory.chunks[chunk + 2].guests() {
-    invariant every at in 0..15 {
-      if _rest.includes(at) { @slots[(chunk + 2) * 15 + at].entry is not none }
-    }
-
     decreases _rest.mask()
 
     prefetch_key<K>(@entry_at(slot_of(chunk + 2, lane)).key)
@@ -562,34 +450,51 @@ inline fn hash_in<K: Key + Hashed + Owned, V: Owned>(
 
 // Stores the entry of a key that isn't in the map, and returns its spot.
 inline fn OverflowMap.add(edit self, hash: u64, take entry: Entry<K, V>) -> Spot {
-  proved require hash == hash_of<K>(entry.key, @seed) and @value_of(entry.key) is none
-  claim @grew_only_if_full(old self)
-  claim if @capacity() == (old self).capacity() {
-    @keeps_maxima_of(old self)
-  } else {
-    not @directory.has_stale_counter
+  spec is_new = (old self).is_valid()
+    and (old self).value_of((old entry).key) is none
+    and hash == hash_of<K>((old entry).key, old @seed)
+
+  claim if is_new {
+    @is_valid()
+      and @differs_only_at(old self, entry.key, entry.value)
+      and @size == old @size + 1
+      and result.slot() < @slots.size
+      and identical(@slots[result.slot()].entry, some(entry))
   }
 
-  claim @size == old @size + 1 and @differs_only_at(old self, entry.key, entry.value)
-  claim result.slot() < @slots.size and identical(@slots[result.slot()].entry, some(entry))
+  claim if is_new {
+    @grew_only_if_full(old self)
+      and if @capacity() == (old self).capacity() {
+        @keeps_maxima_of(old self)
+      } else {
+        @is_freshly_counted()
+      }
+  }
 
   if @size == @capacity() { @rebuild(chunks_for(@size + 1)) }
   spot = @directory.occupy(hash)
-  proof adding_an_entry(@slots, spot.slot(), entry)
+  proof if is_new { adding_an_entry(@slots, spot.slot(), entry) }
   @slots[spot.slot()].fill(entry)
   @size += 1
   spot
 }
 
 inline fn OverflowMap.take_entry(edit self, hash: u64, spot: Spot) -> Entry<K, V> {
-  proved require @directory.is_on_path(hash, spot) and @directory.has_hash_at(spot.slot(), hash)
-  claim @keeps_maxima_of(old self)
-  claim identical(some(result), (old @slots)[spot.slot()].entry)
-  claim identical(@slots, (old @slots).with_item_at(spot.slot(), Slot {}))
-  claim @size == old @size - 1 and @differs_only_at(old self, result.key, none)
-  claim @has_no_key_further_than(old self)
+  spec is_there = (old self).is_valid() and (old @directory).has_key_at(spot, hash)
 
-  proof writing_a_slot(@slots, spot.slot(), Slot {})
+  claim if is_there {
+    @is_valid()
+      and identical(some(result), (old @slots)[spot.slot()].entry)
+      and identical(@slots, (old @slots).with_item_at(spot.slot(), Slot {}))
+      and @differs_only_at(old self, result.key, none)
+      and @size == old @size - 1
+  }
+
+  claim if is_there {
+    @keeps_maxima_of(old self) and @has_no_key_further_than(old self)
+  }
+
+  proof if is_there { writing_a_slot(@slots, spot.slot(), Slot {}) }
   @directory.vacate(hash, spot)
   @size -= 1
   @slots[spot.slot()].entry.take() else panic("a slot with a tag has an entry")
@@ -609,10 +514,14 @@ fn chunks_for(size: Size) -> Size {
 
 // Resizes the slots where they are, so that the map never holds two tables.
 fn OverflowMap.rebuild(edit self, chunk_count: Size) {
-  proved require chunk_count * keys_per_chunk >= @size
-  proved require chunk_count == 0 or chunk_count.is_power_of_two()
-  claim @has_entries_of(old self) and @directory.chunks.size == chunk_count and @seed == old @seed
-  claim not @directory.has_stale_counter
+  spec has_room = (old self).is_valid() and chunk_count * keys_per_chunk >= old @size
+
+  claim if has_room {
+    @is_valid()
+      and @has_entries_of(old self)
+      and @directory.chunks.size == chunk_count
+      and not @directory.has_stale_counter
+  }
 
   (old_count, new_count) = (@slots.size, chunk_count * slots_per_chunk)
   @directory = Directory.new(chunk_count)
@@ -632,45 +541,27 @@ fn OverflowMap.rebuild(edit self, chunk_count: Size) {
   // Each half of that test is a coin toss, so `&` makes one branch of them.
   var waiting = List<(Int, Entry<K, V>)>()
   for slot in 0..old_count {
-    invariant @slots.size == max(old_count, new_count) and @directory.chunks.size == chunk_count
-    invariant are_listed(table, @directory.residents, @seed)
-    invariant key_count(table) == key_count((old @slots)[..slot])
-    invariant has_no_key_twice(table)
-    invariant waiting.all_distinct(waiter => waiter.0)
-    invariant every (at, _) in waiting {
-      at < old_count and (at >= slot or @slots[at].entry is none)
-    }
-
-    invariant not @directory.has_stale_counter
-    invariant every key: K {
-      identical(value_in(table, key), value_in((old @slots)[..slot], key))
-    }
-
+    invariant @slots.size == max(old_count, new_count) and table.size == new_count
     invariant every at in slot..old_count { identical(@slots[at], (old @slots)[at]) }
-    invariant every (at, entry) in waiting {
-      0 <= at < new_count and identical(table[at].entry, some(entry))
+    invariant if has_room {
+      @directory.is_valid()
+        and not @directory.has_stale_counter
+        and are_listed(table, @directory.residents, @seed)
+        and is_copy_of(table, (old @slots)[..slot])
     }
 
-    invariant every at in 0..new_count {
-      waiting.any(waiter => waiter.0 == at)
-        or if slot <= at < old_count {
-          table[at].entry is none
-        } else {
-          identical(@slots[at], table[at])
-        }
-    }
+    invariant if has_room { will_match(@slots, waiting, table, slot, old_count) }
 
     if @slots.get(slot + 2 * slots_per_chunk) is some(ahead) and ahead.entry is some(coming) {
       prefetch_key<K>(coming.key)
     }
 
-    proof one_more_slot(old @slots, slot)
+    proof if has_room { one_more_slot(old @slots, slot) }
     entry = @slots[slot].entry.take() else continue
-    prove key_count(table) < @size by { counting_up_to(old @slots, slot) }
-    proof finding_room(table, @directory.residents, @seed)
+
     target = @directory.occupy(hash_of<K>(entry.key, @seed)).slot()
-    proof adding_an_entry(table, target, entry)
-    spec table = table.with_item_at(target, Slot { entry })
+    proof if has_room { adding_an_entry(table, target, entry) }
+    spec table = if has_room { table.with_item_at(target, Slot { entry }) } else { table }
     if (slot < target) & (target < old_count) {
       waiting.push((target, entry))
     } else {
@@ -681,10 +572,7 @@ fn OverflowMap.rebuild(edit self, chunk_count: Size) {
   spec late = waiting
   for done, (target, entry) in take waiting {
     invariant @slots.size == max(old_count, new_count)
-    invariant every later in done..late.size { @slots[late[later].0].entry is none }
-    invariant every at in 0..new_count {
-      identical(@slots[at], table[at]) or any later in done..late.size { late[later].0 == at }
-    }
+    invariant if has_room { will_match_after(@slots, late, done, table) }
 
     @slots[target].fill(entry)
   }
@@ -694,5 +582,5 @@ fn OverflowMap.rebuild(edit self, chunk_count: Size) {
     @slots.shrink_to_fit()
   }
 
-  prove identical(@slots, table)
+  prove if has_room { identical(@slots, table) }
 }

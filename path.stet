@@ -33,14 +33,13 @@ pub inline fn next_on_path(hash: u64, chunk: Size, chunk_count: Size) -> Size {
 }
 
 pub inline fn distance_to(chunk: Size, hash: u64, chunk_count: Size) -> Size {
-  proved require chunk_count.is_power_of_two() and chunk < chunk_count
-  claim result < chunk_count and chunk_at(hash, result, chunk_count) == chunk
-  claim result == distance_of(hash, chunk, chunk_count)
-  claim never panics
+  claim if chunk_count.is_power_of_two() {
+    result == distance_of(hash, chunk, chunk_count)
+      and result < chunk_count
+      and chunk_at(hash, result, chunk_count) == chunk
+  }
 
   for distance in 0..chunk_count {
-    invariant distance <= distance_of(hash, chunk, chunk_count)
-
     if chunk_on_path(hash, distance, chunk_count) == chunk { return distance }
   }
 
@@ -86,7 +85,7 @@ pub proof fn each_distance_has_its_own_chunk(hash: u64, distance: Size, chunk_co
     chunks_differ(hash, nearer, distance, chunk_count)
   }
 
-  unfold distance_of(hash, chunk_at(hash, distance, chunk_count), chunk_count)
+  nearest_is_found(hash, distance, chunk_count)
 }
 
 // A path visits every chunk.

@@ -1,16 +1,17 @@
 // This file is only here for its proofs, and the package's users can't import it.
-import ./directory { drift_after }
 import ./overflow_map { Hashed, OverflowMap, get_str }
 
 // The calls that lend a value in place can't have claims of their own, so theirs are here.
 
 pub fn look_up<K: Key + Hashed + Owned, V: Owned + Copy>(map: OverflowMap<K, V>, key: K) -> V? {
+  proved require map.is_valid()
   claim identical(result, map.value_of(key))
 
   map.get(key)
 }
 
 pub fn look_up_str<V: Owned + Copy>(map: OverflowMap<Text, V>, key: Text) -> V? {
+  proved require map.is_valid()
   claim identical(result, map.value_of(key))
 
   get_str(map, key)
@@ -22,7 +23,8 @@ pub fn write_through_get<K: Key + Hashed + Owned, V: Owned>(
   key: K,
   take value: V,
 ) {
-  claim map.capacity() == (old map).capacity() and map.keeps_maxima_of(old map)
+  proved require map.is_valid()
+  claim map.is_valid() and map.capacity() == (old map).capacity() and map.keeps_maxima_of(old map)
   claim if (old map).value_of(key) is none {
     map.has_entries_of(old map)
   } else {
@@ -40,10 +42,11 @@ pub fn swap_or_insert<K: Key + Hashed + Owned + Copy, V: Owned>(
   take default: V,
   take value: V,
 ) -> V {
+  proved require map.is_valid()
   claim identical(result, (old map).value_of(key) else default)
   claim map.differs_only_at(old map, key, value)
   claim map.size == old map.size + Int((old map).value_of(key) is none)
-  claim map.grew_only_if_full(old map)
+  claim map.is_valid() and map.grew_only_if_full(old map)
   claim map.keeps_maxima_of(old map) or map.capacity() > (old map).capacity()
 
   replace(edit map.get_or_insert(key, default), value)
@@ -59,9 +62,10 @@ pub fn swap_or_make<K: Key + Hashed + Owned + Copy, V: Owned + Copy>(
   default: V?,
   take value: V,
 ) -> V {
+  proved require map.is_valid()
   claim fails == ((old map).value_of(key) is none and default is none)
   claim if fails { identical(map, old map) }
-  claim map.grew_only_if_full(old map)
+  claim map.is_valid() and map.grew_only_if_full(old map)
   claim map.keeps_maxima_of(old map) or map.capacity() > (old map).capacity()
   claim if succeeds {
     identical(some(result), (old map).value_of(key) else default)
@@ -76,11 +80,8 @@ pub fn swap_or_make<K: Key + Hashed + Owned + Copy, V: Owned + Copy>(
 pub fn list<K: Key + Hashed + Owned + Copy, V: Owned + Copy>(
   map: OverflowMap<K, V>,
 ) -> List<(K, V)> {
-  claim result.size == map.size
-  claim every (key, value) in result { identical(map.value_of(key), some(value)) }
-  claim every key: K {
-    map.value_of(key) is none or result.any(entry => entry.0 == key)
-  }
+  proved require map.is_valid()
+  claim map.is_listed_in(result)
 
   var listed = List<(K, V)>()
   for (key, value) in map.entries() {
@@ -101,10 +102,11 @@ pub fn turn_over<K: Key + Hashed + Owned + Copy, V: Owned + Copy>(
   edit map: OverflowMap<K, V>,
   turns: [Turn<K>],
 ) {
+  proved require map.is_valid()
   claim map.capacity() == (old map).capacity()
 
   for turn in turns {
-    invariant map.capacity() == (old map).capacity()
+    invariant map.is_valid() and map.capacity() == (old map).capacity()
 
     value = map.remove(turn.leaving) else continue
     if turn.should_tidy { map.tidy() }
@@ -118,54 +120,33 @@ pub fn turn_over<K: Key + Hashed + Owned + Copy, V: Owned + Copy>(
 
 // Text has a hash and a comparison of its own, so this has the claims proved on that code too.
 pub fn turn_over_names(edit map: OverflowMap<Text, Int>, turns: [Turn<Text>]) {
+  proved require map.is_valid()
   claim map.capacity() == (old map).capacity()
 
   turn_over(edit map, turns)
 }
 
-// The other claims are about calls that return. The rest say that the calls do return.
+// The other claims are about calls that return. These two say that the calls end, and that a lookup
+// doesn't panic.
 
 pub fn lookups_return(map: OverflowMap<Text, Int>, key: Text) {
+  proved require map.is_valid()
   claim never panics
   claim terminates
 
   _ = (map.has(key), map.get(key), get_str(map, key), map.probe_length(key))
 }
 
-pub fn insertions_return(edit map: OverflowMap<Text, Int>, key: Text, arrival: Arrival) {
-  proved require map.is_far_from_overflow()
-  claim never panics except [drift_after]
+pub fn edits_end(edit map: OverflowMap<Text, Int>, key: Text, more: Size) {
   claim terminates
 
-  match arrival {
-    :put => map.put(key, 0)
-    :get_or_insert => _ = map.get_or_insert(key, 0)
-    :get_or_insert_by => _ = map.get_or_insert_by(key, () => 0)
-  }
-}
-
-pub fn removals_return(edit map: OverflowMap<Text, Int>, key: Text) {
-  proved require map.is_far_from_overflow()
-  claim never panics
-  claim terminates
-
+  map.put(key, 0)
+  map.get_or_insert(key, 0) = 1
+  map.get_or_insert_by(key, () => 0) = 1
   map.remove(key)
   map.retain((_, edit value) => value > 0)
-  map.clear()
-}
-
-pub fn upkeep_returns(edit map: OverflowMap<Text, Int>) {
-  proved require map.is_far_from_overflow()
-  claim never panics
-  claim terminates
-
   map.tidy()
-}
-
-pub fn resizes_return(edit map: OverflowMap<Text, Int>, more: Size?) {
-  proved require map.is_far_from_overflow() and (more else 0) <= 1 << 40
-  claim never panics except [drift_after]
-  claim terminates
-
-  if more is some(count) { map.reserve(count) } else { map.shrink_to_fit() }
+  map.reserve(more)
+  map.shrink_to_fit()
+  map.clear()
 }

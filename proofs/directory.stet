@@ -1,5 +1,11 @@
 part of directory
 
+spec fn vacancies(count: Int) -> List<Resident?> {
+  claim result.size == max(count, 0) and every resident in result { resident is none }
+
+  if count <= 0 { [] } else { vacancies(count - 1) + [none] }
+}
+
 spec fn have_same_tags(chunks: [Chunk], others: [Chunk]) -> Bool {
   chunks.size == others.size and every at, chunk in chunks { chunk.has_tags_of(others[at]) }
 }
@@ -84,6 +90,19 @@ proof fn one_more_counts(
   prove residents[..slot + 1] == residents[..slot] + [residents[slot]]
 }
 
+// Whether these are the lanes of a chunk's guests, leaving out those in the slots below `start`.
+spec fn are_guests_from(lanes: Lanes, residents: [Resident?], chunk: Int, start: Int) -> Bool {
+  0 <= chunk * 15 <= start <= chunk * 15 + 15 <= residents.size and every lane in 0..15 {
+    lanes.includes(lane) == (chunk * 15 + lane >= start and is_guest(residents[chunk * 15 + lane]))
+  }
+}
+
+spec fn are_in_use(chunk: Chunk, lanes: Lanes) -> Bool {
+  every lane in 0..15 {
+    if lanes.includes(lane) { chunk.tag(lane) != vacant }
+  }
+}
+
 // Whether a search that has come this far, and has these lanes left to try, will get to a slot.
 spec fn Directory.is_still_ahead(self, slot: Int, distance: Int, lanes: Lanes) -> Bool {
   0 <= slot < @residents.size
@@ -94,17 +113,16 @@ spec fn Directory.is_still_ahead(self, slot: Int, distance: Int, lanes: Lanes) -
 // This is why a search may stop at a counter that's 0.
 proof fn nothing_is_beyond_zero(directory: Directory, hash: u64, distance: Size) {
   require distance < directory.chunks.size
-  claim if directory.chunks[chunk_at(hash, distance, directory.chunks.size)].overflow() == 0 {
+  claim if directory.is_valid()
+      and directory.chunks[chunk_at(hash, distance, directory.chunks.size)].overflow() == 0 {
     every resident in directory.residents {
       if resident is some(key) and key.hash == hash { key.distance <= distance }
     }
   }
 }
 
-proof fn each_key_is_counted(directory: Directory, slot: Int) {
-  require 0 <= slot < directory.residents.size
-  claim directory.drift >= (directory.residents[slot]?.distance else 0)
-  claim every at, chunk in directory.chunks {
-    if is_beyond(directory.residents[slot], at, directory.chunks.size) { chunk.overflow() > 0 }
+spec fn Directory.has_residents_in(self, chunk: Int, lanes: Lanes) -> Bool {
+  0 <= chunk * 15 <= @residents.size - 15 and every lane in 0..15 {
+    if lanes.includes(lane) { @residents[chunk * 15 + lane] is not none }
   }
 }

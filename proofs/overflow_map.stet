@@ -118,27 +118,12 @@ proof fn finding_a_distance<K: Key + Hashed + Owned, V: Owned>(
 }
 
 proof fn drift_adds_up<K: Key + Hashed + Owned, V: Owned>(map: OverflowMap<K, V>) {
+  require map.is_valid()
   claim map.directory.drift == range_list(0, map.slots.size).sum(at => map.distance_at(at))
 
   prove every at, resident in map.directory.residents {
     map.distance_at(at) == (resident?.distance else 0)
   }
-}
-
-proof fn counting_up_to<K: Owned, V: Owned>(slots: [Slot<K, V>], at: Int) {
-  require 0 <= at < slots.size, slots[at].entry is not none
-  claim key_count(slots[..at]) < key_count(slots)
-
-  prove identical(slots, slots[..at] + slots[at..])
-}
-
-proof fn finding_room<K: Hashed + Owned, V: Owned>(
-  slots: [Slot<K, V>],
-  residents: [Resident?],
-  seed: u64,
-) {
-  require are_listed(slots, residents, seed), key_count(slots) < slots.size
-  claim residents.any(resident => resident is none)
 }
 
 proof fn listing_the_entries<K: Key + Owned, V: Owned>(slots: [Slot<K, V>]) {
@@ -154,4 +139,42 @@ proof fn listing_the_entries<K: Key + Owned, V: Owned>(slots: [Slot<K, V>]) {
   }
 
   if not slots.is_empty() { listing_the_entries(slots[1..]) }
+}
+
+// Whether a table has the entries of these slots, in any order.
+spec fn is_copy_of<K: Key + Owned, V: Owned>(table: [Slot<K, V>], slots: [Slot<K, V>]) -> Bool {
+  has_no_key_twice(table)
+    and key_count(table) == key_count(slots)
+    and every key: K { identical(value_in(table, key), value_in(slots, key)) }
+}
+
+// Whether each entry of the table is in its slot or is waiting for it, while the slots from `start`
+// up to `end` still have their old entries.
+spec fn will_match<K: Owned, V: Owned>(
+  slots: [Slot<K, V>],
+  waiting: [(Int, Entry<K, V>)],
+  table: [Slot<K, V>],
+  start: Int,
+  end: Int,
+) -> Bool {
+  table.size <= slots.size
+    and (every (at, entry) in waiting {
+      0 <= at < table.size and identical(table[at].entry, some(entry))
+    })
+    and every at in 0..table.size {
+      waiting.any(waiter => waiter.0 == at)
+        or if start <= at < end { table[at].entry is none } else { identical(slots[at], table[at]) }
+    }
+}
+
+// The same, once the old entries are gone and the first `done` that waited are in their slots.
+spec fn will_match_after<K: Owned, V: Owned>(
+  slots: [Slot<K, V>],
+  waiting: [(Int, Entry<K, V>)],
+  done: Int,
+  table: [Slot<K, V>],
+) -> Bool {
+  done >= 0 and table.size <= slots.size and every at in 0..table.size {
+    identical(slots[at], table[at]) or any later in done..waiting.size { waiting[later].0 == at }
+  }
 }

@@ -55,3 +55,17 @@ proof fn chunks_differ(hash: u64, near: Size, far: Size, chunk_count: Size) {
   laps = (hash + far * stride) / chunk_count - (hash + near * stride) / chunk_count
   no_multiple_of_power(far - near, stride, chunk_count.trailing_zeros(), laps)
 }
+
+proof fn nearest_is_found(hash: u64, distance: Size, chunk_count: Size) {
+  spec chunk = chunk_at(hash, distance, chunk_count)
+
+  require distance < chunk_count,
+    every nearer in 0..distance { chunk_at(hash, nearer, chunk_count) != chunk }
+
+  claim distance_of(hash, chunk, chunk_count) == distance
+
+  distances = range_list(0, chunk_count)
+  prove distances[distance] == distance
+  prove distances.find_where(at => chunk_at(hash, at, chunk_count) == chunk) == distance
+  unfold distance_of(hash, chunk, chunk_count)
+}

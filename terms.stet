@@ -1,0 +1,145 @@
+// The terms that the map's claims are written in. They're never compiled.
+part of overflow_map
+
+// `new` makes a valid map, and every call keeps it so. This isn't a claim on the type, and no
+// helper has a `proved require`, since each importer would have to prove those all over again.
+pub spec fn OverflowMap.is_valid(self) -> Bool {
+  @directory.is_valid()
+    and are_listed(@slots, @directory.residents, @seed)
+    and has_no_key_twice(@slots)
+    and @size == key_count(@slots)
+    and @size <= @directory.chunks.size * keys_per_chunk
+}
+
+// The value that's stored under a key. This looks in every slot, and knows nothing about hashes.
+pub spec fn OverflowMap.value_of(self, key: K) -> V? { value_in(@slots, key) }
+
+pub spec fn OverflowMap.has_entries_of(self, other: OverflowMap<K, V>) -> Bool {
+  @size == other.size and every key: K { identical(@value_of(key), other.value_of(key)) }
+}
+
+// Whether `key` now has this value, or none, and every other key has what it had before.
+pub spec fn OverflowMap.differs_only_at(
+  self,
+  before: OverflowMap<K, V>,
+  key: K,
+  value: V?,
+) -> Bool {
+  every other: K {
+    identical(@value_of(other), if other == key { value } else { before.value_of(other) })
+  }
+}
+
+// Whether the table is the size that it was, unless the keys outgrew it and it has doubled.
+pub spec fn OverflowMap.grew_only_if_full(self, before: OverflowMap<K, V>) -> Bool {
+  if @size <= before.capacity() {
+    @capacity() == before.capacity()
+  } else {
+    @capacity() == max(2 * before.capacity(), 12)
+  }
+}
+
+// How many chunks come before a key's own on its path, or 0 if it isn't in the map.
+spec fn OverflowMap.distance_from_home(self, key: K) -> Int { distance_in(@slots, key, @seed) }
+
+spec fn distance_in<K: Key + Hashed + Owned, V: Owned>(
+  slots: [Slot<K, V>],
+  key: K,
+  seed: u64,
+) -> Int {
+  opaque
+
+  claim result >= 0
+
+  at = slots.find_where(slot => slot.holds(key)) else return 0
+  distance_of(hash_of<K>(key, seed), at / 15, slots.size / 15)
+}
+
+spec fn OverflowMap.has_no_key_further_than(self, before: OverflowMap<K, V>) -> Bool {
+  every key: K { @distance_from_home(key) <= before.distance_from_home(key) }
+}
+
+// Whether the only change is that some keys may be nearer to home.
+spec fn OverflowMap.only_moved_keys_home(self, before: OverflowMap<K, V>) -> Bool {
+  @has_entries_of(before) and @capacity() == before.capacity() and @has_no_key_further_than(before)
+}
+
+// Whether every counter that was at its maximum still is.
+internal spec fn OverflowMap.keeps_maxima_of(self, before: OverflowMap<K, V>) -> Bool {
+  @directory.keeps_maxima_of(before.directory)
+}
+
+// Whether no counter is too high, which is how a recount, a resize and `clear` leave them.
+spec fn OverflowMap.is_freshly_counted(self) -> Bool {
+  every at, chunk in @directory.chunks {
+    chunk.overflow() == min(spilled_past(@directory.residents, at, @directory.chunks.size), 255)
+  }
+}
+
+spec fn value_in<K: Key + Owned, V: Owned>(slots: [Slot<K, V>], key: K) -> V? {
+  opaque
+
+  at = try slots.find_where(slot => slot.holds(key))
+  slots[at].entry?.value
+}
+
+spec fn Slot.holds<K: Key + Owned, V: Owned>(self, key: K) -> Bool {
+  @entry is some(entry) and entry.key == key
+}
+
+spec fn has_no_key_twice<K: Key + Owned, V: Owned>(slots: [Slot<K, V>]) -> Bool {
+  every at, slot in slots {
+    every other in 0..slots.size {
+      if slot.entry is some(entry) and slots[other].holds(entry.key) { other == at }
+    }
+  }
+}
+
+spec fn key_count<K: Owned, V: Owned>(slots: [Slot<K, V>]) -> Int {
+  slots.count(slot => slot.entry is not none)
+}
+
+// The directory has each entry's hash for its slot, and nothing for an empty slot.
+spec fn are_listed<K: Hashed + Owned, V: Owned>(
+  slots: [Slot<K, V>],
+  residents: [Resident?],
+  seed: u64,
+) -> Bool {
+  slots.size == residents.size and every at, slot in slots {
+    if slot.entry is some(entry) {
+      residents[at] is some(resident) and resident.hash == hash_of<K>(entry.key, seed)
+    } else {
+      residents[at] is none
+    }
+  }
+}
+
+// How far the key in a slot is from its home, or 0 if the slot is empty.
+spec fn OverflowMap.distance_at(self, at: Int) -> Int {
+  if @slots.get(at) is some(slot) and slot.entry is some(entry) {
+    @distance_from_home(entry.key)
+  } else {
+    0
+  }
+}
+
+// Whether a list has each key once, with its value.
+pub spec fn OverflowMap.is_listed_in(self, entries: [(K, V)]) -> Bool {
+  entries.size == @size
+    and (every (key, value) in entries { identical(@value_of(key), some(value)) })
+    and every key: K {
+      @value_of(key) is none or entries.any(entry => entry.0 == key)
+    }
+}
+
+// The keys and values that a loop has yet to visit.
+pub spec fn Entries.remaining(self) -> List<(K, V)> { entries_in(@slots) }
+
+spec fn entries_in<K: Owned, V: Owned>(slots: [Slot<K, V>]) -> List<(K, V)> {
+  first = slots.first() else return []
+  if first.entry is some(entry) {
+    [(entry.key, entry.value)] + entries_in(slots[1..])
+  } else {
+    entries_in(slots[1..])
+  }
+}
