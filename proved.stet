@@ -118,12 +118,27 @@ pub fn turn_over<K: Key + Hashed + Owned + Copy, V: Owned + Copy>(
   }
 }
 
-// Text has a hash and a comparison of its own, so this has the claims proved on that code too.
-pub fn turn_over_names(edit map: OverflowMap<Text, Int>, turns: [Turn<Text>]) {
-  proved require map.is_valid()
-  claim map.capacity() == (old map).capacity()
+// A method's claims are proved for the types that it's called with. This calls each of them with
+// types about which nothing is known, so their claims hold for every key, value and hash.
+pub fn call_each_method<K: Key + Hashed + Owned + Copy, V: Owned>(
+  seed: u64,
+  key: K,
+  take value: V,
+  more: Size,
+  keep: fn(K, edit V) -> Bool,
+) -> OverflowMap<K, V> {
+  claim result.is_valid()
 
-  turn_over(edit map, turns)
+  var map = OverflowMap<K, V>.new(seed)
+  map.reserve(more)
+  _ = map.put(key, value)
+  _ = (map.has(key), map.probe_length(key), map.drift())
+  map.retain(keep)
+  map.tidy()
+  map.shrink_to_fit()
+  _ = map.remove(key)
+  map.clear()
+  map
 }
 
 // The other claims are about calls that return. These two say that the calls end, and that a lookup
