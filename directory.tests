@@ -44,6 +44,29 @@ test "a failed search stops at a full chunk that no key went past" {
   expect found is none and slots_tried == 15
 }
 
+// With one tag for all of the keys, a search tries each guest in every chunk that it reads.
+test "a failed search reads just the chunks that miss_length counts" (
+  paths: List<(u8, u8)>,
+  home: u8,
+  stride: u8,
+) {
+  var directory = Directory.new(8)
+  for (start, step) in paths.first_items(6) { _ = directory.occupy_many(aimed(start, step), 20) }
+  hash = aimed(home, stride)
+  var guests_tried = List<Int>(), expected = List<Int>()
+  _ = directory.find(hash, slot => {
+    if slot / 15 != home % 8 { guests_tried.push(slot) }
+    false
+  })
+
+  for distance in 1..directory.miss_length(hash) {
+    chunk = (Int(home) + distance * Int(stride | 1)) % 8
+    for lane in directory.chunks[chunk].guests() { expected.push(chunk * 15 + lane) }
+  }
+
+  expect guests_tried == expected
+}
+
 test "a search ends even if no counter is 0" {
   var directory = Directory.new(2)
   for spot in directory.occupy_many(aimed(0), 16)[..15] { directory.vacate(aimed(0), spot) }

@@ -92,6 +92,23 @@ fn OverflowMap.is_tidy(self) -> Bool {
   @counters() == @true_counts().map(count => min(count, 255))
 }
 
+// Whether the report on hits agrees with where the entries are.
+fn OverflowMap.reports_true_hits(self) -> Bool {
+  var lengths = List<Int>()
+  for at, slot in @slots {
+    entry = slot.entry else continue
+    lengths.push(chunks_passed(hash_of<K>(entry.key, @seed), at / 15, @slots.size / 15).size + 1)
+  }
+
+  longest = lengths.max() else 0
+  mean = F64(lengths.sum()) / F64(max(lengths.size, 1))
+  probes = @probe_lengths()
+  probes.keys_by_distance
+      == List.filled_by(longest, distance => lengths.count(length => length == distance + 1))
+    and probes.longest_hit == longest
+    and (probes.mean_hit - mean).abs() < 1e-12
+}
+
 // A step works on a run of keys, so that a short list of steps can fill chunks and empty them.
 type Step =
   | put(first: u8, count: RunSize, value: u8)
@@ -150,7 +167,7 @@ test "it behaves like the built-in Map" (steps: List<Step>, groups: Groups, seed
       }
     }
 
-    expect map.size == model.size and map.is_sound()
+    expect map.size == model.size and map.is_sound() and map.reports_true_hits()
   }
 
   for id in 0..300 {
@@ -225,6 +242,56 @@ test "a saturated counter stays put until a recount, and no key is lost meanwhil
   for id in 232..400 { expect map.get(clumped(id, 1)) == id }
 }
 
+type Group = first | second
+type CrowdedStep = add(Group, RunSize) | remove_oldest(Group, RunSize) | drop(Group) | tidy
+type CrowdedSteps = List<CrowdedStep> where it.size <= 12
+
+// The other generated tests seldom saturate a counter. This one starts with two long paths that do,
+// and the seed decides where they cross.
+test "keys are found and counters stay sound beyond saturated counters" (
+  steps: CrowdedSteps,
+  seed: u64,
+) {
+  set_time_limit(120s)
+  var map = OverflowMap<Clumped, Int>.new(seed), oldest = [0, 0], next = [290, 290]
+  for id in 0..290 {
+    for group in 0..2 { map.put(Clumped { group, id }, id) }
+  }
+
+  for step in steps {
+    match step {
+      :add(group, count) => for _ in 0..count {
+        id = next[Int(group)]
+        expect map.put(Clumped { group: Int(group), id }, id) is none
+        next[Int(group)] += 1
+      }
+      :remove_oldest(group, count) => for _ in 0..min(
+        count,
+        next[Int(group)] - oldest[Int(group)],
+      ) {
+        id = oldest[Int(group)]
+        expect map.remove(Clumped { group: Int(group), id }) == id
+        oldest[Int(group)] += 1
+      }
+      :drop(group) => {
+        map.retain((key, edit _) => key.group != Int(group))
+        oldest[Int(group)] = next[Int(group)]
+      }
+      :tidy => map.tidy()
+    }
+
+    expect map.is_sound()
+    if step is :drop(_) | :tidy { expect map.is_tidy() }
+  }
+
+  for group in 0..2 {
+    for id in 0..next[group] {
+      expected: Int? = if id >= oldest[group] { id } else { none }
+      expect map.get(Clumped { group, id }) == expected
+    }
+  }
+}
+
 test "a recount leaves a counter saturated if that many keys are still beyond it" {
   var map = one_clump(each(269, 270, 271, 300))
   counters = map.counters()
@@ -235,7 +302,7 @@ test "a recount leaves a counter saturated if that many keys are still beyond it
 test "it reports the probe lengths of keys that all collide" {
   map = one_clump(32)
   expect map.drift() == 15 + 2 * 2
-  expect map.probe_lengths().keys_by_distance == [15, 15, 2]
+  expect map.probe_lengths().keys_by_distance == [15, 15, 2] and map.reports_true_hits()
   expect map.probe_length(clumped(99, 1)) == 3
 }
 
@@ -292,6 +359,21 @@ test "tidying undoes the drift of a long turnover" {
   expect not map.is_tidy()
   map.tidy()
   expect map.is_tidy() and map.is_sound() and keys.all(key => map.get(key) == -key)
+}
+
+test "tidying goes on until no key can move" {
+  var (map, keys) = numbers(384)
+  for _ in 0..100 {
+    churn(edit map, edit keys, 100)
+    map.tidy()
+    expect map.is_tidy()
+  }
+}
+
+test "a counter is recounted even if no key is left beyond it" {
+  var map = one_clump(400)
+  map.retain((key, edit _) => key.id < 15)
+  expect map.drift() == 0 and map.counters().sum() == 0
 }
 
 test "retain sees each key once, and recounts a counter that it leaves stale" {
