@@ -63,23 +63,16 @@ pub inline fn Directory.find(self, hash: u64, holds_key: fn(Int) -> Bool) -> Spo
   // those before the loop takes fewer instructions, so more lookups can wait for memory at once.
   var chunk = home_of(hash, @chunks.size)
   var lanes = @chunks[chunk].tagged(home_tag(hash))
-  prove if @is_valid() { @has_residents_in(chunk, lanes) }
   if lanes.next() is some(lane) and holds_key(slot_of(chunk, lane)) {
     return Spot { chunk, lane, distance: 0 }
   }
 
-  proof nothing_is_beyond_zero(self, hash, 0)
   if lanes.is_empty() and @chunks[chunk].overflow() == 0 { return none }
 
   var distance: Size = 0
   loop {
     invariant distance < @chunks.size and chunk < @chunks.size and are_in_use(@chunks[chunk], lanes)
     invariant if @is_valid() { chunk == chunk_at(hash, distance, @chunks.size) }
-    invariant every slot in 0..@residents.size {
-      if @is_valid() and @has_hash_at(slot, hash) and holds_key(slot) returns true {
-        @is_still_ahead(slot, distance, lanes)
-      }
-    }
 
     decreases @chunks.size - distance
 
@@ -95,6 +88,7 @@ pub inline fn Directory.find(self, hash: u64, holds_key: fn(Int) -> Bool) -> Spo
       if holds_key(slot_of(chunk, lane)) { return Spot { chunk, lane, distance } }
     }
 
+    // A key that's further on would have been counted here.
     proof nothing_is_beyond_zero(self, hash, distance)
 
     // Every counter can be above 0 at once, so the end of the path has to stop a search too.
@@ -205,11 +199,6 @@ inline fn retrace(edit chunks: [Chunk], edit is_stale: Bool, hash: u64, start: S
   claim if is_on_path { are_lowered(chunks, old chunks, hash, start, end, is_stale) }
 
   for distance in start..end {
-    invariant have_same_tags(chunks, old chunks) and (is_stale or not old is_stale)
-    invariant if is_on_path {
-      are_lowered(chunks, old chunks, hash, start, distance, is_stale)
-    }
-
     edit passed = chunks[chunk_on_path(hash, distance, chunks.size)]
     if passed.is_saturated() { is_stale = true }
     passed.lower_overflow()

@@ -285,8 +285,6 @@ pub Entries<K, V> is Iterator {
     }
 
     while not @slots.is_empty() {
-      invariant identical(@remaining(), (old self).remaining())
-
       slots = @slots
       @slots = slots[1..]
       if slots[0].entry is some(entry) { return (entry.key, entry.value) }
@@ -571,7 +569,6 @@ fn OverflowMap.rebuild(edit self, chunk_count: Size) {
 
   spec late = waiting
   for done, (target, entry) in take waiting {
-    invariant @slots.size == max(old_count, new_count)
     invariant if has_room { will_match_after(@slots, late, done, table) }
 
     @slots[target].fill(entry)

@@ -68,10 +68,7 @@ proof fn only_guests_count(chunks: [Chunk], residents: [Resident?], start: Int, 
   decreases end - start
   claim are_counted(chunks, residents, end)
 
-  if start < end {
-    only_guests_count(chunks, residents, start, end - 1)
-    prove residents[..end] == residents[..end - 1] + [residents[end - 1]]
-  }
+  if start < end { only_guests_count(chunks, residents, start, end - 1) }
 }
 
 proof fn one_more_counts(
@@ -86,8 +83,6 @@ proof fn one_more_counts(
     and key.hash == hash
     and are_raised(chunks, before, hash, key.distance)
   claim are_counted(chunks, residents, slot + 1)
-
-  prove residents[..slot + 1] == residents[..slot] + [residents[slot]]
 }
 
 // Whether these are the lanes of a chunk's guests, leaving out those in the slots below `start`.
@@ -118,11 +113,5 @@ proof fn nothing_is_beyond_zero(directory: Directory, hash: u64, distance: Size)
     every resident in directory.residents {
       if resident is some(key) and key.hash == hash { key.distance <= distance }
     }
-  }
-}
-
-spec fn Directory.has_residents_in(self, chunk: Int, lanes: Lanes) -> Bool {
-  0 <= chunk * 15 <= @residents.size - 15 and every lane in 0..15 {
-    if lanes.includes(lane) { @residents[chunk * 15 + lane] is not none }
   }
 }

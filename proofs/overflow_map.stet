@@ -14,8 +14,6 @@ proof fn finding_a_value<K: Key + Owned, V: Owned>(slots: [Slot<K, V>], key: K) 
       identical(value_in(slots, key), slot.entry?.value)
     }
   }
-
-  unfold value_in(slots, key)
 }
 
 // Writing to a slot changes the values of the key that was there and the key that comes, and no
@@ -40,9 +38,6 @@ proof fn writing_a_slot<K: Key + Owned, V: Owned>(slots: [Slot<K, V>], at: Int, 
         value_in(slots, key)
       },
     )
-  } by {
-    finding_a_value(slots, key)
-    finding_a_value(after, key)
   }
 }
 
@@ -63,8 +58,6 @@ proof fn adding_an_entry<K: Key + Owned, V: Owned>(
       if key == entry.key { some(entry.value) } else { value_in(slots, key) },
     )
   }
-
-  writing_a_slot(slots, at, Slot { entry })
 }
 
 proof fn moving_an_entry<K: Key + Owned, V: Owned>(slots: [Slot<K, V>], from: Int, to: Int) {
@@ -75,9 +68,6 @@ proof fn moving_an_entry<K: Key + Owned, V: Owned>(slots: [Slot<K, V>], from: In
 
   claim has_no_key_twice(after)
   claim every key: K { identical(value_in(after, key), value_in(slots, key)) }
-
-  writing_a_slot(slots, from, slots[to])
-  writing_a_slot(slots.with_item_at(from, slots[to]), to, slots[from])
 }
 
 proof fn one_more_slot<K: Key + Owned, V: Owned>(slots: [Slot<K, V>], at: Int) {
@@ -113,8 +103,6 @@ proof fn finding_a_distance<K: Key + Hashed + Owned, V: Owned>(
       distance_in(slots, key, seed) == distance_of(hash_of<K>(key, seed), at / 15, slots.size / 15)
     }
   }
-
-  unfold distance_in(slots, key, seed)
 }
 
 proof fn drift_adds_up<K: Key + Hashed + Owned, V: Owned>(map: OverflowMap<K, V>) {

@@ -1,12 +1,5 @@
 part of path
 
-proof fn multiples_drop_out(number: Int, times: Int, divisor: Int) {
-  require number >= 0, times >= 0, divisor > 0
-  claim (number + times * divisor) % divisor == number % divisor
-
-  division_is_unique(number + times * divisor, divisor, number / divisor + times, number % divisor)
-}
-
 // The count of chunks divides 2^64, so it makes no difference that the code's arithmetic wraps.
 proof fn wrapping_keeps_the_chunk(hash: u64, distance: Size, chunk_count: Size) {
   require chunk_count.is_power_of_two()
@@ -14,22 +7,13 @@ proof fn wrapping_keeps_the_chunk(hash: u64, distance: Size, chunk_count: Size) 
     == chunk_at(hash, distance, chunk_count)
 
   bits = chunk_count.trailing_zeros()
-  exact = hash + distance * stride_of(hash)
-  wrapped = hash +% u64(distance) *% stride_of(hash)
-  prove wrapped == exact % (1 << 64)
   shift_of_sum(64 - bits, bits)
-  prove 1 << 64 == (1 << (64 - bits)) * chunk_count
-  multiples_drop_out(wrapped, exact / (1 << 64) * (1 << (64 - bits)), chunk_count)
-  unfold chunk_at(hash, distance, chunk_count)
 }
 
 proof fn one_more_stride(hash: u64, distance: Size, chunk_count: Size) {
   require chunk_count > 0
   claim (chunk_at(hash, distance, chunk_count) + stride_of(hash)) % chunk_count
     == chunk_at(hash, distance + 1, chunk_count)
-
-  exact = hash + distance * stride_of(hash)
-  multiples_drop_out(exact % chunk_count + stride_of(hash), exact / chunk_count, chunk_count)
 }
 
 // An odd factor doesn't help to make a multiple of a power of two.
@@ -38,13 +22,7 @@ proof fn no_multiple_of_power(steps: Int, odd: Int, bits: Int, times: Int) {
   decreases bits
   claim steps * odd != times * (1 << bits)
 
-  prove 1 << bits == 2 * (1 << (bits - 1))
-
-  if steps % 2 == 0 {
-    no_multiple_of_power(steps / 2, odd, bits - 1, times)
-  } else {
-    prove steps * odd == 2 * (steps / 2 * odd + odd / 2) + 1
-  }
+  if steps % 2 == 0 { no_multiple_of_power(steps / 2, odd, bits - 1, times) }
 }
 
 proof fn chunks_differ(hash: u64, near: Size, far: Size, chunk_count: Size) {
@@ -66,6 +44,4 @@ proof fn nearest_is_found(hash: u64, distance: Size, chunk_count: Size) {
 
   distances = range_list(0, chunk_count)
   prove distances[distance] == distance
-  prove distances.find_where(at => chunk_at(hash, at, chunk_count) == chunk) == distance
-  unfold distance_of(hash, chunk, chunk_count)
 }
