@@ -8,9 +8,10 @@
 2. A counter that has reached its maximum is never lowered without a recount. Every other counter is exactly the number of keys that spilled past its chunk.
 3. Steady insertion and removal at a constant size never makes the table grow.
 4. Lookups don't keep getting slower as keys come and go. A removal leaves nothing behind, and keys that drifted move back when there's room.
-5. Moving a key never loses it, doubles it or takes it further from home.
+5. Moving a key never loses it, doubles it or takes it further from home. A resize gives every key a new home, so its distances start afresh.
 6. Every search ends, however bad the hash is.
 7. The drift and the probe lengths that the map reports for its keys are the real ones.
+8. A program that imports the map doesn't have to prove the map's claims again, unless its own claims rely on them.
 
 ## Other rules
 - A counter that may be too high is recounted by the first removal at which the removals since the last recount are as many as the keys plus the chunks. That one call reads the whole table. `tidy` and `retain` recount at once, and a resize or `clear` counts from scratch.

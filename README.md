@@ -100,15 +100,29 @@ All the times here are medians on a shared 2.6 GHz EPYC. The large tables mostly
 So the built-in Map is quicker to fill, and quicker when it's small. When they're large, this map is quicker under turnover, and their lookups are close. For a key that's probably not there, prefer `has` to `get`, since it doesn't prefetch any entries.
 
 ## What's proved
-- `remove` never changes the capacity, and `put` changes it only when the keys no longer fit. So however many times you remove a key and put one in, the table doesn't grow. This is checked for maps of Int and of u64.
-- Raising or lowering a counter that's at its maximum leaves it there, and below that it moves by exactly one. Filling or emptying a slot leaves the counter alone. That nothing but a recount resets a counter is only tested.
-- The vector comparison of a chunk marks exactly the slots whose tags fit. Looping over those marks is only tested.
-- The vector comparison of two texts gives the same answer as comparing their bytes.
+These hold after any series of calls, for any type of key and value, however bad the hash is. They're about calls that return.
+
+- **A key is found, with its latest value, until it's removed.** `get`, `get_str` and `has` answer as if they'd looked in every slot, so a search never stops before its key. `put`, `remove`, `get_or_insert` and `get_or_insert_by` return what they should, and change only their own key, as does a write to a value that they or `get` lend. `clear` leaves no key.
+- **No key is there twice.** `size` is the number of keys, and `entries` visits each one once, with its value.
+- **Moving keys home and resizing neither lose a key nor change its value.** `remove`, `retain` and `tidy` take no key further from home.
+- **A counter below 255 is exactly the number of keys that spilled past its chunk.** One at 255 stays there, unless the call leaves every counter freshly counted, as a recount, a resize and `clear` do. `tidy` and `retain` always leave them so, and so does the removal at which a recount is due. Counting the removals until then is only tested.
+- **The table only grows when a new key doesn't fit, or when you `reserve` more than there's room for.** A new key just doubles it, and only `shrink_to_fit` makes it smaller. So however many times you remove a key and add one, it doesn't grow.
+- **`drift` is the sum of the keys' distances from home,** and the `probe_length` of a key that's in the map is its distance plus one.
+- **A path visits each chunk once,** and is the same whether it's worked out from the distance or from the chunk before.
+
+For a map from Text to Int, it's also proved that lookups never panic, and that every lookup and every edit comes to an end.
+
+### Where the proofs stop
+- They assume that a key's `hash` returns. They say nothing of how well it spreads keys, or of speed.
+- `retain` is proved to add no key and to keep the rules above. That it removes just the keys that `keep` turns down, and keeps the values that `keep` leaves, is only tested.
+- `get_str` is proved for Int values, and no others.
+- Your program doesn't prove any of this again, unless a claim of your own relies on it. The map's claims start from `map.is_valid()`, which `new` makes true and each call keeps, so state that in yours. terms.stet defines their words, and proved.stet has the claims of the calls that lend a value.
 
 ## What's only tested
-- A search never stops before its key, and moving keys loses none. The map is compared with the built-in Map on generated steps, with hashes that range from good to all the same.
-- The counters, the drift and the reported probe lengths agree with a plain count of where the keys are.
+- No edit panics, and nor does `probe_lengths`. The map is compared with the built-in Map on generated steps, with hashes that range from good to all the same, and with a plain count when counters are saturated.
+- Keys do move back when there's room, `tidy` leaves none that could, and probes stay short under a long turnover.
+- A failed lookup stops at the first counter that's 0, and reads as many chunks as `probe_length` says.
+- The hits that `probe_lengths` reports agree with a plain count of where the keys are, and its estimate for misses is close.
 - Every key is in the same slot as in the plain map of plain.tests, which has no tags, vectors or prefetching and resizes by copying. Text hashes as a plain loop would hash it.
-- A stale counter is recounted, every search ends, and probes stay short under a long turnover.
 
-Indexes and sums that aren't proved are checked at run time.
+Indexes and sums that aren't proved are checked at run time. So are a few of the map's own assumptions, such as that a slot with a tag has an entry.

@@ -1,7 +1,8 @@
 // This file is only here for its proofs, and the package's users can't import it.
 import ./overflow_map { Hashed, OverflowMap, get_str }
 
-// The calls that lend a value in place can't have claims of their own, so theirs are here.
+// The calls that lend a value in place can't have claims of their own, so theirs are here. Since no
+// importer builds this file, it may use `proved require`.
 
 pub fn look_up<K: Key + Hashed + Owned, V: Owned + Copy>(map: OverflowMap<K, V>, key: K) -> V? {
   proved require map.is_valid()
