@@ -102,7 +102,7 @@ So the built-in Map is quicker to fill, and quicker when it's small. When they'r
 ## What's proved
 These hold after any series of calls, for any type of key and value, however bad the hash is. They're about calls that return.
 
-- **A key is found, with its latest value, until it's removed.** `get`, `get_str` and `has` answer as if they'd looked in every slot, so a search never stops before its key. `put`, `remove`, `get_or_insert` and `get_or_insert_by` return what they should, and change only their own key, as does a write to a value that they or `get` lend. `clear` leaves no key.
+- **A key is found, with its latest value, until it's removed.** `get`, `get_str` and `has` answer as if they'd looked in every slot, so a search never stops before its key. `put`, `remove`, `get_or_insert` and `get_or_insert_by` return what they should, and change only their own key, as does a write to a value that's lent in place. `clear` leaves no key.
 - **No key is there twice.** `size` is the number of keys, and `entries` visits each one once, with its value.
 - **Moving keys home and resizing neither lose a key nor change its value.** `remove`, `retain` and `tidy` take no key further from home.
 - **A counter below 255 is exactly the number of keys that spilled past its chunk.** One at 255 stays there, unless the call leaves every counter freshly counted, as a recount, a resize and `clear` do. `tidy` and `retain` always leave them so, and so does the removal at which a recount is due. Counting the removals until then is only tested.

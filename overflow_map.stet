@@ -214,7 +214,7 @@ pub fn OverflowMap.retain(edit self, keep: fn(K, edit V) -> Bool) {
 
 // Removes every key, and keeps the memory.
 pub fn OverflowMap.clear(edit self) {
-  claim @size == 0 and every key: K { @value_of(key) is none }
+  claim @size == 0 and @is_freshly_counted() and every key: K { @value_of(key) is none }
 
   for edit slot in @slots { slot.entry = none }
   @directory = Directory.new(@directory.chunks.size)

@@ -35,6 +35,19 @@ pub fn write_through_get<K: Key + Hashed + Owned, V: Owned>(
   if edit map.get(key) is some(held) { held = value }
 }
 
+// So does a write through `get_str`.
+pub fn write_through_get_str(edit map: OverflowMap<Text, Int>, key: Text, value: Int) {
+  proved require map.is_valid()
+  claim map.is_valid() and map.capacity() == (old map).capacity() and map.keeps_maxima_of(old map)
+  claim if (old map).value_of(key) is none {
+    map.has_entries_of(old map)
+  } else {
+    map.differs_only_at(old map, key, value)
+  }
+
+  if edit get_str(edit map, key) is some(held) { held = value }
+}
+
 // `get_or_insert` lends the key's value, or else `default`, and a write there changes only that
 // key.
 pub fn swap_or_insert<K: Key + Hashed + Owned + Copy, V: Owned>(
@@ -142,15 +155,22 @@ pub fn call_each_method<K: Key + Hashed + Owned + Copy, V: Owned>(
   map
 }
 
+pub type Lookup = has | get | get_str | probe_length
+
 // The other claims are about calls that return. These two say that the calls end, and that a lookup
 // doesn't panic.
 
-pub fn lookups_return(map: OverflowMap<Text, Int>, key: Text) {
+pub fn lookups_return(map: OverflowMap<Text, Int>, key: Text, lookup: Lookup) {
   proved require map.is_valid()
   claim never panics
   claim terminates
 
-  _ = (map.has(key), map.get(key), get_str(map, key), map.probe_length(key))
+  match lookup {
+    :has => _ = map.has(key)
+    :get => _ = map.get(key)
+    :get_str => _ = get_str(map, key)
+    :probe_length => _ = map.probe_length(key)
+  }
 }
 
 pub fn edits_end(edit map: OverflowMap<Text, Int>, key: Text, more: Size) {
