@@ -545,3 +545,27 @@ test "a table that's large enough to prefetch is the same as the plain map's" {
   expect map.agrees_with(plain) and map.is_sound()
   expect map.probe_lengths().keys_by_distance.sum() == 2000 and map.drift() > 0
 }
+
+// The simplest hash that `Hashed` allows.
+type NodeId { number: u64 }
+
+NodeId is Hashed {
+  fn hash(self, state: u64) -> u64 { state ^ @number }
+}
+
+test "pairs of ids with a simple hash don't collide" {
+  var edges = OverflowMap<(NodeId, NodeId), Int>.new()
+  for from in 0..50 {
+    for to in 0..50 {
+      edges.put((NodeId { number: u64(from) }, NodeId { number: u64(to) }), 0)
+    }
+  }
+
+  expect edges.probe_lengths().mean_hit < 1.1
+}
+
+test "evenly spaced ids with a simple hash don't crowd together" {
+  var nodes = OverflowMap<NodeId, Int>.new()
+  for number in 0..768 { nodes.put(NodeId { number: u64(number) << 14 }, 0) }
+  expect nodes.probe_lengths().mean_hit < 1.1
+}
