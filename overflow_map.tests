@@ -569,3 +569,52 @@ test "evenly spaced ids with a simple hash don't crowd together" {
   for number in 0..768 { nodes.put(NodeId { number: u64(number) << 14 }, 0) }
   expect nodes.probe_lengths().mean_hit < 1.1
 }
+
+type Mixing = by_xor | by_sum | by_horner | by_rotation
+
+// Its hash tells any two numbers apart, and does little or nothing to spread them.
+type Unspread { number: u64, mixing: Mixing }
+
+Unspread is Hashed {
+  fn hash(self, state: u64) -> u64 {
+    match @mixing {
+      :by_xor => state ^ @number
+      :by_sum => state +% @number
+      :by_horner => state *% 31 +% @number
+      :by_rotation => state.rotate_left(5) ^ @number
+    }
+  }
+}
+
+type Wrapped = distinct Unspread
+type Link = between(Unspread, Unspread) | unlinked
+type Shift = Int where 0 <= it <= 52
+
+// Whether probes are as short as they are for random keys, in a full table with a key for each
+// point of a grid.
+fn spreads_well<K: Key + Hashed + Owned>(seed: u64, key_at: fn(Int, Int) -> K) -> Bool {
+  var map = OverflowMap<K, Int>.new(seed)
+  for row in 0..48 {
+    for column in 0..64 { map.put(key_at(row, column), 0) }
+  }
+
+  probes = map.probe_lengths()
+  map.size == map.capacity() and probes.mean_hit < 1.12 and probes.longest_hit <= 20
+}
+
+test "a hash needn't spread its bits, wherever it comes in a key" (
+  mixing: Mixing,
+  shift: Shift,
+  seed: u64,
+) {
+  set_time_limit(120s)
+  ids = List.filled_by(48 * 64, number => Unspread { number: u64(number) << shift, mixing })
+  expect spreads_well<Unspread>(seed, (row, column) => ids[row * 64 + column])
+  expect spreads_well<(Unspread, Unspread)>(seed, (row, column) => (ids[row], ids[column]))
+  expect spreads_well<(Unspread, Int)>(seed, (row, column) => (ids[row], column))
+  expect spreads_well<(Int, Unspread)>(seed, (row, column) => (row, ids[column]))
+  expect spreads_well<(Wrapped, Int)>(seed, (row, column) => (Wrapped(ids[row]), column))
+  expect spreads_well<Link>(seed, (row, column) => :between(ids[row], ids[column]))
+  expect spreads_well<List<Unspread>>(seed, (row, column) => [ids[row], ids[column]])
+  expect spreads_well<[Unspread; 2]>(seed, (row, column) => [ids[row], ids[column]])
+}
