@@ -34,7 +34,7 @@ fn main() {
 | `tidy()` | Brings every key as near to home as there's room for, and corrects any counter that's too high. |
 
 ## Keys
-Integers, decimals, text and times work as they are, and so do lists, arrays, tuples, optionals, variants and `data` records of those. A record with private fields says how it's hashed.
+Integers, decimals, text and times work as they are, and so do lists, arrays, tuples, optionals, variants and `data` records of those. A record with private fields says how it's hashed. Its hash only has to tell values apart, as `state ^ @id` does, since the map spreads the bits. For several fields, write `Hashed.hash((@row, @column), state)`.
 
 The built-in hash is fast, and isn't meant to resist an attacker. Keys that are chosen to collide make the map slow, though never wrong. If strangers choose your keys, hash them with SipHash under a random seed:
 
@@ -121,6 +121,7 @@ For a map from Text to Int, it's also proved that lookups never panic, and that 
 ## What's only tested
 - No edit panics, and nor does `probe_lengths`. The map is compared with the built-in Map on generated steps, with hashes that range from good to all the same, and with a plain count when counters are saturated.
 - Keys do move back when there's room, `tidy` leaves none that could, and probes stay short under a long turnover.
+- Keys spread as well as random ones, even with a hash of your own that only tells them apart.
 - A failed lookup stops at the first counter that's 0, and reads as many chunks as `probe_length` says.
 - The hits that `probe_lengths` reports agree with a plain count of where the keys are, and its estimate for misses is close.
 - Every key is in the same slot as in the plain map of plain.tests, which has no tags, vectors or prefetching and resizes by copying. Text hashes as a plain loop would hash it.

@@ -8,10 +8,14 @@ const word_multiplier: u64 = 0x9e37_79b9_7f4a_7c15
 const word_offset: u64 = 0x94d0_49bb_1331_11eb
 const final_multiplier: u64 = 0xbf58_476d_1ce4_e5b9
 
-// `hash` mixes a value into `state`, and returns the new state, so a key of several parts passes
-// the state through each in turn. The bits needn't be well spread, since the map scrambles them.
+// `hash` mixes a value into `state`, and returns the new state. Different values should give
+// different results, but the bits needn't be well spread, since the map scrambles them. To mix in
+// several fields, hash a tuple of them, as in "Hashed.hash((@row, @column), state)".
 pub trait Hashed reads {
   hash(self, state: u64) -> u64 uses nothing
+
+  // Whether `hash` spreads its own bits, as those in this module do. That saves a multiplication.
+  internal const is_spread: Bool = false
 
   // Says whether two keys are equal, or returns none to leave that to `==`.
   internal equals_quickly(self, _other: Self) -> Bool? uses nothing {
@@ -34,7 +38,14 @@ pub inline fn prefetch_key<K: Hashed>(key: K) { key.prefetch_for_hash() }
 
 // Returns the hash that the table uses, in which every bit depends on all of the key.
 pub inline fn hash_of<K: Hashed>(key: K, seed: u64) -> u64 {
-  folded_product(key.hash(seed), final_multiplier)
+  folded_product(mix_value<K>(seed, key), final_multiplier)
+}
+
+// Every call of `hash` goes through here. If a state weren't spread, the next part of the key could
+// cancel this one, and the final product alone would leave some evenly spaced keys in clumps.
+inline fn mix_value<T: Hashed>(state: u64, value: T) -> u64 {
+  mixed = value.hash(state)
+  if T.is_spread { mixed } else { mix_word(mixed, 0) }
 }
 
 inline fn folded_product(a: u64, b: u64) -> u64 { (a *% b) ^ a.mul_high(b) }
@@ -89,51 +100,62 @@ pub inline fn same_bytes(a: [u8], b: [u8]) -> Bool? {
 
 fn mix_items<T: Hashed>(state: u64, items: [T]) -> u64 {
   var mixed = mix_word(state, u64(items.size))
-  for item in items { mixed = item.hash(mixed) }
+  for item in items { mixed = mix_value<T>(mixed, item) }
   mixed
 }
 
 u8 is Hashed {
+  is_spread = true
   fn hash(self, state: u64) -> u64 { mix_word(state, self) }
 }
 
 u16 is Hashed {
+  is_spread = true
   fn hash(self, state: u64) -> u64 { mix_word(state, self) }
 }
 
 u32 is Hashed {
+  is_spread = true
   fn hash(self, state: u64) -> u64 { mix_word(state, self) }
 }
 
 u64 is Hashed {
+  is_spread = true
   fn hash(self, state: u64) -> u64 { mix_word(state, self) }
 }
 
 i8 is Hashed {
+  is_spread = true
   fn hash(self, state: u64) -> u64 { mix_word(state, u64.wrap(self)) }
 }
 
 i16 is Hashed {
+  is_spread = true
   fn hash(self, state: u64) -> u64 { mix_word(state, u64.wrap(self)) }
 }
 
 i32 is Hashed {
+  is_spread = true
   fn hash(self, state: u64) -> u64 { mix_word(state, u64.wrap(self)) }
 }
 
 Int is Hashed {
+  is_spread = true
   fn hash(self, state: u64) -> u64 { mix_word(state, u64.wrap(self)) }
 }
 
 Bool is Hashed {
+  is_spread = true
   fn hash(self, state: u64) -> u64 { mix_word(state, u64(Int(self))) }
 }
 
 Char is Hashed {
+  is_spread = true
   fn hash(self, state: u64) -> u64 { mix_word(state, u64(Int(self))) }
 }
 
 Text is Hashed {
+  is_spread = true
   inline fn hash(self, state: u64) -> u64 { mix_bytes(state, @bytes) }
 
   inline fn equals_quickly(self, other: Text) -> Bool? { same_bytes(@bytes, other.bytes) }
@@ -146,45 +168,52 @@ Text is Hashed {
 
 // This has to agree with Text's, since `get_str` looks for a Text by it.
 Str is Hashed {
+  is_spread = true
   inline fn hash(self, state: u64) -> u64 { mix_bytes(state, @bytes) }
 }
 
 List<T: Hashed> is Hashed {
+  is_spread = true
   fn hash(self, state: u64) -> u64 { mix_items(state, self) }
 }
 
 Array<T: Hashed, n> is Hashed {
+  is_spread = true
   fn hash(self, state: u64) -> u64 { mix_items(state, self) }
 }
 
 i128 is Hashed {
+  is_spread = true
   fn hash(self, state: u64) -> u64 {
     mix_word(mix_word(state, u64.wrap(self)), u64.wrap(self >> 64))
   }
 }
 
 every record of Hashed is Hashed {
+  is_spread = true
   fn hash(self, state: u64) -> u64 {
     var mixed = state
-    for part<F> in Self { mixed = self[part].hash(mixed) }
+    for part<F> in Self { mixed = mix_value<F>(mixed, self[part]) }
     mixed
   }
 }
 
 every wrapper of Hashed is Hashed {
+  is_spread = true
   fn hash(self, state: u64) -> u64 {
     var mixed = state
-    for part<F> in Self { mixed = self[part].hash(mixed) }
+    for part<F> in Self { mixed = mix_value<F>(mixed, self[part]) }
     mixed
   }
 }
 
 every variant of Hashed is Hashed {
+  is_spread = true
   fn hash(self, state: u64) -> u64 {
     match self {
       for case(values) => {
         var mixed = mix_word(state, u64(case.index))
-        for part<F> in case { mixed = values[part].hash(mixed) }
+        for part<F> in case { mixed = mix_value<F>(mixed, values[part]) }
         mixed
       }
     }
@@ -192,17 +221,21 @@ every variant of Hashed is Hashed {
 }
 
 every Index is Hashed {
+  is_spread = true
   fn hash(self, state: u64) -> u64 { mix_word(state, u64.wrap(Int(self))) }
 }
 
 every Decimal is Hashed {
+  is_spread = true
   fn hash(self, state: u64) -> u64 { mix_word(state, u64.wrap(@units)) }
 }
 
 Duration is Hashed {
+  is_spread = true
   fn hash(self, state: u64) -> u64 { mix_word(state, u64.wrap(@micros())) }
 }
 
 Moment is Hashed {
+  is_spread = true
   fn hash(self, state: u64) -> u64 { mix_word(state, u64.wrap(@micros())) }
 }

@@ -91,3 +91,25 @@ test "texts are the same key only if every byte is the same, at every size" {
     }
   }
 }
+
+data Cell { row: u64, column: u64 }
+type Serial = distinct u64
+type Side = left | right
+
+Cell is Hashed {
+  fn hash(self, state: u64) -> u64 { Hashed.hash((@row, @column), state) }
+}
+
+Serial is Hashed {
+  fn hash(self, state: u64) -> u64 { state ^ u64(self) }
+}
+
+Side is Hashed {
+  fn hash(self, state: u64) -> u64 { state ^ u64(Int(self)) }
+}
+
+// The code for every record, wrapper or variant would fit these types too.
+test "a type's own hash is never taken to be spread" {
+  expect not Cell.is_spread and not Serial.is_spread and not Side.is_spread
+  expect all_differ([(Serial(0), Serial(1)), (Serial(1), Serial(0))])
+}
