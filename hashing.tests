@@ -56,6 +56,11 @@ test "times, decimals, indexes and UUIDs can be keys" {
   expect all_differ([uuid.v4([u8(1); 16]), uuid.v4([u8(2); 16])])
 }
 
+test "a deadline can be a key" {
+  now = Clock.monotonic()
+  expect all_differ([now, now + 1us, MonotonicTime.distant_past(), MonotonicTime.distant_future()])
+}
+
 // The hash of a text, with one loop for every size.
 fn plain_hash(bytes: [u8], seed: u64) -> u64 {
   size = bytes.size
