@@ -1,3 +1,4 @@
+import time
 import uuid
 
 data Point { x: Int, y: Int }
@@ -59,6 +60,30 @@ test "times, decimals, indexes and UUIDs can be keys" {
 test "a deadline can be a key" {
   now = Clock.monotonic()
   expect all_differ([now, now + 1us, MonotonicTime.distant_past(), MonotonicTime.distant_future()])
+}
+
+fn hashes_as_it_compares<K: Hashed + Key>(a: K, b: K) -> Bool {
+  (hash_of<K>(a, 0) == hash_of<K>(b, 0)) == (a == b)
+}
+
+test "each of std's types of time can be a key, to its smallest step" (nanos: i32, gap: u8) {
+  (a, b) = (Int(nanos), Int(nanos) + gap)
+  expect hashes_as_it_compares(time.Timestamp.from_nanos(a), time.Timestamp.from_nanos(b))
+  expect hashes_as_it_compares(time.NanoDuration { ns: a }, time.NanoDuration { ns: b })
+
+  for step in [1us, 1ms, 1s, 24h] {
+    (first, second) = (Moment.epoch() + a * 1us, Moment.epoch() + a * 1us + Int(gap) * step)
+    now = Clock.monotonic()
+    expect hashes_as_it_compares(first, second)
+    expect hashes_as_it_compares(first - Moment.epoch(), second - Moment.epoch())
+    expect hashes_as_it_compares(now, now + (second - first))
+    expect hashes_as_it_compares(time.Timestamp.of(first), time.Timestamp.of(second))
+    expect hashes_as_it_compares(time.UnixSeconds.of(first), time.UnixSeconds.of(second))
+    expect hashes_as_it_compares(time.UnixMilliseconds.of(first), time.UnixMilliseconds.of(second))
+    expect hashes_as_it_compares(time.time_of_day(first), time.time_of_day(second))
+    expect hashes_as_it_compares(time.date(first), time.date(second))
+    expect hashes_as_it_compares(time.date(first).year_month(), time.date(second).year_month())
+  }
 }
 
 // The hash of a text, with one loop for every size.
