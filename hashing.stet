@@ -1,6 +1,7 @@
 // How keys are hashed. Integers, decimals, text and times need no code of their own, and nor do the
 // lists, tuples, variants and `data` records that are made of them.
 import masks
+import time { Timestamp }
 import type_parts { Array }
 
 // Odd constants with no pattern in their bits, from SplitMix64.
@@ -238,4 +239,17 @@ Duration is Hashed {
 Moment is Hashed {
   is_spread = true
   fn hash(self, state: u64) -> u64 { mix_word(state, u64.wrap(@micros())) }
+}
+
+// It doesn't convert to a number, but the time since any fixed one is exact.
+MonotonicTime is Hashed {
+  is_spread = true
+  fn hash(self, state: u64) -> u64 {
+    mix_value<Duration>(state, self - MonotonicTime.distant_past())
+  }
+}
+
+Timestamp is Hashed {
+  is_spread = true
+  fn hash(self, state: u64) -> u64 { mix_value<(Int, Int)>(state, @to_parts()) }
 }
