@@ -170,6 +170,11 @@ pub inline fn OverflowMap.remove(edit self, key: K) -> ignorable V? {
     @capacity() == (old self).capacity() and @has_no_key_further_than(old self)
   }
 
+  // A counter that's too high doesn't outlast the removal at which a recount is due.
+  claim if (old self).is_valid() and result is not none {
+    old @removals_since_recount + 1 < @size + @directory.chunks.size or @is_freshly_counted()
+  }
+
   hash = hash_of<K>(key, @seed)
   @prefetch_home(hash)
   spot = try @find(key, hash)
