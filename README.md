@@ -115,7 +115,6 @@ For a map from Text to Int, it's also proved that lookups never panic, and that 
 ### Where the proofs stop
 - They assume that a key's `hash` returns. They say nothing of how well it spreads keys, or of speed.
 - `retain` is proved to add no key and to keep the rules above. That it removes just the keys that `keep` turns down, and keeps the values that `keep` leaves, is only tested.
-- `get_str` is proved for Int values, and no others.
 - Your program doesn't prove any of this again, unless a claim of your own relies on it. The map's claims start from `map.is_valid()`, which `new` makes true and each call keeps, so state that in yours. terms.stet defines their words, and proved.stet has the claims of the calls that lend a value.
 
 ## What's only tested

@@ -11,7 +11,10 @@ pub fn look_up<K: Key + Hashed + Owned, V: Owned + Copy>(map: OverflowMap<K, V>,
   map.get(key)
 }
 
-pub fn look_up_str<V: Owned + Copy>(map: OverflowMap<Text, V>, key: Text) -> V? {
+// With only built-in traits, a generic function that nothing calls is proved just for Int.
+pub trait AnyValue {}
+
+pub fn look_up_str<V: AnyValue + Owned + Copy>(map: OverflowMap<Text, V>, key: Text) -> V? {
   proved require map.is_valid()
   claim identical(result, map.value_of(key))
 
@@ -36,7 +39,11 @@ pub fn write_through_get<K: Key + Hashed + Owned, V: Owned>(
 }
 
 // So does a write through `get_str`.
-pub fn write_through_get_str(edit map: OverflowMap<Text, Int>, key: Text, value: Int) {
+pub fn write_through_get_str<V: AnyValue + Owned>(
+  edit map: OverflowMap<Text, V>,
+  key: Text,
+  take value: V,
+) {
   proved require map.is_valid()
   claim map.is_valid() and map.capacity() == (old map).capacity() and map.keeps_maxima_of(old map)
   claim if (old map).value_of(key) is none {
