@@ -33,6 +33,8 @@ fn main() {
 | `probe_lengths()` | Reports how many keys are at each distance, the mean and longest hit, and an estimate of the mean miss. |
 | `tidy()` | Brings every key as near to home as there's room for, and corrects any counter that's too high. |
 
+Don't choose which keys to evict by the order of `entries` or `retain`. That packs one end of the table, so that in a full one a miss reads 6 to 9 chunks, and the worst hit thousands. Each call of `entries` also starts again at the first slot, so emptying a map by its first entry takes quadratic time. Keep a queue of the keys instead.
+
 ## Keys
 Integers, decimals, text and times work as they are, and so do lists, arrays, tuples, optionals, variants and `data` records of those. A record with private fields says how it's hashed. Its hash only has to tell values apart, as `state ^ @id` does, since the map spreads the bits. For several fields, write `Hashed.hash((@row, @column), state)`.
 
@@ -119,7 +121,7 @@ For a map from Text to Int, it's also proved that lookups never panic, and that 
 
 ## What's only tested
 - No edit panics, and nor does `probe_lengths`. The map is compared with the built-in Map on generated steps, with hashes that range from good to all the same, and with a plain count when counters are saturated.
-- Keys do move back when there's room, `tidy` leaves none that could, and probes stay short under a long turnover.
+- Keys do move back when there's room, `tidy` leaves none that could, and probes stay short under a long turnover of the oldest keys or random ones.
 - Keys spread as well as random ones, even with a hash of your own that only tells them apart.
 - A failed lookup stops at the first counter that's 0, and reads as many chunks as `probe_length` says.
 - The hits that `probe_lengths` reports agree with a plain count of where the keys are, and its estimate for misses is close.
