@@ -104,6 +104,14 @@ pub inline fn Chunk.vacancies(self) -> Lanes {
   @lanes_where(byte => byte == vacant)
 }
 
+pub inline fn Chunk.is_occupied(self, lane: Lane) -> Bool { @bytes[lane] != vacant }
+
+pub inline fn Chunk.occupied(self) -> Lanes {
+  claim every lane in 0..15 { result.includes(lane) == (@tag(lane) != 128) }
+
+  @lanes_where(byte => byte != vacant)
+}
+
 // Returns the slots whose keys spilled here from another chunk.
 pub inline fn Chunk.guests(self) -> Lanes {
   claim every lane in 0..15 { result.includes(lane) == (@tag(lane) > 128) }

@@ -13,6 +13,7 @@ test "the vector tests find the slots that a plain loop does" (bytes: [u8; 16], 
   chunk = Chunk { bytes }
   expect listed(chunk.tagged(tag)) == plain_lanes(bytes, byte => byte == tag)
   expect listed(chunk.vacancies()) == plain_lanes(bytes, byte => byte == 128)
+  expect listed(chunk.occupied()) == plain_lanes(bytes, byte => byte != 128)
   expect listed(chunk.guests()) == plain_lanes(bytes, byte => byte > 128)
 }
 

@@ -8,6 +8,10 @@ import splitmix
 import ./chunk { Chunk, Lane, Lanes, Tag, guest_bit, slots_per_chunk, vacant }
 import ./path { chunk_at, chunk_on_path, distance_of, distance_to, home_of, next_on_path }
 
+// `pick` tries this many slots before it goes by chunks. In a table that has just doubled, they're
+// all vacant once in 3,500 calls.
+const slots_to_try = 16
+
 pub type Directory {
   pub readonly chunks: List<Chunk>,
   // The sum of the keys' distances from home.
@@ -270,6 +274,43 @@ pub fn Directory.recount(edit self, hash_at: fn(Int) -> u64) {
   }
 
   @has_stale_counter = false
+}
+
+// Returns the chunk and the lane of a random key, or none if there are no keys. It advances
+// `state`.
+pub fn Directory.pick(self, edit state: u64) -> (Size, Lane)? {
+  claim if @is_valid() {
+    if result is some((chunk, lane)) {
+      chunk < @chunks.size and @residents[slot_of(chunk, lane)] is not none
+    } else {
+      every resident in @residents { resident is none }
+    }
+  }
+
+  if @chunks.is_empty() { return none }
+
+  // Drawing slots gives each key the same chance, so a crowded chunk loses keys sooner. Drawing
+  // chunks wouldn't, and some would fill up while others stood empty.
+  for _ in 0..slots_to_try {
+    bits = splitmix.next(edit state)
+    (chunk, lane) = (@home(bits), Int(bits.mul_high(slots_per_chunk)))
+    if @chunks[chunk].is_occupied(lane) { return (chunk, lane) }
+  }
+
+  // The keys are sparse, so read whole chunks. This follows a random path, since going in the
+  // table's order would favor the keys after the longest gaps, and make those gaps longer.
+  hash = splitmix.next(edit state)
+  for distance in 0..@chunks.size {
+    chunk = chunk_on_path(hash, distance, @chunks.size)
+    lanes = @chunks[chunk].occupied()
+    if lanes.is_empty() { continue }
+
+    // A new key gets the lowest vacant lane, so taking the lowest could spare the rest for good.
+    lane = lanes.get(Int(splitmix.next(edit state) % u64(lanes.count())))
+    return (chunk, lane else panic("that's fewer than there are lanes"))
+  }
+
+  none
 }
 
 // Returns how many chunks `find` reads for a key that isn't there.

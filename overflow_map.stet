@@ -39,6 +39,8 @@ pub type OverflowMap<K: Key + Hashed + Owned, V: Owned> {
   pub readonly size: Size,
   removals_since_recount: Int = 0,
   next_to_sweep: Size = 0,
+  // The state of the random numbers by which `remove_any` picks keys.
+  pick_state: u64,
 }
   // The methods that lend a value can't have claims, so proved.stet has the same ones for those.
   claim every pub method except [get, get_or_insert, get_or_insert_by] {
@@ -63,12 +65,12 @@ pub data ProbeLengths {
 }
 
 // Returns an empty map, which allocates nothing until it gets a key. The seed decides where keys
-// go.
+// go, and which ones `remove_any` takes.
 pub fn OverflowMap.new(seed: u64 = 0) -> OverflowMap<K, V> {
   claim result.is_valid() and result.size == 0 and result.capacity() == 0
   claim every key: K { result.value_of(key) is none }
 
-  OverflowMap { directory: Directory.new(0), slots: [], seed, size: 0 }
+  OverflowMap { directory: Directory.new(0), slots: [], seed, size: 0, pick_state: seed }
 }
 
 pub fn OverflowMap.is_empty(self) -> Bool { @size == 0 }
@@ -181,6 +183,38 @@ pub inline fn OverflowMap.remove(edit self, key: K) -> ignorable V? {
   entry = @take_entry(hash, spot)
   @maintain()
   entry.value
+}
+
+// Removes a key and returns it with its value, or returns none if the map is empty. The key is as
+// good as random, though the same seed and calls give the same one. In a nearly empty table,
+// finding it may take a pass over the chunks.
+pub fn OverflowMap.remove_any(edit self) -> ignorable (K, V)? {
+  claim if (old self).is_valid() { (result is none) == (old @size == 0) }
+  claim if (old self).is_valid() {
+    if result is some((key, value)) {
+      identical((old self).value_of(key), some(value))
+        and @differs_only_at(old self, key, none)
+        and @size == old @size - 1
+    } else {
+      identical(self, old self)
+    }
+  }
+
+  claim if (old self).is_valid() {
+    @capacity() == (old self).capacity() and @has_no_key_further_than(old self)
+  }
+
+  claim if (old self).is_valid() and result is not none {
+    old @removals_since_recount + 1 < @size + @directory.chunks.size or @is_freshly_counted()
+  }
+
+  if @is_empty() { return none }
+  (chunk, lane) = try @directory.pick(edit @pick_state)
+  hash = hash_in(@slots, slot_of(chunk, lane), @seed)
+  distance = distance_to(chunk, hash, @directory.chunks.size)
+  entry = @take_entry(hash, Spot { chunk, lane, distance })
+  @maintain()
+  (entry.key, entry.value)
 }
 
 // Lets `keep` change each value, and removes the keys for which it returns false. It ends by

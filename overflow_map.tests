@@ -114,6 +114,7 @@ type Step =
   | put(first: u8, count: RunSize, value: u8)
   | flip(first: u8, count: RunSize)
   | remove(first: u8, count: RunSize)
+  | evict(count: RunSize)
   | drop_multiples(of: RunSize)
   | reserve(u8)
   | shrink
@@ -138,6 +139,13 @@ test "it behaves like the built-in Map" (steps: List<Step>, groups: Groups, seed
       :remove(first, count) => for id in Int(first)..Int(first) + count {
         key = clumped(id, groups)
         expect map.remove(key) == model.swap_remove(key)
+      }
+      :evict(count) => for _ in 0..count {
+        if map.remove_any() is some((key, value)) {
+          expect model.swap_remove(key) == value
+        } else {
+          expect model.is_empty()
+        }
       }
       :drop_multiples(factor) => {
         map.retain((key, edit value) => {
@@ -428,6 +436,8 @@ test "it holds values that can't be copied, under keys of several parts" {
   var tickets = OverflowMap<(Text, u8), Ticket>.new()
   for number in 0..50 { _ = tickets.put(("row {number}", 1), Ticket { number }) }
   expect tickets.remove(("row 7", 1))?.number == 7 and not tickets.has(("row 8", 2))
+  (key, ticket) = try tickets.remove_any()
+  expect key.0 == "row {ticket.number}" and not tickets.has(key)
 }
 
 // Whether the entries come in the same order, and the counters are the same.
@@ -454,6 +464,11 @@ test "it puts every key where the plain map does" (steps: List<Step>, groups: Gr
       }
       :remove(first, count) => for id in Int(first)..Int(first) + count {
         expect map.remove(clumped(id, groups)) == plain.remove(clumped(id, groups))
+      }
+      // Any key may go, but the rest have to end up as if `remove` had been given that one.
+      :evict(count) => for _ in 0..count {
+        (key, value) = map.remove_any() else break
+        expect plain.remove(key) == value
       }
       :drop_multiples(factor) => {
         map.retain((key, edit _) => key.id % factor != 0)
@@ -617,4 +632,74 @@ test "a hash needn't spread its bits, wherever it comes in a key" (
   expect spreads_well<Link>(seed, (row, column) => :between(ids[row], ids[column]))
   expect spreads_well<List<Unspread>>(seed, (row, column) => [ids[row], ids[column]])
   expect spreads_well<[Unspread; 2]>(seed, (row, column) => [ids[row], ids[column]])
+}
+
+test "remove_any gives a key with its latest value, and nothing once the map is empty" {
+  var map = OverflowMap<Int, Int>.new()
+  expect map.remove_any() is none and map.capacity() == 0
+  map.put(7, 1)
+  map.put(7, 2)
+  expect map.remove_any() == (7, 2)
+  expect map.remove_any() is none and map.size == 0 and map.capacity() == 12
+}
+
+test "remove_any takes only its own key from beyond saturated counters, and recounts when due" {
+  var map = one_clump(400), is_gone = List.filled(400, false)
+  for removals in 1..=400 {
+    (key, value) = try map.remove_any()
+    expect value == key.id and not replace(edit is_gone[key.id], true)
+    for id in 0..400 {
+      expected: Int? = if is_gone[id] { none } else { id }
+      expect map.get(clumped(id, 1)) == expected
+    }
+
+    // As with `remove`, the recount is due after 232 removals.
+    expect map.is_sound() and map.counters().has(255) == (removals < 232)
+  }
+
+  expect map.remove_any() is none
+}
+
+// Empties a map, and returns the keys in the order that they went.
+fn evict_all(edit map: OverflowMap<Int, Int>) -> List<Int> {
+  var keys = List<Int>()
+  while map.remove_any() is some((key, _)) { keys.push(key) }
+  keys
+}
+
+test "the same seed and calls evict the same keys, and a call on an empty map doesn't count" (
+  seed: u64,
+) {
+  var first = OverflowMap<Int, Int>.new(seed), second = OverflowMap<Int, Int>.new(seed)
+  first.reserve(100)
+  second.reserve(100)
+  expect second.remove_any() is none
+  for key in 0..100 {
+    first.put(key, key)
+    second.put(key, key)
+  }
+
+  expect evict_all(edit first) == evict_all(edit second)
+}
+
+// Each key that goes comes back to the same slot. With room to spare, most are found by chunks.
+test "every key has about the same chance to go, wherever it's stored" {
+  var map = one_clump(45), times_evicted = List.filled(45, 0)
+  map.reserve(each(0, 3000))
+  for _ in 0..45 * 200 {
+    (key, value) = try map.remove_any()
+    times_evicted[key.id] += 1
+    map.put(key, value)
+  }
+
+  expect times_evicted.all(times => 130 < times < 270)
+}
+
+test "a lone key is found wherever it is in a large table" {
+  var map = OverflowMap<Int, Int>.new()
+  map.reserve(49_152)
+  for key in 0..200 {
+    map.put(key, -key)
+    expect map.remove_any() == (key, -key)
+  }
 }

@@ -158,6 +158,7 @@ pub fn call_each_method<K: Key + Hashed + Owned + Copy, V: Owned>(
   map.tidy()
   map.shrink_to_fit()
   _ = map.remove(key)
+  _ = map.remove_any()
   map.clear()
   map
 }
@@ -187,6 +188,7 @@ pub fn edits_end(edit map: OverflowMap<Text, Int>, key: Text, more: Size) {
   map.get_or_insert(key, 0) = 1
   map.get_or_insert_by(key, () => 0) = 1
   map.remove(key)
+  map.remove_any()
   map.retain((_, edit value) => value > 0)
   map.tidy()
   map.reserve(more)

@@ -30,6 +30,7 @@ fn main() {
   map.put(Share { parts: 3 }, twice(1))
   map.get_or_insert(Share { parts: 4 }, 0) += 1
   map.remove(Share { parts: 3 })
+  map.remove_any()
   map.retain((_, edit count) => count > 0)
   map.shrink_to_fit()
 }
