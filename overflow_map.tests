@@ -703,3 +703,28 @@ test "a lone key is found wherever it is in a large table" {
     expect map.remove_any() == (key, -key)
   }
 }
+
+// Returns the mean miss over a long turnover of a full table, whose keys leave in batches.
+fn mean_miss_in_turnover(batch: Size, remove_one: fn(edit OverflowMap<Int, Int>, Int)) -> F64 {
+  var (map, _) = numbers(3072)
+  var misses = List<F64>()
+  for first_new in 3072..21 * 3072 by batch {
+    for _ in 0..batch { remove_one(edit map, first_new) }
+    for key in first_new..first_new + batch { map.put(key, -key) }
+    if first_new % 768 == 0 { misses.push(map.probe_lengths().mean_miss) }
+  }
+
+  misses.sum() / F64(misses.size)
+}
+
+test "evicting singly or in batches keeps probes as short as removing random keys does" {
+  set_time_limit(120s)
+  batch = each(1, 48, 768, 3072)
+  var rng = random.new(1)
+  evicting = mean_miss_in_turnover(batch, (edit map, _) => map.remove_any())
+  at_random = mean_miss_in_turnover(batch, (edit map, end) => {
+    while map.remove(rng.below(end)) is none {}
+  })
+
+  expect evicting < 1.03 * at_random
+}
