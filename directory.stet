@@ -301,13 +301,21 @@ pub fn Directory.pick(self, edit state: u64) -> (Size, Lane)? {
   // table's order would favor the keys after the longest gaps, and make those gaps longer.
   hash = splitmix.next(edit state)
   for distance in 0..@chunks.size {
-    chunk = chunk_on_path(hash, distance, @chunks.size)
-    lanes = @chunks[chunk].occupied()
-    if lanes.is_empty() { continue }
+    invariant if @is_valid() { has_no_key_before(@residents, hash, distance) }
 
-    // A new key gets the lowest vacant lane, so taking the lowest could spare the rest for good.
-    lane = lanes.get(Int(splitmix.next(edit state) % u64(lanes.count())))
-    return (chunk, lane else panic("that's fewer than there are lanes"))
+    chunk = chunk_on_path(hash, distance, @chunks.size)
+    var lanes = @chunks[chunk].occupied()
+    var picked = lanes.next() else continue
+
+    // A new key gets the lowest vacant lane, so taking that one could spare the rest for good.
+    for passed, lane in copy lanes {
+      invariant @chunks[chunk].is_occupied(picked) and are_in_use(@chunks[chunk], _rest)
+      decreases _rest.mask()
+
+      if splitmix.next(edit state) % u64(passed + 2) == 0 { picked = lane }
+    }
+
+    return (chunk, picked)
   }
 
   none

@@ -115,3 +115,10 @@ proof fn nothing_is_beyond_zero(directory: Directory, hash: u64, distance: Size)
     }
   }
 }
+
+// Whether the first `end` chunks of a path are empty.
+spec fn has_no_key_before(residents: [Resident?], hash: u64, end: Int) -> Bool {
+  every slot, resident in residents {
+    resident is none or distance_of(hash, slot / 15, residents.size / 15) >= end
+  }
+}
