@@ -41,6 +41,8 @@ pub type OverflowMap<K: Key + Hashed + Owned, V: Owned> {
   next_to_sweep: Size = 0,
   // The state of the random numbers by which `remove_any` picks keys.
   pick_state: u64,
+  // The calls of `keep` that the latest `retain` made, for its claims. This takes no memory.
+  questions: ProofOnly<List<Question<K, V>>> = proof_only([]),
 }
   // The methods that lend a value can't have claims, so proved.stet has the same ones for those.
   claim every pub method except [get, get_or_insert, get_or_insert_by] {
@@ -229,19 +231,33 @@ pub fn OverflowMap.retain(edit self, keep: fn(K, edit V) -> Bool) {
       }
   }
 
+  // `keep` sees each key once, with its value. A key that it accepts has the value that it left.
+  claim if (old self).is_valid() {
+    (old self).is_covered_by(@questions)
+      and every question in @questions { identical(@value_of(question.key), question.outcome()) }
+  }
+
+  @questions = proof_only([])
+
   // No key may move during this loop, or `keep` could miss it or see it twice.
   for chunk in 0..@directory.chunks.size {
     invariant if (old self).is_valid() {
       @is_valid() and has_no_new_key(@slots, old @slots) and @seed == old @seed
     }
 
+    invariant if (old self).is_valid() { are_sifted(@slots, old @slots, @questions, chunk * 15) }
+
     for lane in 0..slots_per_chunk {
       invariant if (old self).is_valid() {
         @is_valid() and has_no_new_key(@slots, old @slots) and @seed == old @seed
       }
 
+      invariant if (old self).is_valid() {
+        are_sifted(@slots, old @slots, @questions, chunk * 15 + lane)
+      }
+
       edit entry = @slots[slot_of(chunk, lane)].entry else continue
-      if keep(entry.key, edit entry.value) { continue }
+      if ask(keep, entry.key, edit entry.value, edit @questions) { continue }
       hash = hash_of<K>(entry.key, @seed)
       distance = distance_to(chunk, hash, @directory.chunks.size)
       _ = @take_entry(hash, Spot { chunk, lane, distance })
@@ -249,6 +265,19 @@ pub fn OverflowMap.retain(edit self, keep: fn(K, edit V) -> Bool) {
   }
 
   @tidy()
+}
+
+// Calls `keep`, and tells the proofs about the call.
+inline fn ask<K: Owned, V: Owned>(
+  keep: fn(K, edit V) -> Bool,
+  key: K,
+  edit value: V,
+  edit questions: ProofOnly<List<Question<K, V>>>,
+) -> Bool {
+  spec shown = value
+  is_kept = keep(key, edit value)
+  questions = proof_only(questions + [Question { key, shown, left: value, is_kept }])
+  is_kept
 }
 
 // Removes every key, and keeps the memory.

@@ -728,3 +728,29 @@ test "evicting singly or in batches keeps probes as short as removing random key
 
   expect evicting < 1.03 * at_random
 }
+
+// Returns a full table of 8,192 chunks, in which each value equals its key. Smaller ones wouldn't
+// show a loop that stops early, or code that only runs when the table is worth prefetching.
+fn large_table() -> OverflowMap<Int, Int> {
+  var map = OverflowMap<Int, Int>.new()
+  for key in 0..98_304 { map.put(key, key) }
+  map
+}
+
+test "retain shows each key of a large table once, removes those turned down, and keeps edits" {
+  set_time_limit(120s)
+  var map = large_table(), times_seen = List.filled(98_304, 0)
+  map.retain((key, edit value) => {
+    times_seen[key] += 1
+    value += 1
+    key % 3 == 0
+  })
+
+  expect times_seen.all(times => times == 1) and map.size == 32_768
+  for key in 0..98_304 {
+    expected: Int? = if key % 3 == 0 { key + 1 } else { none }
+    expect map.get(key) == expected
+  }
+
+  expect map.is_sound() and map.is_tidy()
+}

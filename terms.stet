@@ -143,3 +143,19 @@ spec fn entries_in<K: Owned, V: Owned>(slots: [Slot<K, V>]) -> List<(K, V)> {
     entries_in(slots[1..])
   }
 }
+
+// One call of `retain`'s `keep`: the value that it was shown, the one that it left, and its answer.
+spec data Question<K: Owned, V: Owned> { key: K, shown: V, left: V, is_kept: Bool }
+
+spec fn Question.outcome(self) -> V? {
+  if @is_kept { @left } else { none }
+}
+
+// Whether there's one question for each key, and it showed that key's value.
+spec fn OverflowMap.is_covered_by(self, questions: [Question<K, V>]) -> Bool {
+  questions.size == @size
+    and (every question in questions { identical(@value_of(question.key), some(question.shown)) })
+    and every key: K {
+      @value_of(key) is none or questions.any(question => question.key == key)
+    }
+}

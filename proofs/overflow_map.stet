@@ -166,3 +166,24 @@ spec fn will_match_after<K: Owned, V: Owned>(
     identical(slots[at], table[at]) or any later in done..waiting.size { waiting[later].0 == at }
   }
 }
+
+// Whether `keep` has been asked about just the keys below `end`, and its answers have been obeyed.
+spec fn are_sifted<K: Key + Owned, V: Owned>(
+  slots: [Slot<K, V>],
+  before: [Slot<K, V>],
+  questions: [Question<K, V>],
+  end: Int,
+) -> Bool {
+  0 <= end <= slots.size
+    and slots.size == before.size
+    and questions.size == key_count(before[..end])
+    and (every at in end..slots.size { identical(slots[at], before[at]) })
+    and (every at in 0..end {
+      if before[at].entry is some(entry) { questions.any(question => question.key == entry.key) }
+    })
+    and every question in questions {
+      (every at in end..slots.size { not before[at].holds(question.key) })
+        and identical(value_in(before, question.key), some(question.shown))
+        and identical(value_in(slots, question.key), question.outcome())
+    }
+}
