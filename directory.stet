@@ -167,6 +167,7 @@ pub inline fn Directory.move_homeward(edit self, chunk: Size, lane: Lane, hash: 
   spec slot = slot_of(chunk, lane)
 
   claim if result is none { identical(self, old self) }
+  claim if old @has_stale_counter { @has_stale_counter }
   claim if (old self).is_valid() and (old self).has_hash_at(slot, hash) and result is some(spot) {
     @is_valid()
       and @keeps_maxima_of(old self)

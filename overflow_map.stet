@@ -13,6 +13,7 @@ import ./hashing { hash_of, prefetch_key, same_bytes, same_key }
 import ./path { distance_of, distance_to }
 
 claim never uses Chunk.reset_overflow except [Directory.recount]
+claim never uses Directory.recount except [OverflowMap.recount]
 
 pub trait Hashed = hashing.Hashed
 
@@ -54,6 +55,9 @@ pub type OverflowMap<K: Key + Hashed + Owned, V: Owned> {
   }
   claim every pub method except [reserve, shrink_to_fit, get, get_or_insert, get_or_insert_by] {
     if (old self).is_valid() { @grew_only_if_full(old self) }
+  }
+  claim every pub method except [remove, remove_any, get, get_or_insert, get_or_insert_by] {
+    if (old self).is_valid() { @counted_no_removal(old self) }
   }
 
 // A probe length is the number of chunks that a lookup reads. A mean over no lookups is 0.
@@ -179,6 +183,10 @@ pub inline fn OverflowMap.remove(edit self, key: K) -> ignorable V? {
     old @removals_since_recount + 1 < @size + @directory.chunks.size or @is_freshly_counted()
   }
 
+  claim if (old self).is_valid() {
+    if result is none { identical(self, old self) } else { @counted_a_removal(old self) }
+  }
+
   hash = hash_of<K>(key, @seed)
   @prefetch_home(hash)
   spot = try @find(key, hash)
@@ -209,6 +217,8 @@ pub fn OverflowMap.remove_any(edit self) -> ignorable (K, V)? {
   claim if (old self).is_valid() and result is not none {
     old @removals_since_recount + 1 < @size + @directory.chunks.size or @is_freshly_counted()
   }
+
+  claim if (old self).is_valid() and result is not none { @counted_a_removal(old self) }
 
   if @is_empty() { return none }
   (chunk, lane) = try @directory.pick(edit @pick_state)
@@ -411,6 +421,8 @@ inline fn OverflowMap.maintain(edit self) {
     if is_recount_due { @is_freshly_counted() } else { @keeps_maxima_of(old self) }
   }
 
+  claim if (old self).is_valid() { @counted_a_removal(old self) }
+
   @removals_since_recount += 1
   if @removals_since_recount % removals_per_sweep == 0 and @drift() > 0 {
     @send_guests_home(@next_to_sweep)
@@ -430,8 +442,11 @@ fn OverflowMap.send_guests_home(edit self, chunk: Size) {
     @is_valid() and @only_moved_keys_home(old self) and @keeps_maxima_of(old self)
   }
 
+  claim if old @directory.has_stale_counter { @directory.has_stale_counter }
+
   @prefetch_guests_after(chunk)
   for lane in @directory.chunks[chunk].guests() {
+    invariant if old @directory.has_stale_counter { @directory.has_stale_counter }
     invariant if was_valid {
       @is_valid() and @only_moved_keys_home(old self) and @keeps_maxima_of(old self)
     }
@@ -441,6 +456,9 @@ fn OverflowMap.send_guests_home(edit self, chunk: Size) {
     slot = slot_of(chunk, lane)
     spot = @directory.move_homeward(chunk, lane, hash_in(@slots, slot, @seed)) else continue
     proof if was_valid { moving_an_entry(@slots, slot, spot.slot()) }
+
+    // The prover can find this by itself, but only just within its limit.
+    proof if was_valid { moving_nearer(@slots, slot, spot.slot(), @seed) }
     @slots.swap(slot, spot.slot())
   }
 }
@@ -449,6 +467,8 @@ fn OverflowMap.recount(edit self) {
   claim if (old self).is_valid() {
     @is_valid() and @only_moved_keys_home(old self) and @is_freshly_counted()
   }
+
+  claim @removals_since_recount == 0 and not @directory.has_stale_counter
 
   @directory.recount(slot => hash_in(@slots, slot, @seed))
   @removals_since_recount = 0
@@ -588,6 +608,8 @@ fn OverflowMap.rebuild(edit self, chunk_count: Size) {
       and @directory.chunks.size == chunk_count
       and not @directory.has_stale_counter
   }
+
+  claim @removals_since_recount == 0
 
   (old_count, new_count) = (@slots.size, chunk_count * slots_per_chunk)
   @directory = Directory.new(chunk_count)

@@ -754,3 +754,26 @@ test "retain shows each key of a large table once, removes those turned down, an
 
   expect map.is_sound() and map.is_tidy()
 }
+
+// Every removal here leaves a counter stale, so only the count of removals holds a recount back.
+test "a large table is recounted only when that's due, and the count then starts again" {
+  set_time_limit(120s)
+  var map = OverflowMap<Clumped, Int>.new(), recounts = List<Int>()
+  for id in 0..300 { map.put(Clumped { group: 0, id }, id) }
+  for id in 1..=90_000 { map.put(Clumped { group: id, id }, id) }
+  for oldest in 0..250_000 {
+    expect map.remove(Clumped { group: 0, id: oldest }) == oldest
+    if map.removals_since_recount == 0 { recounts.push(oldest + 1) }
+    expect map.removals_since_recount == oldest + 1 - (recounts.last() else 0)
+    map.put(Clumped { group: 0, id: oldest + 300 }, oldest + 300)
+  }
+
+  // That's the 90,299 keys plus the 8,192 chunks.
+  expect recounts == [98_491, 2 * 98_491]
+}
+
+test "removals never recount a table that has no saturated counter" {
+  var (map, keys) = numbers(768)
+  churn(edit map, edit keys, 5000)
+  expect map.removals_since_recount == 5000 and not map.directory.has_stale_counter
+}

@@ -67,7 +67,7 @@ pub fn swap_or_insert<K: Key + Hashed + Owned + Copy, V: Owned>(
   claim identical(result, (old map).value_of(key) else default)
   claim map.differs_only_at(old map, key, value)
   claim map.size == old map.size + Int((old map).value_of(key) is none)
-  claim map.is_valid() and map.grew_only_if_full(old map)
+  claim map.is_valid() and map.grew_only_if_full(old map) and map.counted_no_removal(old map)
   claim map.keeps_maxima_of(old map) or map.capacity() > (old map).capacity()
 
   replace(edit map.get_or_insert(key, default), value)
@@ -86,7 +86,7 @@ pub fn swap_or_make<K: Key + Hashed + Owned + Copy, V: Owned + Copy>(
   proved require map.is_valid()
   claim fails == ((old map).value_of(key) is none and default is none)
   claim if fails { identical(map, old map) }
-  claim map.is_valid() and map.grew_only_if_full(old map)
+  claim map.is_valid() and map.grew_only_if_full(old map) and map.counted_no_removal(old map)
   claim map.keeps_maxima_of(old map) or map.capacity() > (old map).capacity()
   claim if succeeds {
     identical(some(result), (old map).value_of(key) else default)

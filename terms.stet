@@ -76,6 +76,26 @@ spec fn OverflowMap.is_freshly_counted(self) -> Bool {
   }
 }
 
+// Whether a removal was counted and recounted nothing, or else made a recount that was due and
+// started the count again.
+spec fn OverflowMap.counted_a_removal(self, before: OverflowMap<K, V>) -> Bool {
+  removals = before.removals_since_recount + 1
+  has_waited = removals >= @size + @directory.chunks.size
+  is_stale = @directory.has_stale_counter
+  did_recount = has_waited and @removals_since_recount == 0 and not is_stale
+  did_only_count = @removals_since_recount == removals
+    and @keeps_maxima_of(before)
+    and if is_stale { not has_waited } else { not before.directory.has_stale_counter }
+
+  did_recount or did_only_count
+}
+
+// Whether the count of removals is what it was, unless it started again with true counters.
+internal spec fn OverflowMap.counted_no_removal(self, before: OverflowMap<K, V>) -> Bool {
+  @removals_since_recount == before.removals_since_recount
+    or (@removals_since_recount == 0 and not @directory.has_stale_counter)
+}
+
 spec fn value_in<K: Key + Owned, V: Owned>(slots: [Slot<K, V>], key: K) -> V? {
   opaque
 
