@@ -8,7 +8,7 @@ pub module
 part terms, proofs/overflow_map
 
 import ./chunk { Chunk, slots_per_chunk }
-import ./directory { Directory, Resident, Spot, slot_of, spilled_past }
+import ./directory { Directory, Resident, Spot, are_guests_from, is_guest, slot_of, spilled_past }
 import ./hashing { hash_of, prefetch_key, same_bytes, same_key }
 import ./path { distance_of, distance_to }
 
@@ -393,16 +393,52 @@ pub fn OverflowMap.probe_length(self, key: K) -> Size {
 
 // Measures the whole table. It reads every chunk, and hashes the keys that have drifted.
 pub fn OverflowMap.probe_lengths(self) -> ProbeLengths {
+  claim if @is_valid() {
+    (every distance, count in result.keys_by_distance { count == @keys_at(distance) })
+      and result.longest_hit == result.keys_by_distance.size
+  }
+
+  // Some key is as far out as the longest hit, and none is further.
+  claim if @is_valid() {
+    (result.longest_hit == 0 or @keys_at(result.longest_hit - 1) > 0)
+      and every distance: Size { distance < result.longest_hit or @keys_at(distance) == 0 }
+  }
+
+  spec residents = @directory.residents
   var keys_by_distance: List<Size> = if @is_empty() { [] } else { [@size] }
   for at, chunk in @directory.chunks {
+    invariant if @is_valid() { is_tally_of(keys_by_distance, residents, at * 15, @size) }
+
     @prefetch_guests_after(at)
+    spec var counted = at * 15
     for lane in chunk.guests() {
+      invariant if @is_valid() {
+        is_tally_of(keys_by_distance, residents, counted, @size)
+          and are_guests_from(_rest, residents, at, counted)
+      }
+
+      proof if @is_valid() {
+        only_guests_are_tallied(keys_by_distance, residents, counted, slot_of(at, lane), @size)
+      }
+
+      spec before = keys_by_distance
       distance = distance_to(at, hash_in(@slots, slot_of(at, lane), @seed), @directory.chunks.size)
       keys_by_distance.grow_to(distance + 1, 0)
       keys_by_distance[distance] += 1
       keys_by_distance[0] -= 1
+      proof if @is_valid() {
+        one_more_is_tallied(keys_by_distance, before, residents, slot_of(at, lane), distance, @size)
+      }
+
+      spec counted = slot_of(at, lane) + 1
+    }
+
+    proof if @is_valid() {
+      only_guests_are_tallied(keys_by_distance, residents, counted, at * 15 + 15, @size)
     }
   }
+
+  proof if @is_valid() { tally_is_complete(self, keys_by_distance) }
 
   ProbeLengths {
     longest_hit: keys_by_distance.size,

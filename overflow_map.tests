@@ -777,3 +777,29 @@ test "removals never recount a table that has no saturated counter" {
   churn(edit map, edit keys, 5000)
   expect map.removals_since_recount == 5000 and not map.directory.has_stale_counter
 }
+
+test "the report on a large table agrees with each key's probe length" {
+  set_time_limit(120s)
+  var map = large_table(), counts = List<Size>(), total = 0
+
+  // Turnover leaves keys further out, and gaps among a chunk's guests.
+  turns = each(0, 98_304)
+  for oldest in 0..turns {
+    map.remove(oldest)
+    map.put(oldest + 98_304, 0)
+  }
+
+  for key in turns..turns + 98_304 {
+    length = map.probe_length(key)
+    counts.grow_to(length, 0)
+    counts[length - 1] += 1
+    total += length
+  }
+
+  probes = map.probe_lengths()
+  expect probes.keys_by_distance == counts and probes.longest_hit == counts.size
+  expect (probes.mean_hit - F64(total) / 98_304.0).abs() < 1e-12
+
+  misses = List.filled_by(100_000, at => map.probe_length(-1 - at))
+  expect (probes.mean_miss / (F64(misses.sum()) / 100_000.0) - 1.0).abs() < 0.05
+}

@@ -153,7 +153,7 @@ pub fn call_each_method<K: Key + Hashed + Owned + Copy, V: Owned>(
   var map = OverflowMap<K, V>.new(seed)
   map.reserve(more)
   _ = map.put(key, value)
-  _ = (map.has(key), map.probe_length(key), map.drift())
+  _ = (map.has(key), map.probe_length(key), map.drift(), map.probe_lengths())
   map.retain(keep)
   map.tidy()
   map.shrink_to_fit()

@@ -143,6 +143,13 @@ spec fn OverflowMap.distance_at(self, at: Int) -> Int {
   }
 }
 
+// How many keys are this far from their homes.
+spec fn OverflowMap.keys_at(self, distance: Int) -> Int {
+  range_list(0, @slots.size).count(at => {
+    @slots.get(at)?.entry is not none and @distance_at(at) == distance
+  })
+}
+
 // Whether a list has each key once, with its value.
 pub spec fn OverflowMap.is_listed_in(self, entries: [(K, V)]) -> Bool {
   entries.size == @size

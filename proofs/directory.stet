@@ -53,7 +53,7 @@ proof fn one_slot_changes_the_count(
       + Int(is_beyond(resident, chunk, chunk_count))
 }
 
-spec fn is_guest(resident: Resident?) -> Bool { resident is some(key) and key.distance > 0 }
+pub spec fn is_guest(resident: Resident?) -> Bool { resident is some(key) and key.distance > 0 }
 
 // Whether the counters are right for the keys in the slots below `end`.
 spec fn are_counted(chunks: [Chunk], residents: [Resident?], end: Int) -> Bool {
@@ -86,7 +86,7 @@ proof fn one_more_counts(
 }
 
 // Whether these are the lanes of a chunk's guests, leaving out those in the slots below `start`.
-spec fn are_guests_from(lanes: Lanes, residents: [Resident?], chunk: Int, start: Int) -> Bool {
+pub spec fn are_guests_from(lanes: Lanes, residents: [Resident?], chunk: Int, start: Int) -> Bool {
   0 <= chunk * 15 <= start <= chunk * 15 + 15 <= residents.size and every lane in 0..15 {
     lanes.includes(lane) == (chunk * 15 + lane >= start and is_guest(residents[chunk * 15 + lane]))
   }
