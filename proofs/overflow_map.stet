@@ -122,8 +122,6 @@ proof fn moving_nearer<K: Key + Hashed + Owned, V: Owned>(
   claim every key: K {
     distance_in(after, key, seed) <= distance_in(slots, key, seed)
   }
-
-  moving_an_entry(slots, from, to)
 }
 
 proof fn drift_adds_up<K: Key + Hashed + Owned, V: Owned>(map: OverflowMap<K, V>) {
