@@ -13,4 +13,6 @@ fn main() {
   }
 
   if map.size != 12 or map.capacity() != 12 { panic("the table is the wrong size") }
+  (key, value) = map.remove_any() else panic("a key was lost")
+  if Int(value[value_size - 1]) != key { panic("a value changed") }
 }
