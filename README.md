@@ -23,6 +23,7 @@ fn main() {
 | `get(key)`, `has(key)` | Finds a value, which you can change in place, or says whether there is one. |
 | `get_str(map, key)` | A plain function that's like `get`, for a Str in a map of Text. The methods accept a Str too, but copy it. |
 | `put(key, value)`, `remove(key)` | Stores or removes a value, and returns the one that the key had. |
+| `remove_any()` | Removes a random key and returns it with its value, or returns none if the map is empty. The same seed and calls give the same key. |
 | `get_or_insert(key, value)`, `get_or_insert_by(key, make)` | Returns the value in place, after adding it if the key is new. |
 | `entries()` | Lists the keys and values, in no particular order. |
 | `retain(keep)`, `clear()` | Removes the keys that `keep` turns down, or all of them. `keep` may edit the values. |
@@ -30,10 +31,14 @@ fn main() {
 | `reserve(more)`, `shrink_to_fit()` | Makes room ahead of time, or gives memory back. |
 | `drift()` | Returns the sum of the keys' distances from home, in constant time. |
 | `probe_length(key)` | Returns how many chunks a lookup of that key reads. |
-| `probe_lengths()` | Reports how many keys are at each distance, the mean and longest hit, and an estimate of the mean miss. |
+| `probe_lengths()` | Reports how many keys are at each distance, the mean and longest hit, and an estimate of the mean miss, which is rougher in tables of under 1,000 keys. |
 | `tidy()` | Brings every key as near to home as there's room for, and corrects any counter that's too high. |
 
-Don't choose which keys to evict by the order of `entries` or `retain`. That packs one end of the table, so that in a full one a miss reads 6 to 9 chunks, and the worst hit thousands. Each call of `entries` also starts again at the first slot, so emptying a map by its first entry takes quadratic time. Keep a queue of the keys instead.
+"A constant size" means the peak, so `reserve` for the most keys that the map will hold at once. If it's exactly full and you add a key before you remove one, it grows once.
+
+Don't choose which keys to evict by the order of `entries` or `retain`. That packs one end of the table, so that in a full one a miss reads 6 to 9 chunks, and the worst hit thousands. Each call of `entries` also starts again at the first slot, so emptying a map by its first entry takes quadratic time. Call `remove_any` instead, or keep a queue of the keys if the oldest should go.
+
+On average, `remove_any` reads no more of a large map than of a small one. Its limit is a nearly empty table: with fewer keys than chunks, it reads about chunks / keys of them, and at worst each chunk once, after 16 tries at single slots. There's a chunk for every 12 keys of `capacity`, so `shrink_to_fit` a map that will stay nearly empty.
 
 ## Keys
 Integers, decimals, text and times work as they are, and so do lists, arrays, tuples, optionals, variants and `data` records of those. A record with private fields says how it's hashed. Its hash only has to tell values apart, as `state ^ @id` does, since the map spreads the bits. For several fields, write `Hashed.hash((@row, @column), state)`.
@@ -64,6 +69,7 @@ fn main() {
 - A chunk has 15 slots, a one-byte tag for each, and a one-byte counter of the keys that spilled past it. One vector comparison tests all of the tags.
 - A key goes in the first chunk on its path that has room. A lookup follows the same path, and stops at a chunk whose counter is 0. A removal retraces the path and lowers the counters.
 - Every fourth removal moves the keys that had spilled into one chunk back toward home, if there's room. The chunks take turns.
+- `remove_any` draws random slots until one has a key. After 16 vacant ones, it follows a random path to the first chunk that has keys, and draws one of those.
 - A counter that reaches 255 stays there until a recount. That takes a very bad hash.
 - The table doubles when a new key would make it more than 80% full, and at no other time unless you `reserve`. It's resized in place, without a second table.
 - Once there's room for 49,152 keys, a lookup prefetches its home chunk's entries while it waits for the tags.
@@ -105,26 +111,31 @@ So the built-in Map is quicker to fill, and quicker when it's small. When they'r
 These hold after any series of calls, for any type of key and value, however bad the hash is. They're about calls that return.
 
 - **A key is found, with its latest value, until it's removed.** `get`, `get_str` and `has` answer as if they'd looked in every slot, so a search never stops before its key. `put`, `remove`, `get_or_insert` and `get_or_insert_by` return what they should, and change only their own key, as does a write to a value that's lent in place. `clear` leaves no key.
+- **`remove_any` gives a key that was in the map, with its latest value, and takes only that key.** It gives nothing only when the map is empty, and then changes nothing.
+- **`retain` shows each key to `keep` once, with its value.** It removes just the keys that `keep` turns down, and the others have the values that `keep` left.
 - **No key is there twice.** `size` is the number of keys, and `entries` visits each one once, with its value.
-- **Moving keys home and resizing neither lose a key nor change its value.** `remove`, `retain` and `tidy` take no key further from home.
-- **A counter below 255 is exactly the number of keys that spilled past its chunk.** One at 255 stays there, unless the call leaves every counter freshly counted, as a recount, a resize and `clear` do. `tidy` and `retain` always leave them so, and so does the removal at which a recount is due. Counting the removals until then is only tested.
+- **Moving keys home and resizing neither lose a key nor change its value.** `remove`, `remove_any`, `retain` and `tidy` take no key further from home.
+- **A counter below 255 is exactly the number of keys that spilled past its chunk.** One at 255 stays there, unless the call leaves every counter freshly counted, as a recount, a resize and `clear` do. `tidy` and `retain` always leave them so, and so does the removal at which a recount is due.
+- **Each removal by `remove` or `remove_any` is counted, and none recounts until there have been as many as the keys plus the chunks.** A recount or a resize starts that count again.
 - **The table only grows when a new key doesn't fit, or when you `reserve` more than there's room for.** A new key just doubles it, and only `shrink_to_fit` makes it smaller. So however many times you remove a key and add one, it doesn't grow.
-- **`drift` is the sum of the keys' distances from home,** and the `probe_length` of a key that's in the map is its distance plus one.
+- **`drift` is the sum of the keys' distances from home,** and the `probe_length` of a key that's in the map is its distance plus one. `probe_lengths` reports how many keys really are at each distance, and the longest hit.
 - **A path visits each chunk once,** and is the same whether it's worked out from the distance or from the chunk before.
 
 For a map from Text to Int, it's also proved that lookups never panic, and that every lookup and every edit comes to an end.
 
 ### Where the proofs stop
 - They assume that a key's `hash` returns. They say nothing of how well it spreads keys, or of speed.
-- `retain` is proved to add no key and to keep the rules above. That it removes just the keys that `keep` turns down, and keeps the values that `keep` leaves, is only tested.
+- The proof of `retain` is about the calls of `keep` that its helper `ask` records. That it makes no other call is only tested.
 - Your program doesn't prove any of this again, unless a claim of your own relies on it. The map's claims start from `map.is_valid()`, which `new` makes true and each call keeps, so state that in yours. terms.stet defines their words, and proved.stet has the claims of the calls that lend a value.
 
 ## What's only tested
 - No edit panics, and nor does `probe_lengths`. The map is compared with the built-in Map on generated steps, with hashes that range from good to all the same, and with a plain count when counters are saturated.
 - Keys do move back when there's room, `tidy` leaves none that could, and probes stay short under a long turnover of the oldest keys or random ones.
+- `remove_any` keeps probes as short as random removals do, singly or in batches, and empties a large map quickly. It spares no key for where it's stored, and the same seed and calls give the same keys.
+- Removals don't recount a table in which no counter is saturated.
 - Keys spread as well as random ones, even with a hash of your own that only tells them apart.
 - A failed lookup stops at the first counter that's 0, and reads as many chunks as `probe_length` says.
-- The hits that `probe_lengths` reports agree with a plain count of where the keys are, and its estimate for misses is close.
+- The mean hit that `probe_lengths` reports agrees with a plain count of where the keys are, and its estimate for misses is close.
 - Every key is in the same slot as in the plain map of plain.tests, which has no tags, vectors or prefetching and resizes by copying. Text hashes as a plain loop would hash it.
 
 Indexes and sums that aren't proved are checked at run time. So are a few of the map's own assumptions, such as that a slot with a tag has an entry.
