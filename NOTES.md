@@ -15,15 +15,21 @@ None.
 9. `remove_any` gives me a key that was in the map, with its latest value, and takes only that key. It gives nothing only when the map is empty, and then changes nothing.
 10. Evicting with `remove_any` and adding, at a constant size, neither grows the table nor keeps making lookups slower. Singly or in batches, probes stay as short as when random keys are removed.
 11. `retain` shows each key to `keep` once, removes just those that it turns down, and keeps its edits.
+12. A scan shows me exactly once each key that was there at its start, unless it's removed before its turn, and shows no other key, whatever I do between steps. A key that's removed and put back is a new key.
+13. The number of keys waiting is the real one, and only a start raises it. So a scan ends, however fast I add keys.
+14. Expiring by steps and adding, at a constant size, neither grows the table nor keeps making lookups slower. Probes stay as short as when random keys are removed, even if every key expires.
+15. A step shows as many waiting keys as its limit, or all of them if there are fewer, each with its latest value. It removes just those that `keep` turns down, and keeps its edits.
+16. A scan that edits and removes nothing changes no other call's answer, and no upkeep or resize is put off for a scan.
 
 ## Other rules
 - A counter that may be too high is recounted by the first removal at which the removals since the last recount are as many as the keys plus the chunks. That one call reads the whole table, and the count of removals then starts again. No other removal recounts. `tidy` and `retain` recount at once, and a resize or `clear` counts from scratch. After `clear`, the next recount may come early.
-- `remove_any` is a removal like any other, so every rule for `remove` holds for it, including the upkeep.
+- `remove_any` is a removal like any other, and so is each removal by a scan's step. Every rule for `remove` holds for them, including the upkeep, which a step does after each key that it removes.
 - Which key `remove_any` takes depends only on the seed and the calls made so far. No key stays for good because of where it's stored.
-- Only `remove`, `remove_any`, `retain`, `tidy` and a resize move keys. A lookup changes nothing.
+- The order in which a scan shows keys depends only on the seed and the calls made so far. Each start gives a new order, so scans that are never finished don't keep showing the same keys.
+- Only `remove`, `remove_any`, a step that removes a key, `retain`, `tidy` and a resize move keys. A lookup changes nothing.
 - One removal moves at most 15 other keys, and usually none.
 - The order of `entries` depends only on the seed and the calls made so far. It can change whenever keys move.
 - `put` on a key that's there replaces the value and keeps the stored key. It never grows the table.
 - A new map has no table, so its capacity and its probe lengths are 0. Any other capacity is 12 times a power of two.
 - A `reserve` or an insertion that there's no memory for stops the program.
-- Removals and `clear` keep the memory. Only `shrink_to_fit` gives it back.
+- Removals and `clear` keep the table's memory. Only `shrink_to_fit` gives it back. A scan's own memory is given back as soon as no key waits.
