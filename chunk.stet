@@ -125,7 +125,7 @@ inline fn Chunk.lanes_where(self, matches: fn(u8) -> Bool) -> Lanes {
 }
 
 // Some of a chunk's slots, with a bit for each. A loop visits them from the lowest.
-pub type Lanes { bits: u64 } where bits < 1 << slots_per_chunk
+pub type Lanes { pub readonly bits: u64 } where bits < 1 << slots_per_chunk
 
 pub inline fn Lanes.is_empty(self) -> Bool {
   claim result == every lane in 0..15 { not @includes(lane) }

@@ -1,0 +1,73 @@
+// Returns a scan of a table that has keys in just these slots.
+fn scan_of(slots: [Int], chunk_count: Size, seed: u64 = 0) -> Scan {
+  var chunks = List.filled(chunk_count, Chunk.new()), scan = Scan.new(seed)
+  for slot in slots { chunks[slot / 15].occupy(slot % 15, 1) }
+  scan.start(chunks, slots.size)
+  scan
+}
+
+// Picks and removes every marked slot, and returns them in order of position.
+fn Scan.drain(edit self) -> List<Int> {
+  var slots = List<Int>()
+  while @pick() is some((chunk, lane)) {
+    slots.push(chunk * 15 + lane)
+    @remove(chunk * 15 + lane)
+  }
+
+  slots.sorted()
+}
+
+test "each marked slot is picked once, and the memory is then given back" (
+  numbers: List<u8>,
+  seed: u64,
+) {
+  slots = Set.of(numbers.map(number => Int(number))).keys().sorted()
+  var scan = scan_of(slots, 32, seed)
+  expect scan.size == slots.size and scan.drain() == slots
+  expect scan.size == 0 and scan.marks.is_empty() and scan.listed.is_empty()
+}
+
+test "a mark follows its key, and no chunk is listed twice" (moves: List<(u8, u8)>, seed: u64) {
+  var slots: List<Int> = [0, 1, 14, 15, 59]
+  var scan = scan_of(slots, 4, seed)
+  for (which, place) in moves {
+    to = Int(place) % 60
+    if slots.has(to) { continue }
+    scan.move(replace(edit slots[Int(which) % 5], to), to)
+
+    // A pick drops the chunks that it finds empty, which a later move has to list again.
+    (chunk, lane) = try scan.pick()
+    expect slots.has(chunk * 15 + lane) and Set.of(scan.listed).size == scan.listed.size
+  }
+
+  expect scan.drain() == slots.sorted()
+}
+
+test "a key that doesn't wait changes nothing when it moves or goes" {
+  var scan = scan_of([3], 2)
+  scan.move(4, 20)
+  scan.remove(5)
+  expect scan == scan_of([3], 2)
+}
+
+test "a resize gives back the old marks, and takes memory only if a key waits" {
+  var scan = scan_of([3, 20], 2), idle = Scan.new(0)
+  before = scan.resize(8)
+  for slot in 0..30 {
+    if before.is_marked(slot) { scan.mark(slot + 90) }
+  }
+
+  expect scan.marks.size == 8 and scan.drain() == [93, 110]
+  expect not idle.resize(8).is_marked(3) and idle == Scan.new(0)
+}
+
+test "a key in a crowded chunk has the same chance as one that's alone" {
+  slots = List.filled_by(15, lane => lane) + [22]
+  var scan = scan_of(slots, 64), times_picked = List.filled(30, 0)
+  for _ in 0..16 * 400 {
+    (chunk, lane) = try scan.pick()
+    times_picked[chunk * 15 + lane] += 1
+  }
+
+  expect slots.all(slot => 320 < times_picked[slot] < 480)
+}
