@@ -7,10 +7,11 @@ pub module
 
 part terms, proofs/overflow_map
 
-import ./chunk { Chunk, slots_per_chunk }
+import ./chunk { Chunk, Lane, slots_per_chunk }
 import ./directory { Directory, Resident, Spot, are_guests_from, is_guest, slot_of, spilled_past }
 import ./hashing { hash_of, prefetch_key, same_bytes, same_key }
 import ./path { distance_of, distance_to }
+import ./scan { Scan }
 
 claim never uses Chunk.reset_overflow except [Directory.recount]
 claim never uses Directory.recount except [OverflowMap.recount]
@@ -42,6 +43,7 @@ pub type OverflowMap<K: Key + Hashed + Owned, V: Owned> {
   next_to_sweep: Size = 0,
   // The state of the random numbers by which `remove_any` picks keys.
   pick_state: u64,
+  scan: Scan,
   // The calls of `keep` that the latest `retain` made, for its claims. This takes no memory.
   questions: ProofOnly<List<Question<K, V>>> = proof_only([]),
 }
@@ -71,12 +73,19 @@ pub data ProbeLengths {
 }
 
 // Returns an empty map, which allocates nothing until it gets a key. The seed decides where keys
-// go, and which ones `remove_any` takes.
+// go, which ones `remove_any` takes, and the order in which a scan shows them.
 pub fn OverflowMap.new(seed: u64 = 0) -> OverflowMap<K, V> {
   claim result.is_valid() and result.size == 0 and result.capacity() == 0
   claim every key: K { result.value_of(key) is none }
 
-  OverflowMap { directory: Directory.new(0), slots: [], seed, size: 0, pick_state: seed }
+  OverflowMap {
+    directory: Directory.new(0),
+    slots: [],
+    seed,
+    size: 0,
+    pick_state: seed,
+    scan: Scan.new(~seed),
+  }
 }
 
 pub fn OverflowMap.is_empty(self) -> Bool { @size == 0 }
@@ -277,6 +286,37 @@ pub fn OverflowMap.retain(edit self, keep: fn(K, edit V) -> Bool) {
   @tidy()
 }
 
+// Starts a scan, in place of any other. Every key that's now in the map waits until `step_scan`
+// shows it or it's removed, whatever calls come in between. A key that's added later doesn't wait.
+pub fn OverflowMap.start_scan(edit self) { @scan.start(@directory.chunks, @size) }
+
+// Shows `keep` this many waiting keys, or all of them if there are fewer, in a random order. As in
+// `retain`, it may change each value, and the keys for which it returns false are removed.
+pub fn OverflowMap.step_scan(edit self, limit: Size, keep: fn(K, edit V) -> Bool) {
+  for _ in 0..limit {
+    (chunk, lane) = @scan.pick() else break
+    @show(chunk, lane, keep)
+  }
+}
+
+// Returns how many keys the scan has yet to show, in constant time. At 0 the scan is over.
+pub fn OverflowMap.keys_waiting(self) -> Size { @scan.size }
+
+// Ends the scan, and leaves every entry as it is.
+pub fn OverflowMap.cancel_scan(edit self) { @scan.cancel() }
+
+// Gives a waiting key its turn.
+inline fn OverflowMap.show(edit self, chunk: Size, lane: Lane, keep: fn(K, edit V) -> Bool) {
+  slot = slot_of(chunk, lane)
+  @scan.remove(slot)
+  edit entry = @entry_at(slot)
+  if ask(keep, entry.key, edit entry.value, edit @questions) { return }
+  hash = hash_of<K>(entry.key, @seed)
+  distance = distance_to(chunk, hash, @directory.chunks.size)
+  _ = @take_entry(hash, Spot { chunk, lane, distance })
+  @maintain()
+}
+
 // Calls `keep`, and tells the proofs about the call.
 inline fn ask<K: Owned, V: Owned>(
   keep: fn(K, edit V) -> Bool,
@@ -290,13 +330,14 @@ inline fn ask<K: Owned, V: Owned>(
   is_kept
 }
 
-// Removes every key, and keeps the memory.
+// Removes every key, and keeps the table's memory.
 pub fn OverflowMap.clear(edit self) {
   claim @size == 0 and @is_freshly_counted() and every key: K { @value_of(key) is none }
 
   for edit slot in @slots { slot.entry = none }
   @directory = Directory.new(@directory.chunks.size)
   @size = 0
+  @scan.cancel()
 }
 
 // Makes room for `more` keys, so that adding them doesn't grow the table.
@@ -496,6 +537,7 @@ fn OverflowMap.send_guests_home(edit self, chunk: Size) {
     // The prover can find this by itself, but only just within its limit.
     proof if was_valid { moving_nearer(@slots, slot, spot.slot(), @seed) }
     @slots.swap(slot, spot.slot())
+    @scan.move(slot, spot.slot())
   }
 }
 
@@ -618,6 +660,7 @@ inline fn OverflowMap.take_entry(edit self, hash: u64, spot: Spot) -> Entry<K, V
 
   proof if is_there { writing_a_slot(@slots, spot.slot(), Slot {}) }
   @directory.vacate(hash, spot)
+  @scan.remove(spot.slot())
   @size -= 1
   @slots[spot.slot()].entry.take() else panic("a slot with a tag has an entry")
 }
@@ -649,6 +692,7 @@ fn OverflowMap.rebuild(edit self, chunk_count: Size) {
 
   (old_count, new_count) = (@slots.size, chunk_count * slots_per_chunk)
   @directory = Directory.new(chunk_count)
+  old_scan = @scan.resize(chunk_count)
   @next_to_sweep = 0
   @removals_since_recount = 0
   @slots.reserve_exact(max(new_count - old_count, 0))
@@ -686,6 +730,7 @@ fn OverflowMap.rebuild(edit self, chunk_count: Size) {
     target = @directory.occupy(hash_of<K>(entry.key, @seed)).slot()
     proof if has_room { adding_an_entry(table, target, entry) }
     spec table = if has_room { table.with_item_at(target, Slot { entry }) } else { table }
+    if old_scan.is_marked(slot) { @scan.mark(target) }
     if (slot < target) & (target < old_count) {
       waiting.push((target, entry))
     } else {

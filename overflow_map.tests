@@ -803,3 +803,156 @@ test "the report on a large table agrees with each key's probe length" {
   misses = List.filled_by(100_000, at => map.probe_length(-1 - at))
   expect (probes.mean_miss / (F64(misses.sum()) / 100_000.0) - 1.0).abs() < 0.05
 }
+
+// Returns a map of the numbers below `size`, in which each value equals its key.
+fn identity_map(size: Size, seed: u64 = 0) -> OverflowMap<Int, Int> {
+  var map = OverflowMap<Int, Int>.new(seed)
+  for key in 0..size { map.put(key, key) }
+  map
+}
+
+// Takes a step that keeps every key, and returns the keys in the order that they were shown.
+fn step_keys(edit map: OverflowMap<Int, Int>, limit: Size) -> List<Int> {
+  var keys = List<Int>()
+  map.step_scan(limit, (key, edit _) => {
+    keys.push(key)
+    true
+  })
+
+  keys
+}
+
+test "a step shows as many waiting keys as its limit, or all that are left" {
+  var map = OverflowMap<Int, Int>.new(), shown = List<Int>()
+  expect map.keys_waiting() == 0
+  map.start_scan()
+  expect step_keys(edit map, 10).is_empty() and map.keys_waiting() == 0 and map.capacity() == 0
+  for key in 0..10 { map.put(key, key) }
+  expect step_keys(edit map, 10).is_empty()
+
+  map.start_scan()
+  for (limit, count, left) in [(0, 0, 10), (4, 4, 6), (4, 4, 2), (4, 2, 0), (4, 0, 0)] {
+    keys = step_keys(edit map, limit)
+    expect keys.size == count and map.keys_waiting() == left
+    shown += keys
+  }
+
+  expect shown.sorted() == List.filled_by(10, key => key)
+}
+
+test "a key that's removed or added doesn't wait, and one that's changed still does" {
+  var map = identity_map(10), shown = List<(Int, Int)>()
+  map.start_scan()
+  map.remove(3)
+  map.remove(4)
+  map.put(4, 4)
+  map.put(5, 50)
+  map.put(10, 10)
+  expect map.keys_waiting() == 8
+
+  map.step_scan(100, (key, edit value) => {
+    shown.push((key, value))
+    true
+  })
+
+  expect shown.sorted() == [(0, 0), (1, 1), (2, 2), (5, 50), (6, 6), (7, 7), (8, 8), (9, 9)]
+  expect map.size == 10
+}
+
+test "a scan can be started again, filtered, canceled and cleared" {
+  var map = identity_map(100), filtered = 0
+  map.start_scan()
+  expect step_keys(edit map, 30).size == 30 and map.keys_waiting() == 70
+  map.start_scan()
+  expect map.keys_waiting() == 100
+  map.retain((key, edit _) => {
+    filtered += 1
+    key % 2 == 0
+  })
+
+  expect filtered == 100 and map.keys_waiting() == 50
+  map.cancel_scan()
+  expect map.keys_waiting() == 0 and map.size == 50 and step_keys(edit map, 100).is_empty()
+
+  map.start_scan()
+  map.clear()
+  for key in 0..10 { map.put(key, key) }
+  expect map.keys_waiting() == 0 and step_keys(edit map, 100).is_empty()
+}
+
+test "the same keys wait after the table grows and shrinks" {
+  set_time_limit(120s)
+  var map = large_table()
+  map.start_scan()
+  var shown = step_keys(edit map, 40_000)
+  for key in 98_304..398_304 { map.put(key, key) }
+  expect map.capacity() == 786_432 and map.keys_waiting() == 58_304
+
+  shown += step_keys(edit map, 40_000)
+  for key in 98_304..398_304 { map.remove(key) }
+  map.shrink_to_fit()
+  expect map.capacity() == 98_304 and map.keys_waiting() == 18_304
+
+  shown += step_keys(edit map, 40_000)
+  expect shown.sorted() == List.filled_by(98_304, key => key) and map.keys_waiting() == 0
+}
+
+test "a scan follows its keys through evictions, and doesn't change which are evicted" {
+  set_time_limit(120s)
+  var map = large_table(), unscanned = large_table()
+  var times_shown = List.filled(98_304, 0), next = 98_304, steps = 0
+  map.start_scan()
+  while map.keys_waiting() > 0 {
+    steps += 1
+    expect steps <= 984
+    for key in step_keys(edit map, 100) {
+      expect key < 98_304
+      times_shown[key] += 1
+    }
+
+    for _ in 0..30 {
+      expect map.remove_any() == unscanned.remove_any()
+      map.put(next, next)
+      unscanned.put(next, next)
+      next += 1
+    }
+  }
+
+  for key, times in times_shown { expect times == 1 or (times == 0 and not map.has(key)) }
+  expect map.slots == unscanned.slots and map.drift() == unscanned.drift()
+}
+
+test "steps remove only their own keys from beyond saturated counters" {
+  var map = one_clump(400), is_gone = List.filled(400, false), steps = 0
+  map.start_scan()
+  while map.keys_waiting() > 0 {
+    map.step_scan(1, (key, edit _) => {
+      is_gone[key.id] = key.id % 2 == 0
+      key.id % 2 == 1
+    })
+
+    steps += 1
+    if steps % 50 == 0 { map.tidy() }
+    expect map.keys_waiting() == 400 - steps and map.is_sound()
+    for id in 0..400 {
+      expected: Int? = if is_gone[id] { none } else { id }
+      expect map.get(clumped(id, 1)) == expected
+    }
+  }
+
+  expect steps == 400 and map.size == 200 and is_gone == List.filled_by(400, id => id % 2 == 0)
+}
+
+test "a scan edits and removes values that can't be copied" {
+  var tickets = OverflowMap<Text, Ticket>.new()
+  for number in 0..50 { _ = tickets.put("row {number}", Ticket { number }) }
+  tickets.start_scan()
+  tickets.reserve(100)
+  tickets.step_scan(50, (_, edit ticket) => {
+    ticket.number += 100
+    ticket.number < 120
+  })
+
+  expect tickets.size == 20 and tickets.keys_waiting() == 0
+  for (row, ticket) in tickets.entries() { expect row == "row {ticket.number - 100}" }
+}
