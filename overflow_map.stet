@@ -305,11 +305,9 @@ pub fn OverflowMap.keys_waiting(self) -> Size { @scan.size }
 // Ends the scan, and leaves every entry as it is.
 pub fn OverflowMap.cancel_scan(edit self) { @scan.cancel() }
 
-// Gives a waiting key its turn.
+// Gives its turn to the key that the scan has picked.
 inline fn OverflowMap.show(edit self, chunk: Size, lane: Lane, keep: fn(K, edit V) -> Bool) {
-  slot = slot_of(chunk, lane)
-  @scan.remove(slot)
-  edit entry = @entry_at(slot)
+  edit entry = @entry_at(slot_of(chunk, lane))
   if ask(keep, entry.key, edit entry.value, edit @questions) { return }
   hash = hash_of<K>(entry.key, @seed)
   distance = distance_to(chunk, hash, @directory.chunks.size)

@@ -109,6 +109,16 @@ fn OverflowMap.reports_true_hits(self) -> Bool {
     and (probes.mean_hit - mean).abs() < 1e-12
 }
 
+// Returns the keys whose slots the scan has marked.
+fn OverflowMap.marked_keys<K: Key + Hashed + Owned + Copy, V: Owned>(self) -> Set<K> {
+  var keys = Set<K>()
+  for slot in 0..@slots.size {
+    if @scan.is_marked(slot) { keys.add(@entry_at(slot).key) }
+  }
+
+  keys
+}
+
 // A step works on a run of keys, so that a short list of steps can fill chunks and empty them.
 type Step =
   | put(first: u8, count: RunSize, value: u8)
@@ -120,12 +130,16 @@ type Step =
   | shrink
   | tidy
   | clear
+  | start_scan
+  | step_scan(limit: u8, drop_multiples_of: RunSize)
+  | cancel_scan
 
 type RunSize = Int where 1 <= it <= 40
 type Groups = Int where 1 <= it <= 300
 
 test "it behaves like the built-in Map" (steps: List<Step>, groups: Groups, seed: u64) {
   var map = OverflowMap<Clumped, u8>.new(seed), model = Map<Clumped, u8>()
+  var waiting = Set<Clumped>()
   for step in steps {
     match step {
       :put(first, count, value) => for id in Int(first)..Int(first) + count {
@@ -173,8 +187,30 @@ test "it behaves like the built-in Map" (steps: List<Step>, groups: Groups, seed
         map.clear()
         model.clear()
       }
+      :start_scan => {
+        map.start_scan()
+        waiting = Set.of(model.keys())
+      }
+      :step_scan(limit, factor) => {
+        left = max(waiting.size - limit, 0)
+        map.step_scan(limit, (key, edit value) => {
+          expect waiting.has(key) and model.get(key) == value
+          waiting.swap_remove(key)
+          value +%= 1
+          if key.id % factor == 0 { model.swap_remove(key) } else { model.put(key, value) }
+          key.id % factor != 0
+        })
+
+        expect waiting.size == left
+      }
+      :cancel_scan => {
+        map.cancel_scan()
+        waiting = Set()
+      }
     }
 
+    waiting.retain(key => model.has(key))
+    expect map.keys_waiting() == waiting.size and map.marked_keys() == waiting
     expect map.size == model.size and map.is_sound() and map.reports_true_hits()
   }
 
@@ -440,14 +476,17 @@ test "it holds values that can't be copied, under keys of several parts" {
   expect key.0 == "row {ticket.number}" and not tickets.has(key)
 }
 
-// Whether the entries come in the same order, and the counters are the same.
+// Whether the entries come in the same order, the counters are the same and the same keys wait.
 fn OverflowMap.agrees_with<K: Key + Hashed + Owned + Copy, V: Owned + Copy + Equal>(
   self,
   plain: PlainMap<K, V>,
 ) -> Bool {
   var listed = List<(K, V)>()
   for (key, value) in @entries() { listed.push((key, value)) }
-  listed == plain.entries() and @counters() == plain.counters
+  listed == plain.entries()
+    and @counters() == plain.counters
+    and @marked_keys() == plain.waiting
+    and @keys_waiting() == plain.waiting.size
 }
 
 test "it puts every key where the plain map does" (steps: List<Step>, groups: Groups, seed: u64) {
@@ -489,6 +528,21 @@ test "it puts every key where the plain map does" (steps: List<Step>, groups: Gr
       :clear => {
         map.clear()
         plain.clear()
+      }
+      :start_scan => {
+        map.start_scan()
+        plain.start_scan()
+      }
+      // Any waiting key may be next, but its removal has to do all that `remove` would.
+      :step_scan(limit, factor) => map.step_scan(limit, (key, edit value) => {
+        is_kept = key.id % factor != 0
+        expect plain.show(key, value +% 1, is_kept) == value
+        value +%= 1
+        is_kept
+      })
+      :cancel_scan => {
+        map.cancel_scan()
+        plain.cancel_scan()
       }
     }
 
@@ -955,4 +1009,130 @@ test "a scan edits and removes values that can't be copied" {
 
   expect tickets.size == 20 and tickets.keys_waiting() == 0
   for (row, ticket) in tickets.entries() { expect row == "row {ticket.number - 100}" }
+}
+
+test "a step recounts at the very removal at which that's due" {
+  var map = one_clump(400), plain = PlainMap<Clumped, Int>.new(0)
+  for id in 0..400 { plain.put(clumped(id, 1), id) }
+  map.start_scan()
+  plain.start_scan()
+  limit = each(231, 232, 300)
+  map.step_scan(limit, (key, edit value) => {
+    expect plain.show(key, value, false) == value
+    false
+  })
+
+  // As with `remove`, the recount is due after 232 removals.
+  expect map.agrees_with(plain) and map.counters().has(255) == (limit < 232)
+  expect map.removals_since_recount == limit % 232
+}
+
+type Meddling = turn_over(RunSize) | evict(RunSize) | filter(RunSize) | reserve(u8) | shrink | tidy
+
+// The generated steps above seldom keep a scan going for long. This one takes a step after each
+// call, in a full table whose keys have drifted, and only looks at what a caller can see.
+test "a scan shows each key once unless it's removed first, whatever comes between steps" (
+  calls: List<(Meddling, RunSize)>,
+  groups: Groups,
+  seed: u64,
+) {
+  set_time_limit(120s)
+  var map = OverflowMap<Clumped, Int>.new(seed), due = Set<Clumped>(), next = 384
+  for id in 0..384 {
+    map.put(clumped(id, groups), id)
+    due.add(clumped(id, groups))
+  }
+
+  map.start_scan()
+  for (call, limit) in calls {
+    match call {
+      // Every other key that goes comes straight back.
+      :turn_over(count) => for _ in 0..count {
+        gone = clumped(next - 384, groups)
+        if map.remove(gone) is not none and next % 2 == 0 {
+          map.put(gone, 0)
+        } else {
+          map.put(clumped(next, groups), 0)
+        }
+
+        due.swap_remove(gone)
+        next += 1
+      }
+      :evict(count) => for _ in 0..count { map.remove_any() }
+      :filter(factor) => map.retain((key, edit _) => key.id % (factor + 5) != 0)
+      :reserve(more) => map.reserve(8 * Int(more))
+      :shrink => map.shrink_to_fit()
+      :tidy => map.tidy()
+    }
+
+    due.retain(key => map.has(key))
+    expect map.keys_waiting() == due.size
+    map.step_scan(limit, (key, edit _) => {
+      expect due.has(key)
+      due.swap_remove(key)
+      key.id % 3 != 0
+    })
+  }
+
+  expect map.keys_waiting() == due.size and map.marked_keys() == due
+}
+
+test "the same seed and calls show the same order, and a step that shows nothing doesn't count" (
+  seed: u64,
+) {
+  var first = identity_map(100, seed), second = identity_map(100, seed)
+  expect step_keys(edit second, 5).is_empty()
+  first.start_scan()
+  second.start_scan()
+  expect step_keys(edit second, 0).is_empty()
+  expect step_keys(edit first, 100) == step_keys(edit second, 100)
+}
+
+test "a scan finds the last few keys of a large table" {
+  set_time_limit(120s)
+  var map = large_table()
+  map.start_scan()
+  map.retain((key, edit _) => key < 3)
+  expect step_keys(edit map, 2).size == 2 and step_keys(edit map, 2).size == 1
+}
+
+// A caller may finish each scan, or start again after every batch.
+test "expiring every key by steps keeps probes as short as removing random keys does" {
+  set_time_limit(120s)
+  batch = each(1, 48, 768, 3072)
+  should_restart = each(false, true)
+  var rng = random.new(1), scanned_for = 0
+  expiring = mean_miss_in_turnover(batch, (edit map, end) => {
+    if map.keys_waiting() == 0 or (should_restart and end != scanned_for) { map.start_scan() }
+    scanned_for = end
+    map.step_scan(1, (_, edit _) => false)
+  })
+
+  at_random = mean_miss_in_turnover(batch, (edit map, end) => {
+    while map.remove(rng.below(end)) is none {}
+  })
+
+  expect expiring < 1.03 * at_random
+}
+
+// An order that took crowded chunks first would leave only the roomy ones for the last steps.
+test "probes stay short if only the first, the middle or the last steps of each scan expire keys" {
+  set_time_limit(120s)
+  first_to_expire = each(0, 14, 28)
+  var map = identity_map(3072), next = 3072, misses = List<F64>()
+  for _ in 0..80 {
+    map.start_scan()
+    for step in 0..32 {
+      map.step_scan(96, (_, edit _) => not (first_to_expire <= step < first_to_expire + 4))
+      for _ in map.size..3072 {
+        map.put(next, next)
+        next += 1
+      }
+    }
+
+    misses.push(map.probe_lengths().mean_miss)
+  }
+
+  // That's what removing random keys gives.
+  expect misses.sum() / 80.0 < 1.48 and map.capacity() == 3072
 }

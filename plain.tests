@@ -10,6 +10,8 @@ pub type PlainMap<K: Key + Hashed + Owned + Copy, V: Owned + Copy> {
   has_stale_counter: Bool = false,
   removals_since_recount: Int = 0,
   next_to_sweep: Int = 0,
+  // The keys that a scan has yet to show.
+  pub readonly waiting: Set<K> = Set(),
 }
 
 pub fn PlainMap.new(seed: u64) -> PlainMap<K, V> { PlainMap { seed } }
@@ -53,6 +55,18 @@ pub fn PlainMap.retain(edit self, keep: fn(K, edit V) -> Bool) {
   @tidy()
 }
 
+pub fn PlainMap.start_scan(edit self) { @waiting = Set.of(@entries().map(entry => entry.0)) }
+
+pub fn PlainMap.cancel_scan(edit self) { @waiting = Set() }
+
+// Does what a step does for one key, and returns the value that it shows. Returns none if that key
+// isn't waiting.
+pub fn PlainMap.show(edit self, key: K, left: V, is_kept: Bool) -> V? {
+  if not @waiting.has(key) { return none }
+  @waiting.swap_remove(key)
+  if is_kept { @put(key, left) } else { @remove(key) }
+}
+
 pub fn PlainMap.tidy(edit self) {
   loop {
     before = @keys_by_slot()
@@ -66,6 +80,7 @@ pub fn PlainMap.tidy(edit self) {
 pub fn PlainMap.clear(edit self) {
   @empty_table(@counters.size)
   @size = 0
+  @waiting = Set()
 }
 
 pub fn PlainMap.reserve(edit self, more: Int) {
@@ -145,6 +160,7 @@ fn PlainMap.place(edit self, key: K, value: V) {
 fn PlainMap.vacate(edit self, key: K, slot: Int) {
   @uncount(key, 0, @distance(key, slot / 15))
   @slots[slot] = none
+  @waiting.swap_remove(key)
   @size -= 1
 }
 

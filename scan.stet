@@ -6,16 +6,19 @@ import masks
 import splitmix
 import ./chunk { Chunk, Lane, Lanes, slots_per_chunk }
 
-// `pick` tries this many slots before it settles for any marked one in the last chunk that it drew.
-const slots_to_try = 16
+type Rounds = Int where 1 <= it <= slots_per_chunk
 
 pub type Scan {
   // How many keys are waiting.
   pub readonly size: Size = 0,
   marks: List<Marks> = [],
   // Each chunk that has a mark is here once, so a pick needn't search for the last few keys. One
-  // that has lost its marks stays until it's next drawn.
+  // whose keys were removed or moved stays until it's next visited.
   listed: List<Size> = [],
+  // How many chunks at the start of that list this round has visited.
+  visited: Size = 0,
+  // This counts the round that's under way.
+  rounds_left: Rounds = slots_per_chunk,
   // The state of `pick`'s random numbers. It carries on from one scan to the next.
   pick_state: u64,
 }
@@ -46,8 +49,7 @@ pub inline fn Scan.is_marked(self, slot: Int) -> Bool {
 pub inline fn Scan.remove(edit self, slot: Int) {
   if not @is_marked(slot) { return }
   @unmark(slot)
-  @size -= 1
-  if @size == 0 { @cancel() }
+  @count_down()
 }
 
 // Follows a key to a slot that was vacant.
@@ -77,31 +79,70 @@ pub fn Scan.mark(edit self, slot: Int) {
   @marks[chunk].add(slot % slots_per_chunk)
 }
 
-// Returns the chunk and the lane of a random marked slot, or none if there's none.
+// Stops the next key from waiting, and returns its chunk and lane, or none if no key waits.
+//
+// Each round visits the chunks in a new random order, and takes at most one key from each. So a
+// chunk's keys are spread evenly over the scan, and whichever steps expire keys, it loses its
+// share. In the table's order, or a chunk at a time, the keys that a caller added would overflow
+// the chunks that were still to come.
 pub fn Scan.pick(edit self) -> (Size, Lane)? {
-  // Drawing slots gives each key the same chance. If a caller expired keys in the table's order, or
-  // a chunk at a time, the keys that it added would overflow the chunks that were still to come.
-  var tries = 0
   while not @listed.is_empty() {
-    bits = splitmix.next(edit @pick_state)
-    at = Int(bits.mul_high(u64(@listed.size)))
-    (chunk, lane) = (@listed[at], Int((bits <<% 32).mul_high(slots_per_chunk)))
-    if @marks[chunk].has(lane) { return (chunk, lane) }
-    if @marks[chunk].lowest() is some(lowest) {
-      tries += 1
-      if tries >= slots_to_try { return (chunk, lowest) }
-    } else {
-      @marks[chunk] = Marks {}
-      @listed.swap_remove(at)
+    chunk = @next_chunk()
+    is_due = draw(edit @pick_state, @rounds_left) < @marks[chunk].count()
+    if not is_due {
+      @leave(chunk)
+      continue
     }
+
+    lane = @marks[chunk].next_from(draw(edit @pick_state, slots_per_chunk))
+    @marks[chunk].remove(lane)
+    @leave(chunk)
+    @count_down()
+    return (chunk, lane)
   }
 
   none
 }
 
-// Makes room for a table's marks, unless no key waits.
+// Draws a chunk that this round hasn't visited, and puts it just after those that it has.
+inline fn Scan.next_chunk(edit self) -> Size {
+  if @visited >= @listed.size {
+    @visited = 0
+
+    // Keys that moved may be left over, so the last round repeats.
+    if @rounds_left > 1 { @rounds_left -= 1 }
+  }
+
+  drawn = @visited + draw(edit @pick_state, @listed.size - @visited)
+  @listed.swap(@visited, drawn)
+  @listed[@visited]
+}
+
+// Ends the visit to a chunk, and drops it from the list if it has no marks.
+inline fn Scan.leave(edit self, chunk: Size) {
+  if @marks[chunk].is_empty() {
+    @marks[chunk] = Marks {}
+    @listed.swap_remove(@visited)
+  } else {
+    @visited += 1
+  }
+}
+
+fn Scan.count_down(edit self) {
+  @size -= 1
+  if @size == 0 { @cancel() }
+}
+
+// Returns a random number below `end`.
+inline fn draw(edit state: u64, end: Size) -> Size {
+  Int(splitmix.next(edit state).mul_high(u64(end)))
+}
+
+// Makes room for a table's marks and goes to the first round, unless no key waits.
 fn Scan.allocate(edit self, chunk_count: Size) {
   if @size == 0 { return }
+  @visited = 0
+  @rounds_left = slots_per_chunk
   @listed = []
   @marks = List.filled(chunk_count, Marks {})
   @listed.reserve_exact(chunk_count)
@@ -122,9 +163,17 @@ fn Marks.is_listed(self) -> Bool { @bits >= listed_bit }
 
 fn Marks.has(self, lane: Lane) -> Bool { ((@bits >> lane) & 1) == 1 }
 
-fn Marks.lowest(self) -> Lane? {
-  lanes = u64(@bits & ~listed_bit)
-  if lanes == 0 { none } else { masks.first_set_bit(lanes) }
+fn Marks.lanes(self) -> u64 { u64(@bits & ~listed_bit) }
+
+fn Marks.is_empty(self) -> Bool { @lanes() == 0 }
+
+fn Marks.count(self) -> Int { @lanes().count_ones() }
+
+// Returns the first marked lane from `start` on, going around to 0 if it has to. There has to be
+// one.
+fn Marks.next_from(self, start: Lane) -> Lane {
+  later = (@lanes() >> start) << start
+  masks.first_set_bit(if later == 0 { @lanes() } else { later })
 }
 
 // A chunk that has a mark is always listed.

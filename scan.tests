@@ -6,13 +6,10 @@ fn scan_of(slots: [Int], chunk_count: Size, seed: u64 = 0) -> Scan {
   scan
 }
 
-// Picks and removes every marked slot, and returns them in order of position.
+// Picks every marked slot, and returns them in order of position.
 fn Scan.drain(edit self) -> List<Int> {
   var slots = List<Int>()
-  while @pick() is some((chunk, lane)) {
-    slots.push(chunk * 15 + lane)
-    @remove(chunk * 15 + lane)
-  }
+  while @pick() is some((chunk, lane)) { slots.push(chunk * 15 + lane) }
 
   slots.sorted()
 }
@@ -28,16 +25,17 @@ test "each marked slot is picked once, and the memory is then given back" (
 }
 
 test "a mark follows its key, and no chunk is listed twice" (moves: List<(u8, u8)>, seed: u64) {
-  var slots: List<Int> = [0, 1, 14, 15, 59]
-  var scan = scan_of(slots, 4, seed)
+  var slots = List.filled_by(40, at => 3 * at)
+  var scan = scan_of(slots, 16, seed)
   for (which, place) in moves {
-    to = Int(place) % 60
-    if slots.has(to) { continue }
-    scan.move(replace(edit slots[Int(which) % 5], to), to)
+    to = Int(place) % 240
+    if slots.is_empty() or slots.has(to) { continue }
+    scan.move(replace(edit slots[Int(which) % slots.size], to), to)
 
     // A pick drops the chunks that it finds empty, which a later move has to list again.
     (chunk, lane) = try scan.pick()
-    expect slots.has(chunk * 15 + lane) and Set.of(scan.listed).size == scan.listed.size
+    slots.swap_remove(try slots.find(chunk * 15 + lane))
+    expect Set.of(scan.listed).size == scan.listed.size
   }
 
   expect scan.drain() == slots.sorted()
@@ -61,13 +59,22 @@ test "a resize gives back the old marks, and takes memory only if a key waits" {
   expect not idle.resize(8).is_marked(3) and idle == Scan.new(0)
 }
 
-test "a key in a crowded chunk has the same chance as one that's alone" {
-  slots = List.filled_by(15, lane => lane) + [22]
-  var scan = scan_of(slots, 64), times_picked = List.filled(30, 0)
-  for _ in 0..16 * 400 {
+test "a full chunk gives up one key in each round" (seed: u64) {
+  var scan = scan_of(List.filled_by(120, slot => slot), 8, seed)
+  for _ in 0..15 {
+    chunks = List.filled_by(8, _ => scan.pick()?.0 else -1)
+    expect chunks.sorted() == List.filled_by(8, chunk => chunk)
+  }
+}
+
+test "any key may come first, and each start draws a new order" {
+  var chunks = List.filled(2, Chunk.new()), scan = Scan.new(0), times_first = List.filled(30, 0)
+  for slot in 0..30 { chunks[slot / 15].occupy(slot % 15, 1) }
+  for _ in 0..30 * 400 {
+    scan.start(chunks, 30)
     (chunk, lane) = try scan.pick()
-    times_picked[chunk * 15 + lane] += 1
+    times_first[chunk * 15 + lane] += 1
   }
 
-  expect slots.all(slot => 320 < times_picked[slot] < 480)
+  expect times_first.all(times => 320 < times < 480)
 }
