@@ -2,6 +2,7 @@
 // moves a key's mark whenever it moves the key.
 //
 // It takes 10 bytes for each chunk while any key waits, and no memory otherwise.
+import hint
 import masks
 import splitmix
 import ./chunk { Chunk, Lane, Lanes, slots_per_chunk }
@@ -47,16 +48,18 @@ pub inline fn Scan.is_marked(self, slot: Int) -> Bool {
 
 // Stops the key in a slot from waiting, if it does.
 pub inline fn Scan.remove(edit self, slot: Int) {
-  if not @is_marked(slot) { return }
-  @unmark(slot)
-  @count_down()
+  if @size > 0 {
+    hint.cold_path()
+    @remove_mark(slot)
+  }
 }
 
 // Follows a key to a slot that was vacant.
 pub inline fn Scan.move(edit self, from: Int, to: Int) {
-  if not @is_marked(from) { return }
-  @unmark(from)
-  @mark(to)
+  if @size > 0 {
+    hint.cold_path()
+    @move_mark(from, to)
+  }
 }
 
 // Changes to a table of another size, and returns the old marks. The caller has to `mark` the new
@@ -126,6 +129,21 @@ inline fn Scan.leave(edit self, chunk: Size) {
   } else {
     @visited += 1
   }
+}
+
+// This and `move_mark` are out of line, so that they don't slow a map that isn't being scanned.
+fn Scan.remove_mark(edit self, slot: Int) {
+  hint.no_inline()
+  if not @is_marked(slot) { return }
+  @unmark(slot)
+  @count_down()
+}
+
+fn Scan.move_mark(edit self, from: Int, to: Int) {
+  hint.no_inline()
+  if not @is_marked(from) { return }
+  @unmark(from)
+  @mark(to)
 }
 
 fn Scan.count_down(edit self) {
