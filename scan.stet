@@ -24,15 +24,31 @@ pub type Scan {
   pick_state: u64,
 }
 
-pub fn Scan.new(seed: u64) -> Scan { Scan { pick_state: seed } }
+pub fn Scan.new(seed: u64) -> Scan {
+  claim result.is_over()
+
+  Scan { pick_state: seed }
+}
 
 // Marks the slot of every key in these chunks. `size` is the number of those keys.
 pub fn Scan.start(edit self, chunks: [Chunk], size: Size) {
+  claim @is_valid(chunks.size) and @size == size
+  claim every slot in 0..chunks.size * 15 {
+    @includes(slot) == (size > 0 and chunks[slot / 15].tag(slot % 15) != 128)
+  }
+
   @cancel()
   @size = size
   @allocate(chunks.size)
   if size == 0 { return }
   for at, chunk in chunks {
+    invariant @is_valid(chunks.size)
+    invariant every done in 0..at {
+      every lane in 0..15 { @marks[done].has(lane) == (chunks[done].tag(lane) != 128) }
+    }
+
+    invariant every later in at..chunks.size { @marks[later].bits == 0 }
+
     lanes = chunk.occupied()
     if lanes.is_empty() { continue }
     @marks[at] = Marks.listed(lanes)
@@ -40,14 +56,22 @@ pub fn Scan.start(edit self, chunks: [Chunk], size: Size) {
   }
 }
 
-pub fn Scan.cancel(edit self) { self = Scan.new(@pick_state) }
+pub fn Scan.cancel(edit self) {
+  claim @is_over()
+
+  self = Scan.new(@pick_state)
+}
 
 pub inline fn Scan.is_marked(self, slot: Int) -> Bool {
+  claim if slot >= 0 { result == @includes(slot) }
+
   @size > 0 and @marks[slot / slots_per_chunk].has(slot % slots_per_chunk)
 }
 
 // Stops the key in a slot from waiting, if it does.
 pub inline fn Scan.remove(edit self, slot: Int) {
+  claim if slot >= 0 { @lost(old self, slot) }
+
   if @size > 0 {
     hint.cold_path()
     @remove_mark(slot)
@@ -56,6 +80,8 @@ pub inline fn Scan.remove(edit self, slot: Int) {
 
 // Follows a key to a slot that was vacant.
 pub inline fn Scan.move(edit self, from: Int, to: Int) {
+  claim if from >= 0 and to >= 0 { @followed(old self, from, to) }
+
   if @size > 0 {
     hint.cold_path()
     @move_mark(from, to)
@@ -65,6 +91,12 @@ pub inline fn Scan.move(edit self, from: Int, to: Int) {
 // Changes to a table of another size, and returns the old marks. The caller has to `mark` the new
 // slot of each key that had one.
 pub fn Scan.resize(edit self, chunk_count: Size) -> Scan {
+  claim every slot: Int {
+    result.includes(slot) == (old self).includes(slot) and not @includes(slot)
+  }
+
+  claim @size == old @size and if (old self).is_valid(old @marks.size) { @is_valid(chunk_count) }
+
   before = Scan { size: @size, marks: replace(edit @marks, []), pick_state: @pick_state }
   @allocate(chunk_count)
   before
@@ -72,6 +104,13 @@ pub fn Scan.resize(edit self, chunk_count: Size) -> Scan {
 
 // Marks the new slot of a key that's already counted in `size`.
 pub fn Scan.mark(edit self, slot: Int) {
+  claim @size == old @size and @stays_valid(old self)
+  claim if @size > 0 and slot >= 0 {
+    every other: Int {
+      @includes(other) == (other == slot or (old self).includes(other))
+    }
+  }
+
   chunk = slot / slots_per_chunk
   if not @marks[chunk].is_listed() {
     // A copy of a scan has no spare room, and a push alone could double its memory.
@@ -89,7 +128,25 @@ pub fn Scan.mark(edit self, slot: Int) {
 // share. In the table's order, or a chunk at a time, the keys that a caller added would overflow
 // the chunks that were still to come.
 pub fn Scan.pick(edit self) -> (Size, Lane)? {
+  spec was_valid = (old self).is_valid(old @marks.size)
+
+  claim if was_valid {
+    if result is some((chunk, lane)) {
+      (old self).includes(chunk * 15 + lane) and @lost(old self, chunk * 15 + lane)
+    } else {
+      every slot: Int { not (old self).includes(slot) }
+    }
+  }
+
+  claim if (old self).is_over() { identical(self, old self) }
+
   while not @listed.is_empty() {
+    invariant @size == old @size and @marks.size == old @marks.size
+    invariant if was_valid { @lists_its_marks() }
+    invariant every slot: Int { @includes(slot) == (old self).includes(slot) }
+    invariant if (old self).is_over() { identical(self, old self) }
+    decreases (@rounds_left, @listed.size, @listed.size - @visited)
+
     chunk = @next_chunk()
     is_due = draw(edit @pick_state, @rounds_left) < @marks[chunk].count()
     if not is_due {
@@ -98,7 +155,7 @@ pub fn Scan.pick(edit self) -> (Size, Lane)? {
     }
 
     lane = @marks[chunk].next_from(draw(edit @pick_state, slots_per_chunk))
-    @marks[chunk].remove(lane)
+    @unmark(chunk * slots_per_chunk + lane)
     @leave(chunk)
     @count_down()
     return (chunk, lane)
@@ -109,6 +166,9 @@ pub fn Scan.pick(edit self) -> (Size, Lane)? {
 
 // Draws a chunk that this round hasn't visited, and puts it just after those that it has.
 inline fn Scan.next_chunk(edit self) -> Size {
+  claim @visited < @listed.size and result == @listed[@visited] and @listed.size == old @listed.size
+  claim every chunk in old @listed { @listed.has(chunk) }
+
   if @visited >= @listed.size {
     @visited = 0
 
@@ -123,6 +183,12 @@ inline fn Scan.next_chunk(edit self) -> Size {
 
 // Ends the visit to a chunk, and drops it from the list if it has no marks.
 inline fn Scan.leave(edit self, chunk: Size) {
+  claim @marks.size == old @marks.size
+    and every slot: Int { @includes(slot) == (old self).includes(slot) }
+  claim if (old @listed).get(old @visited) == chunk and @size > 0 and (old self).lists_its_marks() {
+    @lists_its_marks()
+  }
+
   if @marks[chunk].is_empty() {
     @marks[chunk] = Marks {}
     @listed.swap_remove(@visited)
@@ -133,6 +199,8 @@ inline fn Scan.leave(edit self, chunk: Size) {
 
 // This and `move_mark` are out of line, so that they don't slow a map that isn't being scanned.
 fn Scan.remove_mark(edit self, slot: Int) {
+  claim if slot >= 0 { @lost(old self, slot) }
+
   hint.no_inline()
   if not @is_marked(slot) { return }
   @unmark(slot)
@@ -140,6 +208,8 @@ fn Scan.remove_mark(edit self, slot: Int) {
 }
 
 fn Scan.move_mark(edit self, from: Int, to: Int) {
+  claim if from >= 0 and to >= 0 { @followed(old self, from, to) }
+
   hint.no_inline()
   if not @is_marked(from) { return }
   @unmark(from)
@@ -167,6 +237,13 @@ fn Scan.allocate(edit self, chunk_count: Size) {
 }
 
 fn Scan.unmark(edit self, slot: Int) {
+  claim @marks.size == old @marks.size and if (old self).lists_its_marks() { @lists_its_marks() }
+  claim if slot >= 0 {
+    every other: Int {
+      @includes(other) == (other != slot and (old self).includes(other))
+    }
+  }
+
   @marks[slot / slots_per_chunk].remove(slot % slots_per_chunk)
 }
 
@@ -175,7 +252,11 @@ type Marks { bits: u16 = 0 }
 
 const listed_bit: u16 = 1 << slots_per_chunk
 
-fn Marks.listed(lanes: Lanes) -> Marks { Marks { bits: u16(lanes.bits) | listed_bit } }
+fn Marks.listed(lanes: Lanes) -> Marks {
+  claim every lane in 0..15 { result.has(lane) == lanes.includes(lane) }
+
+  Marks { bits: u16(lanes.bits) | listed_bit }
+}
 
 fn Marks.is_listed(self) -> Bool { @bits >= listed_bit }
 
@@ -183,18 +264,82 @@ fn Marks.has(self, lane: Lane) -> Bool { ((@bits >> lane) & 1) == 1 }
 
 fn Marks.lanes(self) -> u64 { u64(@bits & ~listed_bit) }
 
-fn Marks.is_empty(self) -> Bool { @lanes() == 0 }
+fn Marks.is_empty(self) -> Bool {
+  claim result == every lane in 0..15 { not @has(lane) }
 
-fn Marks.count(self) -> Int { @lanes().count_ones() }
+  @lanes() == 0
+}
+
+fn Marks.count(self) -> Int {
+  claim (result == 0) == @is_empty()
+
+  @lanes().count_ones()
+}
 
 // Returns the first marked lane from `start` on, going around to 0 if it has to. There has to be
 // one.
 fn Marks.next_from(self, start: Lane) -> Lane {
+  claim if not @is_empty() { @has(result) }
+
   later = (@lanes() >> start) << start
   masks.first_set_bit(if later == 0 { @lanes() } else { later })
 }
 
 // A chunk that has a mark is always listed.
-fn Marks.add(edit self, lane: Lane) { @bits |= (u16(1) << lane) | listed_bit }
+fn Marks.add(edit self, lane: Lane) {
+  claim every at in 0..15 { @has(at) == (at == lane or (old self).has(at)) }
 
-fn Marks.remove(edit self, lane: Lane) { @bits &= ~(u16(1) << lane) }
+  @bits |= (u16(1) << lane) | listed_bit
+}
+
+fn Marks.remove(edit self, lane: Lane) {
+  claim every at in 0..15 { @has(at) == (at != lane and (old self).has(at)) }
+  claim @bits <= old @bits
+
+  @bits &= ~(u16(1) << lane)
+}
+
+// The claims above are written in these terms, which are never compiled.
+
+// Whether the key in this slot waits.
+pub spec fn Scan.includes(self, slot: Int) -> Bool {
+  opaque
+
+  claim if result { @size > 0 }
+
+  @size > 0 and 0 <= slot < @marks.size * 15 and @marks[slot / 15].has(slot % 15)
+}
+
+pub spec fn Scan.is_over(self) -> Bool { @size == 0 and @marks.is_empty() and @listed.is_empty() }
+
+// Whether the marks fit a table of this many chunks, and `pick` can get to all of them.
+pub spec fn Scan.is_valid(self, chunk_count: Int) -> Bool {
+  opaque
+
+  if @size == 0 { @is_over() } else { @marks.size == chunk_count and @lists_its_marks() }
+}
+
+spec fn Scan.lists_its_marks(self) -> Bool {
+  every at, marks in @marks { marks.bits == 0 or @listed.has(at) }
+}
+
+pub spec fn Scan.stays_valid(self, before: Scan) -> Bool {
+  every chunk_count: Int {
+    if before.is_valid(chunk_count) { @is_valid(chunk_count) }
+  }
+}
+
+// Whether just this slot has lost its mark, if it had one. The scan ends when its count gets to 0.
+pub spec fn Scan.lost(self, before: Scan, slot: Int) -> Bool {
+  @stays_valid(before) and @size == before.size - Int(before.includes(slot)) and every other: Int {
+    @includes(other) == (before.includes(other) and other != slot and @size > 0)
+  }
+}
+
+// Whether the only change is that a mark at `from` has gone to `to`.
+pub spec fn Scan.followed(self, before: Scan, from: Int, to: Int) -> Bool {
+  @stays_valid(before) and @size == before.size and every slot: Int {
+    @includes(slot)
+      == ((slot == to and before.includes(from)) or (slot != from and before.includes(slot)))
+  }
+}
