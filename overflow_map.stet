@@ -7,7 +7,7 @@ pub module
 
 part terms, proofs/overflow_map
 
-import ./chunk { Chunk, Lane, slots_per_chunk }
+import ./chunk { Chunk, slots_per_chunk }
 import ./directory { Directory, Resident, Spot, are_guests_from, is_guest, slot_of, spilled_past }
 import ./hashing { hash_of, prefetch_key, same_bytes, same_key }
 import ./path { distance_of, distance_to }
@@ -44,22 +44,46 @@ pub type OverflowMap<K: Key + Hashed + Owned, V: Owned> {
   // The state of the random numbers by which `remove_any` picks keys.
   pick_state: u64,
   scan: Scan,
-  // The calls of `keep` that the latest `retain` made, for its claims. This takes no memory.
+  // The keys whose slots the scan has marked, for the claims. This takes no memory.
+  unshown: ProofOnly<SpecSet<K>> = proof_only(SpecSet<K>()),
+  // Nor do the calls of `keep` that the latest `retain` or `step_scan` made.
   questions: ProofOnly<List<Question<K, V>>> = proof_only([]),
 }
   // The methods that lend a value can't have claims, so proved.stet has the same ones for those.
   claim every pub method except [get, get_or_insert, get_or_insert_by] {
     if (old self).is_valid() { @is_valid() }
   }
-  // Only a recount lowers a counter that's at its maximum.
-  claim every pub method except [get, get_or_insert, get_or_insert_by] {
+  // Only a recount lowers a counter that's at its maximum. A step may go on removing keys after
+  // one, so `show_next` claims this for each of its removals.
+  claim every pub method except [step_scan, get, get_or_insert, get_or_insert_by] {
     if (old self).is_valid() { @keeps_maxima_of(old self) or @is_freshly_counted() }
   }
   claim every pub method except [reserve, shrink_to_fit, get, get_or_insert, get_or_insert_by] {
     if (old self).is_valid() { @grew_only_if_full(old self) }
   }
-  claim every pub method except [remove, remove_any, get, get_or_insert, get_or_insert_by] {
+  claim every pub method except [
+    remove,
+    remove_any,
+    step_scan,
+    get,
+    get_or_insert,
+    get_or_insert_by,
+  ] {
     if (old self).is_valid() { @counted_no_removal(old self) }
+  }
+  // Between steps, a key stops waiting just when it's removed, and no key starts to.
+  claim every pub method except [
+    start_scan,
+    step_scan,
+    cancel_scan,
+    get,
+    get_or_insert,
+    get_or_insert_by,
+  ] {
+    if (old self).is_valid() { @keeps_scan_of(old self) }
+  }
+  claim every pub method except [start_scan, get, get_or_insert, get_or_insert_by] {
+    if (old self).is_valid() { @keys_waiting() <= (old self).keys_waiting() }
   }
 
 // A probe length is the number of chunks that a lookup reads. A mean over no lookups is 0.
@@ -77,6 +101,7 @@ pub data ProbeLengths {
 pub fn OverflowMap.new(seed: u64 = 0) -> OverflowMap<K, V> {
   claim result.is_valid() and result.size == 0 and result.capacity() == 0
   claim every key: K { result.value_of(key) is none }
+  claim result.keys_waiting() == 0
 
   OverflowMap {
     directory: Directory.new(0),
@@ -264,11 +289,16 @@ pub fn OverflowMap.retain(edit self, keep: fn(K, edit V) -> Bool) {
       @is_valid() and has_no_new_key(@slots, old @slots) and @seed == old @seed
     }
 
+    invariant if (old self).is_valid() { @keeps_scan_of(old self) and @scan.size <= old @scan.size }
     invariant if (old self).is_valid() { are_sifted(@slots, old @slots, @questions, chunk * 15) }
 
     for lane in 0..slots_per_chunk {
       invariant if (old self).is_valid() {
         @is_valid() and has_no_new_key(@slots, old @slots) and @seed == old @seed
+      }
+
+      invariant if (old self).is_valid() {
+        @keeps_scan_of(old self) and @scan.size <= old @scan.size
       }
 
       invariant if (old self).is_valid() {
@@ -288,27 +318,129 @@ pub fn OverflowMap.retain(edit self, keep: fn(K, edit V) -> Bool) {
 
 // Starts a scan, in place of any other. Every key that's now in the map waits until `step_scan`
 // shows it or it's removed, whatever calls come in between. A key that's added later doesn't wait.
-pub fn OverflowMap.start_scan(edit self) { @scan.start(@directory.chunks, @size) }
+pub fn OverflowMap.start_scan(edit self) {
+  claim @has_table_of(old self) and @keys_waiting() == @size
+  claim if (old self).is_valid() {
+    every key: K { @is_waiting(key) == (@value_of(key) is not none) }
+  }
+
+  @scan.start(@directory.chunks, @size)
+  @unshown = proof_only(keys_in(@slots))
+}
 
 // Shows `keep` this many waiting keys, or all of them if there are fewer, in a random order. As in
 // `retain`, it may change each value, and the keys for which it returns false are removed.
 pub fn OverflowMap.step_scan(edit self, limit: Size, keep: fn(K, edit V) -> Bool) {
-  for _ in 0..limit {
-    (chunk, lane) = @scan.pick() else break
-    @show(chunk, lane, keep)
+  spec was_valid = (old self).is_valid()
+
+  claim if was_valid {
+    @questions.size == min(limit, (old self).keys_waiting()) and @obeyed(old self, @questions)
+  }
+
+  claim if was_valid { @counted_removals(old self) }
+  claim if was_valid {
+    @capacity() == (old self).capacity() and @has_no_key_further_than(old self)
+  }
+
+  claim if was_valid and @questions.all(question => question.changes_nothing()) {
+    @has_table_of(old self)
+  }
+
+  claim if limit == 0 or (old self).keys_waiting() == 0 {
+    identical(self, OverflowMap { ..old self, questions: @questions })
+  }
+
+  @questions = proof_only([])
+  for done in 0..min(limit, @keys_waiting()) {
+    invariant if was_valid { @is_valid() and @questions.size == done }
+    invariant if was_valid { @obeyed(old self, @questions) }
+    invariant if was_valid { @counted_removals(old self) }
+    invariant if was_valid {
+      @capacity() == (old self).capacity() and @has_no_key_further_than(old self)
+    }
+
+    invariant if was_valid and @questions.all(question => question.changes_nothing()) {
+      @has_table_of(old self)
+    }
+
+    invariant if done == 0 {
+      identical(self, OverflowMap { ..old self, questions: @questions })
+    }
+
+    @show_next(keep)
   }
 }
 
 // Returns how many keys the scan has yet to show, in constant time. At 0 the scan is over.
-pub fn OverflowMap.keys_waiting(self) -> Size { @scan.size }
+pub fn OverflowMap.keys_waiting(self) -> Size {
+  claim if @is_valid() {
+    result == keys_in(@slots).filter(key => @is_waiting(key)).size()
+  } by {
+    counting_the_waiting(self)
+  }
+
+  @scan.size
+}
 
 // Ends the scan, and leaves every entry as it is.
-pub fn OverflowMap.cancel_scan(edit self) { @scan.cancel() }
+pub fn OverflowMap.cancel_scan(edit self) {
+  claim @has_table_of(old self) and @keys_waiting() == 0 and every key: K { not @is_waiting(key) }
 
-// Gives its turn to the key that the scan has picked.
-inline fn OverflowMap.show(edit self, chunk: Size, lane: Lane, keep: fn(K, edit V) -> Bool) {
+  @scan.cancel()
+  @unshown = proof_only(SpecSet<K>())
+}
+
+// Gives one waiting key its turn. If that removes it, the claims are those of `remove`.
+inline fn OverflowMap.show_next(edit self, keep: fn(K, edit V) -> Bool) {
+  spec is_due = (old self).is_valid() and (old self).keys_waiting() > 0
+
+  claim if is_due {
+    @is_valid() and @keys_waiting() == (old self).keys_waiting() - 1
+  }
+
+  claim if is_due {
+    @questions.last() is some(question)
+      and identical(@questions, old @questions + [question])
+      and @obeyed_one(old self, question)
+  }
+
+  claim if is_due and @questions.last() is some(question) and question.changes_nothing() {
+    @has_table_of(old self)
+  }
+
+  claim if is_due {
+    @capacity() == (old self).capacity() and @has_no_key_further_than(old self)
+  }
+
+  claim if is_due { @keeps_maxima_of(old self) or @is_freshly_counted() }
+  claim if is_due {
+    if @size == old @size {
+      identical(@directory, old @directory)
+        and @removals_since_recount == old @removals_since_recount
+    } else {
+      @counted_a_removal(old self)
+    }
+  }
+
+  claim if is_due and @size < old @size {
+    old @removals_since_recount + 1 < @size + @directory.chunks.size or @is_freshly_counted()
+  }
+
+  proof if is_due { some_slot_is_marked(self) }
+  (chunk, lane) = @scan.pick() else return
   edit entry = @entry_at(slot_of(chunk, lane))
-  if ask(keep, entry.key, edit entry.value, edit @questions) { return }
+  proof if is_due {
+    losing_a_mark(old @slots, old @scan, @scan, @unshown, slot_of(chunk, lane), entry.key)
+  }
+
+  @unshown = proof_only(@unshown.without(entry.key))
+  is_kept = ask(keep, entry.key, edit entry.value, edit @questions)
+  proof if is_due {
+    writing_a_slot(old @slots, slot_of(chunk, lane), Slot { entry })
+  }
+
+  prove if is_due { @is_valid() }
+  if is_kept { return }
   hash = hash_of<K>(entry.key, @seed)
   distance = distance_to(chunk, hash, @directory.chunks.size)
   _ = @take_entry(hash, Spot { chunk, lane, distance })
@@ -335,7 +467,7 @@ pub fn OverflowMap.clear(edit self) {
   for edit slot in @slots { slot.entry = none }
   @directory = Directory.new(@directory.chunks.size)
   @size = 0
-  @scan.cancel()
+  @cancel_scan()
 }
 
 // Makes room for `more` keys, so that adding them doesn't grow the table.
@@ -656,11 +788,23 @@ inline fn OverflowMap.take_entry(edit self, hash: u64, spot: Spot) -> Entry<K, V
     @keeps_maxima_of(old self) and @has_no_key_further_than(old self)
   }
 
+  claim if is_there {
+    identical(@unshown, (old @unshown).without(result.key)) and @scan.size <= old @scan.size
+  }
+
+  claim if old @directory.has_stale_counter { @directory.has_stale_counter }
+
   proof if is_there { writing_a_slot(@slots, spot.slot(), Slot {}) }
   @directory.vacate(hash, spot)
   @scan.remove(spot.slot())
   @size -= 1
-  @slots[spot.slot()].entry.take() else panic("a slot with a tag has an entry")
+  entry = @slots[spot.slot()].entry.take() else panic("a slot with a tag has an entry")
+  proof if is_there {
+    losing_a_mark(old @slots, old @scan, @scan, @unshown, spot.slot(), entry.key)
+  }
+
+  @unshown = proof_only(@unshown.without(entry.key))
+  entry
 }
 
 // Returns the fewest chunks that can hold this many keys, which is 0 or a power of two.
@@ -716,6 +860,7 @@ fn OverflowMap.rebuild(edit self, chunk_count: Size) {
         and is_copy_of(table, (old @slots)[..slot])
     }
 
+    invariant if has_room { are_marked(table, @scan, @unshown) }
     invariant if has_room { will_match(@slots, waiting, table, slot, old_count) }
 
     if @slots.get(slot + 2 * slots_per_chunk) is some(ahead) and ahead.entry is some(coming) {

@@ -29,6 +29,7 @@ pub fn write_through_get<K: Key + Hashed + Owned, V: Owned>(
 ) {
   proved require map.is_valid()
   claim map.is_valid() and map.capacity() == (old map).capacity() and map.keeps_maxima_of(old map)
+  claim map.keeps_scan_of(old map) and map.keys_waiting() == (old map).keys_waiting()
   claim if (old map).value_of(key) is none {
     map.has_entries_of(old map)
   } else {
@@ -46,6 +47,7 @@ pub fn write_through_get_str<V: AnyValue + Owned>(
 ) {
   proved require map.is_valid()
   claim map.is_valid() and map.capacity() == (old map).capacity() and map.keeps_maxima_of(old map)
+  claim map.keeps_scan_of(old map) and map.keys_waiting() == (old map).keys_waiting()
   claim if (old map).value_of(key) is none {
     map.has_entries_of(old map)
   } else {
@@ -69,6 +71,7 @@ pub fn swap_or_insert<K: Key + Hashed + Owned + Copy, V: Owned>(
   claim map.size == old map.size + Int((old map).value_of(key) is none)
   claim map.is_valid() and map.grew_only_if_full(old map) and map.counted_no_removal(old map)
   claim map.keeps_maxima_of(old map) or map.capacity() > (old map).capacity()
+  claim map.keeps_scan_of(old map) and map.keys_waiting() == (old map).keys_waiting()
 
   replace(edit map.get_or_insert(key, default), value)
 }
@@ -88,6 +91,7 @@ pub fn swap_or_make<K: Key + Hashed + Owned + Copy, V: Owned + Copy>(
   claim if fails { identical(map, old map) }
   claim map.is_valid() and map.grew_only_if_full(old map) and map.counted_no_removal(old map)
   claim map.keeps_maxima_of(old map) or map.capacity() > (old map).capacity()
+  claim map.keeps_scan_of(old map) and map.keys_waiting() == (old map).keys_waiting()
   claim if succeeds {
     identical(some(result), (old map).value_of(key) else default)
       and map.differs_only_at(old map, key, value)
@@ -139,6 +143,51 @@ pub fn turn_over<K: Key + Hashed + Owned + Copy, V: Owned + Copy>(
   }
 }
 
+pub data Pause<K: Owned> { limit: Size, leaving: K, arriving: K, should_shrink: Bool }
+
+// A scan is over once its steps' limits add up to the size at its start, even if a key is added
+// after every step.
+pub fn scan_while_serving<K: Key + Hashed + Owned + Copy, V: Owned + Copy>(
+  edit map: OverflowMap<K, V>,
+  pauses: [Pause<K>],
+  value: V,
+  keep: fn(K, edit V) -> Bool,
+) {
+  proved require map.is_valid()
+  claim map.keys_waiting() <= max(old map.size - pauses.sum(pause => pause.limit), 0)
+
+  map.start_scan()
+  for at, pause in pauses {
+    invariant map.is_valid()
+    invariant map.keys_waiting() <= max(old map.size - pauses[..at].sum(done => done.limit), 0)
+
+    map.step_scan(pause.limit, keep)
+    map.remove(pause.leaving)
+    map.put(pause.arriving, value)
+    if pause.should_shrink { map.shrink_to_fit() }
+  }
+}
+
+// However long a caller expires keys by steps and adds as many, the table doesn't grow.
+pub fn expire_and_refill<K: Key + Hashed + Owned + Copy, V: Owned + Copy>(
+  edit map: OverflowMap<K, V>,
+  arrivals: [(K, V)],
+  limit: Size,
+  keep: fn(K, edit V) -> Bool,
+) {
+  proved require map.is_valid()
+  claim map.capacity() == (old map).capacity()
+
+  size = map.size
+  for (key, value) in arrivals {
+    invariant map.is_valid() and map.capacity() == (old map).capacity() and map.size <= size
+
+    if map.keys_waiting() == 0 { map.start_scan() }
+    if map.size == size { map.step_scan(limit, keep) }
+    if map.size < size { map.put(key, value) }
+  }
+}
+
 // A method's claims are proved for the types that it's called with. This calls each of them with
 // types about which nothing is known, so their claims hold for every key, value and hash.
 pub fn call_each_method<K: Key + Hashed + Owned + Copy, V: Owned>(
@@ -159,6 +208,10 @@ pub fn call_each_method<K: Key + Hashed + Owned + Copy, V: Owned>(
   map.shrink_to_fit()
   _ = map.remove(key)
   _ = map.remove_any()
+  map.start_scan()
+  map.step_scan(more, keep)
+  _ = map.keys_waiting()
+  map.cancel_scan()
   map.clear()
   map
 }
@@ -190,6 +243,9 @@ pub fn edits_end(edit map: OverflowMap<Text, Int>, key: Text, more: Size) {
   map.remove(key)
   map.remove_any()
   map.retain((_, edit value) => value > 0)
+  map.start_scan()
+  map.step_scan(more, (_, edit value) => value > 0)
+  map.cancel_scan()
   map.tidy()
   map.reserve(more)
   map.shrink_to_fit()

@@ -9,6 +9,8 @@ pub spec fn OverflowMap.is_valid(self) -> Bool {
     and has_no_key_twice(@slots)
     and @size == key_count(@slots)
     and @size <= @directory.chunks.size * keys_per_chunk
+    and are_marked(@slots, @scan, @unshown)
+    and every key: K { not @is_waiting(key) or @value_of(key) is not none }
 }
 
 // The value that's stored under a key. This looks in every slot, and knows nothing about hashes.
@@ -28,6 +30,21 @@ pub spec fn OverflowMap.differs_only_at(
   every other: K {
     identical(@value_of(other), if other == key { value } else { before.value_of(other) })
   }
+}
+
+// Whether the scan has yet to show this key.
+pub spec fn OverflowMap.is_waiting(self, key: K) -> Bool { @unshown.has(key) }
+
+// Whether the keys that wait are those that did before and are still in the map.
+pub spec fn OverflowMap.keeps_scan_of(self, before: OverflowMap<K, V>) -> Bool {
+  every key: K {
+    @is_waiting(key) == (before.is_waiting(key) and @value_of(key) is not none)
+  }
+}
+
+// Whether nothing differs but the scan, and what's kept for the claims.
+spec fn OverflowMap.has_table_of(self, other: OverflowMap<K, V>) -> Bool {
+  identical(self, OverflowMap { ..other, scan: @scan, unshown: @unshown, questions: @questions })
 }
 
 // Whether the table is the size that it was, unless the keys outgrew it and it has doubled.
@@ -90,6 +107,18 @@ spec fn OverflowMap.counted_a_removal(self, before: OverflowMap<K, V>) -> Bool {
   did_recount or did_only_count
 }
 
+// Whether each key that has gone was counted and nothing was recounted, or else a recount fell due
+// among those removals and started the count again. None is left overdue.
+spec fn OverflowMap.counted_removals(self, before: OverflowMap<K, V>) -> Bool {
+  removed = before.size - @size
+  removals = before.removals_since_recount + removed
+  wait = @size + @directory.chunks.size
+  did_recount = removals >= wait and 0 <= @removals_since_recount < removed
+  did_only_count = @removals_since_recount == removals and @keeps_maxima_of(before)
+  is_overdue = removed > 0 and @directory.has_stale_counter and @removals_since_recount >= wait
+  removed >= 0 and (did_recount or did_only_count) and not is_overdue
+}
+
 // Whether the count of removals is what it was, unless it started again with true counters.
 internal spec fn OverflowMap.counted_no_removal(self, before: OverflowMap<K, V>) -> Bool {
   @removals_since_recount == before.removals_since_recount
@@ -134,6 +163,26 @@ spec fn are_listed<K: Hashed + Owned, V: Owned>(
   }
 }
 
+// The scan marks just the slots of these keys, and its count is theirs.
+spec fn are_marked<K: Key + Owned, V: Owned>(
+  slots: [Slot<K, V>],
+  marks: Scan,
+  keys: SpecSet<K>,
+) -> Bool {
+  marks.is_valid(slots.size / 15) and marks.size == keys.size() and every at, slot in slots {
+    marks.includes(at) == (slot.entry is some(entry) and keys.has(entry.key))
+  }
+}
+
+spec fn keys_in<K: Key + Owned, V: Owned>(slots: [Slot<K, V>]) -> SpecSet<K> {
+  claim every key: K { result.has(key) == slots.any(slot => slot.holds(key)) }
+  claim if has_no_key_twice(slots) { result.size() == key_count(slots) }
+
+  last = slots.last() else return SpecSet<K>()
+  others = keys_in(slots[..slots.size - 1])
+  if last.entry is some(entry) { others.with_key(entry.key) } else { others }
+}
+
 // How far the key in a slot is from its home, or 0 if the slot is empty.
 spec fn OverflowMap.distance_at(self, at: Int) -> Int {
   if @slots.get(at) is some(slot) and slot.entry is some(entry) {
@@ -171,11 +220,43 @@ spec fn entries_in<K: Owned, V: Owned>(slots: [Slot<K, V>]) -> List<(K, V)> {
   }
 }
 
-// One call of `retain`'s `keep`: the value that it was shown, the one that it left, and its answer.
+// One call of a test such as `keep`: the value that it was shown, the one that it left, and its
+// answer.
 spec data Question<K: Owned, V: Owned> { key: K, shown: V, left: V, is_kept: Bool }
 
 spec fn Question.outcome(self) -> V? {
   if @is_kept { @left } else { none }
+}
+
+spec fn Question.changes_nothing(self) -> Bool { @is_kept and identical(@left, @shown) }
+
+// Whether each question showed a different waiting key with its value, that key now waits no more
+// and has what `keep` chose, and every other key is as it was.
+spec fn OverflowMap.obeyed(self, before: OverflowMap<K, V>, questions: [Question<K, V>]) -> Bool {
+  @keys_waiting() == before.keys_waiting() - questions.size
+    and (every at, question in questions {
+      before.is_waiting(question.key)
+        and identical(before.value_of(question.key), some(question.shown))
+        and not @is_waiting(question.key)
+        and identical(@value_of(question.key), question.outcome())
+        and every earlier in 0..at { questions[earlier].key != question.key }
+    })
+    and every key: K {
+      questions.any(question => question.key == key)
+        or (@is_waiting(key) == before.is_waiting(key)
+          and identical(@value_of(key), before.value_of(key)))
+    }
+}
+
+// The same, for just one question.
+spec fn OverflowMap.obeyed_one(self, before: OverflowMap<K, V>, question: Question<K, V>) -> Bool {
+  before.is_waiting(question.key)
+    and identical(before.value_of(question.key), some(question.shown))
+    and @differs_only_at(before, question.key, question.outcome())
+    and @size == before.size - Int(not question.is_kept)
+    and every key: K {
+      @is_waiting(key) == (before.is_waiting(key) and key != question.key)
+    }
 }
 
 // Whether there's one question for each key, and it showed that key's value.

@@ -32,6 +32,9 @@ fn main() {
   map.remove(Share { parts: 3 })
   map.remove_any()
   map.retain((_, edit count) => count > 0)
+  map.start_scan()
+  map.step_scan(map.keys_waiting(), (_, edit count) => count > 0)
+  map.cancel_scan()
   map.shrink_to_fit()
 }
 END

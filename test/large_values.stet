@@ -6,8 +6,10 @@ const value_size = 5_000_000
 fn main() {
   var map = OverflowMap<Int, [u8; value_size]>.new()
   for key in 0..13 { map.put(key, [u8(key); value_size]) }
+  map.start_scan()
   map.remove(3)
   map.shrink_to_fit()
+  map.step_scan(12, (key, edit value) => Int(value[0]) == key)
   for (key, value) in map.entries() {
     if Int(value[value_size - 1]) != key { panic("a value changed") }
   }
