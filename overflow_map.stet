@@ -162,13 +162,7 @@ pub inline fn OverflowMap.put(edit self, take key: K, take value: V) -> ignorabl
 
   hash = hash_of<K>(key, @seed)
   @prefetch_home(hash)
-  if @find(key, hash) is some(spot) {
-    proof if @is_valid() {
-      writing_a_slot(@slots, spot.slot(), Slot { entry: Entry { key, value } })
-    }
-
-    return replace(edit @entry_at(spot.slot()).value, value)
-  }
+  if @find(key, hash) is some(spot) { return replace(edit @entry_at(spot.slot()).value, value) }
 
   _ = @add(hash, Entry { key, value })
   none
@@ -794,7 +788,6 @@ inline fn OverflowMap.take_entry(edit self, hash: u64, spot: Spot) -> Entry<K, V
 
   claim if old @directory.has_stale_counter { @directory.has_stale_counter }
 
-  proof if is_there { writing_a_slot(@slots, spot.slot(), Slot {}) }
   @directory.vacate(hash, spot)
   @scan.remove(spot.slot())
   @size -= 1

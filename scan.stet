@@ -42,12 +42,9 @@ pub fn Scan.start(edit self, chunks: [Chunk], size: Size) {
   @allocate(chunks.size)
   if size == 0 { return }
   for at, chunk in chunks {
-    invariant @is_valid(chunks.size)
     invariant every done in 0..at {
       every lane in 0..15 { @marks[done].has(lane) == (chunks[done].tag(lane) != 128) }
     }
-
-    invariant every later in at..chunks.size { @marks[later].bits == 0 }
 
     lanes = chunk.occupied()
     if lanes.is_empty() { continue }
@@ -141,10 +138,8 @@ pub fn Scan.pick(edit self) -> (Size, Lane)? {
   claim if (old self).is_over() { identical(self, old self) }
 
   while not @listed.is_empty() {
-    invariant @size == old @size and @marks.size == old @marks.size
     invariant if was_valid { @lists_its_marks() }
     invariant every slot: Int { @includes(slot) == (old self).includes(slot) }
-    invariant if (old self).is_over() { identical(self, old self) }
     decreases (@rounds_left, @listed.size, @listed.size - @visited)
 
     chunk = @next_chunk()

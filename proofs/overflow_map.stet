@@ -293,10 +293,6 @@ proof fn losing_a_mark<K: Key + Owned, V: Owned>(
   require has_no_key_twice(slots), are_marked(slots, before, keys), 0 <= at < slots.size
   require slots[at].holds(key), after.lost(before, at)
   claim are_marked(slots, after, keys.without(key))
-
-  prove every other: K {
-    if keys.without(key).has(other) { keys.without(key).size() > 0 }
-  }
 }
 
 proof fn some_slot_is_marked<K: Key + Hashed + Owned, V: Owned>(map: OverflowMap<K, V>) {
@@ -314,6 +310,5 @@ proof fn counting_the_waiting<K: Key + Hashed + Owned, V: Owned>(map: OverflowMa
 
   claim map.unshown.size() == waiting.size()
 
-  prove every key: K { waiting.has(key) == map.unshown.has(key) }
   prove waiting == map.unshown
 }
