@@ -791,13 +791,13 @@ inline fn OverflowMap.take_entry(edit self, hash: u64, spot: Spot) -> Entry<K, V
   @directory.vacate(hash, spot)
   @scan.remove(spot.slot())
   @size -= 1
-  entry = @slots[spot.slot()].entry.take() else panic("a slot with a tag has an entry")
-  proof if is_there {
-    losing_a_mark(old @slots, old @scan, @scan, @unshown, spot.slot(), entry.key)
+  spec leaving = @slots.get(spot.slot())?.entry?.key
+  proof if is_there and leaving is some(key) {
+    losing_a_mark(@slots, old @scan, @scan, @unshown, spot.slot(), key)
   }
 
-  @unshown = proof_only(@unshown.without(entry.key))
-  entry
+  @unshown = proof_only(if leaving is some(key) { @unshown.without(key) } else { @unshown })
+  @slots[spot.slot()].entry.take() else panic("a slot with a tag has an entry")
 }
 
 // Returns the fewest chunks that can hold this many keys, which is 0 or a power of two.

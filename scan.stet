@@ -2,7 +2,6 @@
 // moves a key's mark whenever it moves the key.
 //
 // It takes 10 bytes for each chunk while any key waits, and no memory otherwise.
-import hint
 import masks
 import splitmix
 import ./chunk { Chunk, Lane, Lanes, slots_per_chunk }
@@ -69,20 +68,18 @@ pub inline fn Scan.is_marked(self, slot: Int) -> Bool {
 pub inline fn Scan.remove(edit self, slot: Int) {
   claim if slot >= 0 { @lost(old self, slot) }
 
-  if @size > 0 {
-    hint.cold_path()
-    @remove_mark(slot)
-  }
+  if not @is_marked(slot) { return }
+  @unmark(slot)
+  @count_down()
 }
 
 // Follows a key to a slot that was vacant.
 pub inline fn Scan.move(edit self, from: Int, to: Int) {
   claim if from >= 0 and to >= 0 { @followed(old self, from, to) }
 
-  if @size > 0 {
-    hint.cold_path()
-    @move_mark(from, to)
-  }
+  if not @is_marked(from) { return }
+  @unmark(from)
+  @mark(to)
 }
 
 // Changes to a table of another size, and returns the old marks. The caller has to `mark` the new
@@ -190,25 +187,6 @@ inline fn Scan.leave(edit self, chunk: Size) {
   } else {
     @visited += 1
   }
-}
-
-// This and `move_mark` are out of line, so that they don't slow a map that isn't being scanned.
-fn Scan.remove_mark(edit self, slot: Int) {
-  claim if slot >= 0 { @lost(old self, slot) }
-
-  hint.no_inline()
-  if not @is_marked(slot) { return }
-  @unmark(slot)
-  @count_down()
-}
-
-fn Scan.move_mark(edit self, from: Int, to: Int) {
-  claim if from >= 0 and to >= 0 { @followed(old self, from, to) }
-
-  hint.no_inline()
-  if not @is_marked(from) { return }
-  @unmark(from)
-  @mark(to)
 }
 
 fn Scan.count_down(edit self) {

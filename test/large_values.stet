@@ -17,4 +17,7 @@ fn main() {
   if map.size != 12 or map.capacity() != 12 { panic("the table is the wrong size") }
   (key, value) = map.remove_any() else panic("a key was lost")
   if Int(value[value_size - 1]) != key { panic("a value changed") }
+  map.start_scan()
+  map.step_scan(5, (_, edit _) => false)
+  if map.size != 6 { panic("a step removed the wrong number of keys") }
 }
