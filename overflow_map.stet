@@ -96,6 +96,10 @@ pub data ProbeLengths {
   mean_miss: F64,
 }
 
+// What `rename` did. `missing` means that the old key isn't in the map, whether or not the new one
+// is, and `taken` that both are.
+pub type RenameOutcome = renamed | missing | taken
+
 // Returns an empty map, which allocates nothing until it gets a key. The seed decides where keys
 // go, which ones `remove_any` takes, and the order in which a scan shows them.
 pub fn OverflowMap.new(seed: u64 = 0) -> OverflowMap<K, V> {
@@ -255,6 +259,25 @@ pub fn OverflowMap.remove_any(edit self) -> ignorable (K, V)? {
   entry = @take_entry(hash, Spot { chunk, lane, distance })
   @maintain()
   (entry.key, entry.value)
+}
+
+// Gives an entry a new key, unless that key is in use, even by this entry. It's still the same
+// entry, so it keeps its value, and waits for a scan just if it did before. The table never grows.
+pub fn OverflowMap.rename(edit self, old_key: K, take new_key: K) -> RenameOutcome {
+  (old_hash, new_hash) = (hash_of<K>(old_key, @seed), hash_of<K>(new_key, @seed))
+  @prefetch_home(old_hash)
+  @prefetch_home(new_hash)
+  spot = @find(old_key, old_hash) else return :missing
+  if @find(new_key, new_hash) is not none { return :taken }
+
+  // The old slot is freed first, so the entry may stay in it.
+  @directory.vacate(old_hash, spot)
+  (from, to) = (spot.slot(), @directory.occupy(new_hash).slot())
+  @entry_at(from).key = new_key
+  @slots.swap(from, to)
+  @scan.move(from, to)
+  @maintain()
+  :renamed
 }
 
 // Lets `keep` change each value, and removes the keys for which it returns false. It ends by
@@ -613,7 +636,8 @@ pub fn OverflowMap.probe_lengths(self) -> ProbeLengths {
   }
 }
 
-// Only a removal makes room or leaves a counter stale, so each one does a share of the upkeep.
+// Only a removal makes room or leaves a counter stale, so each one does a share of the upkeep. A
+// rename counts as one, since it takes a key off its path.
 inline fn OverflowMap.maintain(edit self) {
   spec is_recount_due = old @removals_since_recount + 1 >= old @size + old @directory.chunks.size
 

@@ -1136,3 +1136,88 @@ test "probes stay short if only the first, the middle or the last steps of each 
   // That's what removing random keys gives.
   expect misses.sum() / 80.0 < 1.48 and map.capacity() == 3072
 }
+
+// Returns a map of the keys from `first` up to `end`, in which each value is ten times its key.
+fn tenfold_map(first: Int, end: Int) -> OverflowMap<Int, Int> {
+  var map = OverflowMap<Int, Int>.new()
+  for key in first..end { map.put(key, 10 * key) }
+  map
+}
+
+test "a new map has nothing to rename, and gets no table" {
+  var map = OverflowMap<Int, Int>.new()
+  expect map.rename(1, 2) == :missing and map.size == 0 and map.capacity() == 0
+}
+
+test "a renamed entry has its latest value, and its old key is free again" {
+  var map = tenfold_map(0, 10)
+  map.put(3, 33)
+  expect map.rename(3, 100) == :renamed
+  expect map.get(100) == 33 and not map.has(3) and map.size == 10
+  expect map.rename(3, 101) == :missing and not map.has(101)
+  expect map.put(3, 7) is none and map.get(100) == 33 and map.size == 11
+}
+
+test "a rename that answers missing or taken changes nothing" {
+  var map = tenfold_map(0, 10)
+  if each(false, true) { map.start_scan() }
+  before = copy map
+  expect map.rename(4, 5) == :taken and map.rename(4, 4) == :taken
+  for new_key in [5, 21, 20] { expect map.rename(20, new_key) == :missing }
+  expect map.slots == before.slots and map.scan == before.scan
+  expect map.removals_since_recount == 0 and map.is_sound()
+}
+
+test "two entries swap keys by way of a third" {
+  var map = tenfold_map(1, 3)
+  for (old_key, new_key) in [(1, 9), (2, 1), (9, 2)] {
+    expect map.rename(old_key, new_key) == :renamed
+  }
+
+  expect map.get(1) == 20 and map.get(2) == 10 and not map.has(9) and map.size == 2
+}
+
+test "it renames values that can't be copied" {
+  var tickets = OverflowMap<Text, Ticket>.new()
+  for number in 0..50 { _ = tickets.put("row {number}", Ticket { number }) }
+  expect tickets.rename("row 7", "row 8") == :taken and tickets.rename("row 7", "") == :renamed
+  expect tickets.remove("")?.number == 7 and tickets.get("row 8")?.number == 8
+  expect tickets.size == 49
+}
+
+test "it renames keys that all have one hash" {
+  var map = OverflowMap<Clumped, Int>.new()
+  for id in 0..40 { map.put(clumped(id, 1), 10 * id) }
+  for id in 0..40 {
+    expect map.rename(clumped(id, 1), clumped(id + 100, 1)) == :renamed
+  }
+
+  for id in 0..40 {
+    expect map.get(clumped(id + 100, 1)) == 10 * id and not map.has(clumped(id, 1))
+  }
+
+  expect map.size == 40 and map.is_sound()
+}
+
+test "a renamed entry waits for a scan just if it did before" {
+  var map = identity_map(10)
+  map.start_scan()
+  seen = step_keys(edit map, 4)
+  map.put(10, 10)
+  for key in 0..=10 { expect map.rename(key, key + 100) == :renamed }
+
+  // The old keys are free, and whatever is put there is new to the scan.
+  for key in 0..10 { map.put(key, key) }
+  expect map.keys_waiting() == 6
+  rest = step_keys(edit map, 100).map(key => key - 100)
+  expect (seen + rest).sorted() == List.filled_by(10, key => key)
+}
+
+test "renaming the last entry that waits doesn't end the scan" {
+  var map = identity_map(each(1, 100))
+  map.start_scan()
+  seen = step_keys(edit map, map.size - 1)
+  last = try List.filled_by(map.size, key => key).find_where(key => not seen.has(key))
+  expect map.rename(last, -1) == :renamed and map.keys_waiting() == 1
+  expect step_keys(edit map, 100) == [-1]
+}
