@@ -124,6 +124,7 @@ type Step =
   | put(first: u8, count: RunSize, value: u8)
   | flip(first: u8, count: RunSize)
   | remove(first: u8, count: RunSize)
+  | rename(first: u8, count: RunSize, to: u8)
   | evict(count: RunSize)
   | drop_multiples(of: RunSize)
   | reserve(u8)
@@ -153,6 +154,21 @@ test "it behaves like the built-in Map" (steps: List<Step>, groups: Groups, seed
       :remove(first, count) => for id in Int(first)..Int(first) + count {
         key = clumped(id, groups)
         expect map.remove(key) == model.swap_remove(key)
+      }
+      :rename(first, count, to) => for offset in 0..count {
+        (old_key, new_key) = (clumped(first + offset, groups), clumped(to + offset, groups))
+        outcome = map.rename(old_key, new_key)
+        if not model.has(old_key) {
+          expect outcome == :missing
+        } else if model.has(new_key) {
+          expect outcome == :taken
+        } else {
+          expect outcome == :renamed
+          value = try model.swap_remove(old_key)
+          model.put(new_key, value)
+          if waiting.has(old_key) { waiting.add(new_key) }
+          waiting.swap_remove(old_key)
+        }
       }
       :evict(count) => for _ in 0..count {
         if map.remove_any() is some((key, value)) {
@@ -503,6 +519,10 @@ test "it puts every key where the plain map does" (steps: List<Step>, groups: Gr
       }
       :remove(first, count) => for id in Int(first)..Int(first) + count {
         expect map.remove(clumped(id, groups)) == plain.remove(clumped(id, groups))
+      }
+      :rename(first, count, to) => for offset in 0..count {
+        (old_key, new_key) = (clumped(first + offset, groups), clumped(to + offset, groups))
+        expect map.rename(old_key, new_key).name == plain.rename(old_key, new_key)
       }
       // Any key may go, but the rest have to end up as if `remove` had been given that one.
       :evict(count) => for _ in 0..count {
@@ -1220,4 +1240,67 @@ test "renaming the last entry that waits doesn't end the scan" {
   last = try List.filled_by(map.size, key => key).find_where(key => not seen.has(key))
   expect map.rename(last, -1) == :renamed and map.keys_waiting() == 1
   expect step_keys(edit map, 100) == [-1]
+}
+
+test "renames neither grow a full table nor keep making lookups slower" {
+  set_time_limit(120s)
+  var map = identity_map(3072), keys = List.filled_by(3072, key => key), rng = random.new(1)
+  for new_key in 3072..21 * 3072 {
+    expect map.rename(replace(edit keys[rng.below(3072)], new_key), new_key) == :renamed
+    if new_key % 3072 != 0 { continue }
+    probes = map.probe_lengths()
+    expect probes.mean_hit < 1.1 and probes.mean_miss < 1.8
+    expect map.capacity() == 3072 and map.is_sound()
+  }
+
+  for value, key in keys { expect map.get(key) == value }
+}
+
+test "renames leave a saturated counter alone until a recount is due" {
+  var map = one_clump(400), plain = PlainMap<Clumped, Int>.new(0)
+  for id in 0..400 { plain.put(clumped(id, 1), id) }
+  map.start_scan()
+  plain.start_scan()
+
+  // The first 400 renames break up the clump. The recount is due at the 400 keys plus 64 chunks.
+  for id in 0..464 {
+    old_key = if id < 400 { clumped(id, 1) } else { Clumped { group: id, id } }
+    new_key = Clumped { group: id + 400, id: id + 400 }
+    expect map.counters().has(255)
+    expect map.rename(old_key, new_key) == :renamed and plain.rename(old_key, new_key) == "renamed"
+    expect map.is_sound() and map.agrees_with(plain)
+  }
+
+  expect map.counters() == map.true_counts() and not map.counters().has(255)
+}
+
+// Each value says which entry it is. A key that's freed is often reused, by one that's been shown
+// or by one that waits.
+test "a scan shows each entry once, however often it's renamed between steps" (
+  groups: Groups,
+  limit: RunSize,
+  seed: u64,
+) {
+  set_time_limit(120s)
+  var map = OverflowMap<Clumped, Int>.new(seed), rng = random.new(seed)
+  var ids = List.filled_by(96, id => id), shown = List<Int>()
+  for id in ids { map.put(clumped(id, groups), id) }
+  map.start_scan()
+  while map.keys_waiting() > 0 {
+    for _ in 0..30 {
+      (entry, new_id) = (rng.below(96), rng.below(150))
+      outcome = map.rename(clumped(ids[entry], groups), clumped(new_id, groups))
+      expect outcome == if ids.has(new_id) { :taken } else { :renamed }
+      if outcome == :renamed { ids[entry] = new_id }
+    }
+
+    expect map.keys_waiting() == 96 - shown.size
+    map.step_scan(limit, (key, edit entry) => {
+      expect key.id == ids[entry]
+      shown.push(entry)
+      true
+    })
+  }
+
+  expect shown.sorted() == List.filled_by(96, entry => entry)
 }

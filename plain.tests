@@ -36,6 +36,22 @@ pub fn PlainMap.put(edit self, key: K, value: V) -> ignorable V? {
 pub fn PlainMap.remove(edit self, key: K) -> ignorable V? {
   value = try @get(key)
   @vacate(key, try @slot_of(key))
+  @count_removal()
+  value
+}
+
+// Returns the name of the answer.
+pub fn PlainMap.rename(edit self, old_key: K, new_key: K) -> Text {
+  value = copy (@get(old_key) else return "missing")
+  if @get(new_key) is not none { return "taken" }
+  if @waiting.has(old_key) { @waiting.add(new_key) }
+  @vacate(old_key, @slot_of(old_key) else panic("the key was found"))
+  @put(new_key, value)
+  @count_removal()
+  "renamed"
+}
+
+fn PlainMap.count_removal(edit self) {
   @removals_since_recount += 1
   if @removals_since_recount % 4 == 0 and @has_drift() {
     @sweep(@next_to_sweep)
@@ -43,7 +59,6 @@ pub fn PlainMap.remove(edit self, key: K) -> ignorable V? {
   }
 
   if @has_stale_counter and @removals_since_recount >= @size + @counters.size { @recount() }
-  value
 }
 
 pub fn PlainMap.retain(edit self, keep: fn(K, edit V) -> Bool) {
