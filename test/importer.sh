@@ -29,6 +29,7 @@ fn main() {
   var map = OverflowMap<Share, Int>.new()
   map.put(Share { parts: 3 }, twice(1))
   map.get_or_insert(Share { parts: 4 }, 0) += 1
+  _ = map.rename(Share { parts: 4 }, Share { parts: 5 })
   map.remove(Share { parts: 3 })
   map.remove_any()
   map.retain((_, edit count) => count > 0)

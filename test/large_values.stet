@@ -8,6 +8,7 @@ fn main() {
   for key in 0..13 { map.put(key, [u8(key); value_size]) }
   map.start_scan()
   map.remove(3)
+  if map.rename(4, 40) != :renamed or map.rename(40, 4) != :renamed { panic("a rename failed") }
   map.shrink_to_fit()
   map.step_scan(12, (key, edit value) => Int(value[0]) == key)
   for (key, value) in map.entries() {
