@@ -153,6 +153,8 @@ pub inline fn Directory.vacate(edit self, hash: u64, spot: Spot) {
       and @residents == (old @residents).with_item_at(spot.slot(), none)
   }
 
+  claim if old @has_stale_counter { @has_stale_counter }
+
   @chunks[spot.chunk].vacate(spot.lane)
   @record(spot.chunk, spot.lane, proof_only(none))
   if spot.distance > 0 {

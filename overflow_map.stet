@@ -64,6 +64,7 @@ pub type OverflowMap<K: Key + Hashed + Owned, V: Owned> {
   claim every pub method except [
     remove,
     remove_any,
+    rename,
     step_scan,
     get,
     get_or_insert,
@@ -71,8 +72,10 @@ pub type OverflowMap<K: Key + Hashed + Owned, V: Owned> {
   ] {
     if (old self).is_valid() { @counted_no_removal(old self) }
   }
-  // Between steps, a key stops waiting just when it's removed, and no key starts to.
+  // Between steps, a key stops waiting just when it's removed, and no key starts to. `rename`
+  // claims the same of each entry, whose key may change.
   claim every pub method except [
+    rename,
     start_scan,
     step_scan,
     cancel_scan,
@@ -264,6 +267,26 @@ pub fn OverflowMap.remove_any(edit self) -> ignorable (K, V)? {
 // Gives an entry a new key, unless that key is in use, even by this entry. It's still the same
 // entry, so it keeps its value, and waits for a scan just if it did before. The table never grows.
 pub fn OverflowMap.rename(edit self, old_key: K, take new_key: K) -> RenameOutcome {
+  spec was_valid = (old self).is_valid()
+
+  claim if was_valid {
+    (result == :missing) == ((old self).value_of(old_key) is none)
+      and (result == :taken) == (result != :missing and (old self).value_of(new_key) is not none)
+  }
+
+  claim if result != :renamed { identical(self, old self) }
+  claim if was_valid and result == :renamed { @differs_only_by_name(old self, old_key, new_key) }
+  claim @size == old @size and @capacity() == (old self).capacity()
+  claim @keys_waiting() == (old self).keys_waiting()
+
+  // The upkeep is that of `remove`.
+  claim if was_valid { @has_no_other_key_further(old self, new_key) }
+  claim if was_valid and result == :renamed {
+    old @removals_since_recount + 1 < @size + @directory.chunks.size or @is_freshly_counted()
+  }
+
+  claim if was_valid and result == :renamed { @counted_a_removal(old self) }
+
   (old_hash, new_hash) = (hash_of<K>(old_key, @seed), hash_of<K>(new_key, @seed))
   @prefetch_home(old_hash)
   @prefetch_home(new_hash)
@@ -273,9 +296,15 @@ pub fn OverflowMap.rename(edit self, old_key: K, take new_key: K) -> RenameOutco
   // The old slot is freed first, so the entry may stay in it.
   @directory.vacate(old_hash, spot)
   (from, to) = (spot.slot(), @directory.occupy(new_hash).slot())
+  @unshown = proof_only(
+    if @is_waiting(old_key) { @unshown.without(old_key).with_key(new_key) } else { @unshown }
+  )
+
   @entry_at(from).key = new_key
   @slots.swap(from, to)
   @scan.move(from, to)
+  prove if was_valid { @is_valid() }
+  prove if was_valid { @has_no_other_key_further(old self, old new_key) }
   @maintain()
   :renamed
 }

@@ -193,6 +193,7 @@ pub fn expire_and_refill<K: Key + Hashed + Owned + Copy, V: Owned + Copy>(
 pub fn call_each_method<K: Key + Hashed + Owned + Copy, V: Owned>(
   seed: u64,
   key: K,
+  new_key: K,
   take value: V,
   more: Size,
   keep: fn(K, edit V) -> Bool,
@@ -206,6 +207,7 @@ pub fn call_each_method<K: Key + Hashed + Owned + Copy, V: Owned>(
   map.retain(keep)
   map.tidy()
   map.shrink_to_fit()
+  _ = map.rename(key, new_key)
   _ = map.remove(key)
   _ = map.remove_any()
   map.start_scan()
@@ -234,12 +236,13 @@ pub fn lookups_return(map: OverflowMap<Text, Int>, key: Text, lookup: Lookup) {
   }
 }
 
-pub fn edits_end(edit map: OverflowMap<Text, Int>, key: Text, more: Size) {
+pub fn edits_end(edit map: OverflowMap<Text, Int>, key: Text, new_key: Text, more: Size) {
   claim terminates
 
   map.put(key, 0)
   map.get_or_insert(key, 0) = 1
   map.get_or_insert_by(key, () => 0) = 1
+  _ = map.rename(key, new_key)
   map.remove(key)
   map.remove_any()
   map.retain((_, edit value) => value > 0)

@@ -42,6 +42,25 @@ pub spec fn OverflowMap.keeps_scan_of(self, before: OverflowMap<K, V>) -> Bool {
   }
 }
 
+// Whether `new_key` has the value that `old_key` had and waits just if that did, `old_key` has
+// gone, and every other key is as it was.
+pub spec fn OverflowMap.differs_only_by_name(
+  self,
+  before: OverflowMap<K, V>,
+  old_key: K,
+  new_key: K,
+) -> Bool {
+  every key: K {
+    if key == old_key {
+      @value_of(key) is none and not @is_waiting(key)
+    } else {
+      key_before = if key == new_key { old_key } else { key }
+      identical(@value_of(key), before.value_of(key_before))
+        and @is_waiting(key) == before.is_waiting(key_before)
+    }
+  }
+}
+
 // Whether nothing differs but the scan, and what's kept for the claims.
 spec fn OverflowMap.has_table_of(self, other: OverflowMap<K, V>) -> Bool {
   identical(self, OverflowMap { ..other, scan: @scan, unshown: @unshown, questions: @questions })
@@ -74,6 +93,13 @@ spec fn distance_in<K: Key + Hashed + Owned, V: Owned>(
 
 spec fn OverflowMap.has_no_key_further_than(self, before: OverflowMap<K, V>) -> Bool {
   every key: K { @distance_from_home(key) <= before.distance_from_home(key) }
+}
+
+// The same, apart from one key.
+spec fn OverflowMap.has_no_other_key_further(self, before: OverflowMap<K, V>, key: K) -> Bool {
+  every other: K {
+    other == key or @distance_from_home(other) <= before.distance_from_home(other)
+  }
 }
 
 // Whether the only change is that some keys may be nearer to home.
