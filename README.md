@@ -24,6 +24,7 @@ fn main() {
 | `get_str(map, key)` | A plain function that's like `get`, for a Str in a map of Text. The methods accept a Str too, but copy it. |
 | `put(key, value)`, `remove(key)` | Stores or removes a value, and returns the one that the key had. |
 | `remove_any()` | Removes a random key and returns it with its value, or returns none if the map is empty. The same seed and calls give the same key. |
+| `rename(old_key, new_key)` | Gives an entry a new key and returns `:renamed`, or changes nothing and returns `:missing` or `:taken`. |
 | `get_or_insert(key, value)`, `get_or_insert_by(key, make)` | Returns the value in place, after adding it if the key is new. |
 | `entries()` | Lists the keys and values, in no particular order. |
 | `retain(keep)`, `clear()` | Removes the keys that `keep` turns down, or all of them. `keep` may edit the values. |
@@ -42,6 +43,45 @@ fn main() {
 Don't choose which keys to evict by the order of `entries` or `retain`. That packs one end of the table, so that in a full one a miss reads 6 to 9 chunks, and the worst hit thousands. Each call of `entries` also starts again at the first slot, so emptying a map by its first entry takes quadratic time. Call `remove_any` or use a scan instead, or keep a queue of the keys if the oldest should go.
 
 On average, `remove_any` reads no more of a large map than of a small one. Its limit is a nearly empty table: with fewer keys than chunks, it reads about chunks / keys of them, and at worst each chunk once, after 16 tries at single slots. There's a chunk for every 12 keys of `capacity`, so `shrink_to_fit` a map that will stay nearly empty.
+
+## Changing a session's id
+`rename` never overwrites another entry. It answers `:missing` if the old key isn't in the map, whether or not the new one is, and `:taken` if both are, even if they're the same key.
+
+```stet
+import local/overflow_map { OverflowMap }
+
+data Session { user: Text }
+
+// Gives a session a random id that's not in use, or returns none if there's no such session.
+fn change_id(edit sessions: OverflowMap<u64, Session>, id: u64) -> u64? {
+  loop {
+    new_id = Random.bytes(8).load_le64(0)
+    match sessions.rename(id, new_id) {
+      :renamed => return new_id
+      :missing => return none
+      :taken => continue
+    }
+  }
+}
+
+fn main() {
+  var sessions = OverflowMap<u64, Session>.new()
+  sessions.put(1, Session { user: "Ann" })
+
+  if change_id(edit sessions, 1) is some(id) and sessions.get(id) is some(session) {
+    Console.print("{session.user} has a new id.")
+  }
+
+  if change_id(edit sessions, 1) is none { Console.print("The old one no longer works.") }
+}
+```
+
+```text
+Ann has a new id.
+The old one no longer works.
+```
+
+A rename costs about as much as a `remove` and a `put`, and does the same upkeep. It never grows the table, and doesn't copy the value. It's still the same entry afterward, so changing a session's id doesn't hide it from a scan that's under way.
 
 ## Expiring keys a few at a time
 `retain` reads the whole table in one call. A scan does the same job in steps, and any other call may come between them.
@@ -75,12 +115,12 @@ fn main() {
 610 sessions are open after 10 steps.
 ```
 
-A scan shows each key that was there at its start exactly once, with its latest value, unless it's removed before its turn. A key that's added later doesn't wait, even if it was there at the start and was removed since. Resizing, tidying and changing a value make no difference to which keys wait. The order is random, and the same seed and calls give the same one. Probes stay as short as when random keys are removed, even if every key expires.
+A scan shows each key that was there at its start exactly once, with its latest value, unless it's removed before its turn. A key that's added later doesn't wait, even if it was there at the start and was removed since. An entry that's renamed waits just if it did before, and is shown under the key that it has by then. So a key that passes from one entry to another may be shown for each. Resizing, tidying and changing a value make no difference to which keys wait. The order is random, and the same seed and calls give the same one. Probes stay as short as when random keys are removed, even if every key expires.
 
 While a key waits, a scan takes 10 bytes for each chunk, which is 12 keys of `capacity`. A whole scan takes time in proportion to the table's size, however small its steps are. This is the most that each call reads:
 - **A start** reads each chunk's 16 bytes of tags once, and no entries.
 - **A step** reads the entries that it shows. To find each one, it reads two bytes of marks for about 1.25 chunks in a full table, and on average for at most 15 in a nearly empty one.
-- **After other calls have removed most of the waiting keys,** a step may pass over every chunk's marks to find the rest. It drops the empty ones, so the scan pays for that once. At the very worst, a step reads each chunk's marks 15 times, and one chunk's more for each key that it shows or moves.
+- **After other calls have removed most of the waiting keys, or renamed them many times,** a step may pass over every chunk's marks to find the rest. It drops the empty ones, so the scan pays once for each chunk that those calls emptied. At the very worst, a step reads each chunk's marks 15 times, and one chunk's more for each key that it shows or moves.
 - **Each key that a step removes** costs what `remove` does. So if a recount is due, which takes a very bad hash, that step reads the whole table.
 
 `stet build bench/scan.stet -o tmp/scan && tmp/scan` scans 3,145,728 keys in steps of 100. The start takes 0.4 ms, the slowest step 0.02 ms and the whole scan 0.3 s. A first start also waits for fresh memory, which takes from half a millisecond to several. At that size, the pass after a mass removal takes 3 ms.
@@ -113,7 +153,7 @@ fn main() {
 ## How it works
 - A chunk has 15 slots, a one-byte tag for each, and a one-byte counter of the keys that spilled past it. One vector comparison tests all of the tags.
 - A key goes in the first chunk on its path that has room. A lookup follows the same path, and stops at a chunk whose counter is 0. A removal retraces the path and lowers the counters.
-- Every fourth removal moves the keys that had spilled into one chunk back toward home, if there's room. The chunks take turns.
+- Every fourth removal moves the keys that had spilled into one chunk back toward home, if there's room. The chunks take turns, and a rename counts as a removal.
 - `remove_any` draws random slots until one has a key. After 16 vacant ones, it follows a random path to the first chunk that has keys, and draws one of those.
 - A scan keeps a bit for each slot whose key waits, which moves with the key, and a list of the chunks that have such bits. It goes through that list in 15 rounds, each in a new random order, and spreads each chunk's keys evenly over them.
 - A counter that reaches 255 stays there until a recount. That takes a very bad hash.
@@ -156,16 +196,17 @@ So the built-in Map is quicker to fill, and quicker when it's small. When they'r
 ## What's proved
 These hold after any series of calls, for any type of key and value, however bad the hash is. They're about calls that return.
 
-- **A key is found, with its latest value, until it's removed.** `get`, `get_str` and `has` answer as if they'd looked in every slot, so a search never stops before its key. `put`, `remove`, `get_or_insert` and `get_or_insert_by` return what they should, and change only their own key, as does a write to a value that's lent in place. `clear` leaves no key.
+- **A key is found, with its latest value, until it's removed or renamed.** `get`, `get_str` and `has` answer as if they'd looked in every slot, so a search never stops before its key. `put`, `remove`, `get_or_insert` and `get_or_insert_by` return what they should, and change only their own key, as does a write to a value that's lent in place. `clear` leaves no key.
 - **`remove_any` gives a key that was in the map, with its latest value, and takes only that key.** It gives nothing only when the map is empty, and then changes nothing.
+- **A rename never loses, doubles or overwrites a value.** It answers `:missing` just when the old key isn't in the map, and `:taken` just when both keys are, and then changes nothing. Otherwise the new key has the old one's value, the old key is gone, and every other key keeps its own. The size and the capacity stay the same.
 - **`retain` shows each key to `keep` once, with its value.** It removes just the keys that `keep` turns down, and the others have the values that `keep` left.
-- **A scan shows each key that was there at its start once, unless it's removed first, and no other key.** A start makes just the keys in the map wait, and a cancel none, and neither changes anything else. Between steps, a key stops waiting just when it's removed, and no key starts to.
+- **A scan shows each entry that was there at its start once, unless it's removed first, and no other entry.** A start makes just the keys in the map wait, and a cancel none, and neither changes anything else. Between steps, a key stops waiting just when it's removed, and no key starts to, except that renaming a waiting entry makes its new key wait in place of its old one.
 - **A step shows `limit` different waiting keys, or all that there are, each with its latest value.** They then wait no more. It removes just those that `keep` turns down, the rest have the values that `keep` left, and every other key is as it was. If `keep` edits and removes nothing, only the scan changes, and with a limit of 0 or no key waiting, nothing does.
 - **`keys_waiting` is the number of keys in the map that wait, and only a start raises it.** Each step lowers it by the number that it shows, so a scan ends however fast you add keys.
 - **No key is there twice.** `size` is the number of keys, and `entries` visits each one once, with its value.
-- **Moving keys home and resizing neither lose a key nor change its value.** `remove`, `remove_any`, `step_scan`, `retain` and `tidy` take no key further from home.
+- **Moving keys home and resizing neither lose a key nor change its value.** `remove`, `remove_any`, `step_scan`, `retain` and `tidy` take no key further from home, and nor does `rename`, apart from the entry that it renames.
 - **A counter below 255 is exactly the number of keys that spilled past its chunk.** One at 255 stays there, unless the call leaves every counter freshly counted, as a recount, a resize and `clear` do. `tidy` and `retain` always leave them so, and so does the removal at which a recount is due. In a step, this holds for each removal.
-- **Each removal by `remove`, `remove_any` or a step is counted, and none recounts until there have been as many as the keys plus the chunks.** A recount or a resize starts that count again.
+- **Each removal by `remove`, `remove_any` or a step is counted, as is each rename that succeeds, and none recounts until there have been as many as the keys plus the chunks.** A recount or a resize starts that count again.
 - **The table only grows when a new key doesn't fit, or when you `reserve` more than there's room for.** A new key just doubles it, and only `shrink_to_fit` makes it smaller. So however many times you remove or expire a key and add one, it doesn't grow.
 - **`drift` is the sum of the keys' distances from home,** and the `probe_length` of a key that's in the map is its distance plus one. `probe_lengths` reports how many keys really are at each distance, and the longest hit.
 - **A path visits each chunk once,** and is the same whether it's worked out from the distance or from the chunk before.
@@ -179,11 +220,11 @@ For a map from Text to Int, it's also proved that lookups never panic, and that 
 
 ## What's only tested
 - No edit panics, and nor does `probe_lengths`. The map is compared with the built-in Map on generated steps, with hashes that range from good to all the same, and with a plain count when counters are saturated.
-- Keys do move back when there's room, `tidy` leaves none that could, and probes stay short under a long turnover of the oldest keys or random ones.
+- Keys do move back when there's room, `tidy` leaves none that could, and probes stay short under a long turnover of the oldest keys or random ones, and under renames.
 - `remove_any` keeps probes as short as random removals do, singly or in batches, and empties a large map quickly. It spares no key for where it's stored, and the same seed and calls give the same keys.
 - Expiring keys by steps keeps probes as short as random removals do, whether scans are finished or started again, and the same seed and calls give the same order.
 - A scan makes no difference to where other calls put keys, or to which key `remove_any` takes.
-- A scan of 3,145,728 keys is quick, and the example above prints what it says. A scan lists no chunk twice, and gives its memory back when it ends.
+- A scan of 3,145,728 keys is quick, and the examples of renaming and expiring print what they say. A scan lists no chunk twice, and gives its memory back when it ends.
 - Removals don't recount a table in which no counter is saturated.
 - Keys spread as well as random ones, even with a hash of your own that only tells them apart.
 - A failed lookup stops at the first counter that's 0, and reads as many chunks as `probe_length` says.

@@ -1,5 +1,5 @@
 #!/bin/sh
-# README.md's example of expiring sessions runs, and prints what README.md says.
+# README.md's examples of renaming and expiring sessions run, and print what README.md says.
 set -eu
 
 package=$(pwd)
@@ -9,15 +9,17 @@ cd "$app"
 cp "$package/package.stet" .
 mkdir src
 
-# Prints that section's block of code in the given language.
+# Prints a section's block of code, given the start of its title and the language.
 block() {
-  sed -n '/^## Expiring keys/,/^## Keys/p' "$package/README.md" |
-    sed -n "/^\`\`\`$1\$/,/^\`\`\`\$/p" | grep -v '^```'
+  sed -n "/^## $1/,/^## /p" "$package/README.md" |
+    sed -n "/^\`\`\`$2\$/,/^\`\`\`\$/p" | grep -v '^```'
 }
 
-block stet > src/main.stet
-block text > expected
 stet add "$package" local/overflow_map
-stet build --dev -o example
-./example > printed
-diff expected printed
+for title in 'Changing a session' 'Expiring keys'; do
+  block "$title" stet > src/main.stet
+  block "$title" text > expected
+  stet build --dev -o example
+  ./example > printed
+  diff expected printed
+done
