@@ -194,29 +194,40 @@ All the times here are medians on a shared 2.6 GHz EPYC. The large tables mostly
 So the built-in Map is quicker to fill, and quicker when it's small. When they're large, this map is quicker under turnover, and their lookups are close. For a key that's probably not there, prefer `has` to `get`, since it doesn't prefetch any entries.
 
 ## What's proved
-These hold after any series of calls, for any type of key and value, however bad the hash is. They're about calls that return.
+These rules hold after any series of calls, for any type of key and value, however bad the hash is. They say what a call has done if it returns. The gaps are listed after them.
 
-- **A key is found, with its latest value, until it's removed or renamed.** `get`, `get_str` and `has` answer as if they'd looked in every slot, so a search never stops before its key. `put`, `remove`, `get_or_insert` and `get_or_insert_by` return what they should, and change only their own key, as does a write to a value that's lent in place. `clear` leaves no key.
-- **`remove_any` gives a key that was in the map, with its latest value, and takes only that key.** It gives nothing only when the map is empty, and then changes nothing.
-- **A rename never loses, doubles or overwrites a value.** It answers `:missing` just when the old key isn't in the map, and `:taken` just when both keys are, and then changes nothing. Otherwise the new key has the old one's value, the old key is gone, and every other key keeps its own. The size and the capacity stay the same.
-- **`retain` shows each key to `keep` once, with its value.** It removes just the keys that `keep` turns down, and the others have the values that `keep` left.
-- **A scan shows each entry that was there at its start once, unless it's removed first, and no other entry.** A start makes just the keys in the map wait, and a cancel none, and neither changes anything else. Between steps, a key stops waiting just when it's removed, and no key starts to, except that renaming a waiting entry makes its new key wait in place of its old one.
-- **A step shows `limit` different waiting keys, or all that there are, each with its latest value.** They then wait no more. It removes just those that `keep` turns down, the rest have the values that `keep` left, and every other key is as it was. If `keep` edits and removes nothing, only the scan changes, and with a limit of 0 or no key waiting, nothing does.
-- **`keys_waiting` is the number of keys in the map that wait, and only a start raises it.** Each step lowers it by the number that it shows, so a scan ends however fast you add keys.
+### Keys and values
+- **A key is found, with its latest value, until it's removed or renamed.** `get`, `get_str` and `has` answer as if they'd looked in every slot.
+- **An edit changes only its own key.** That goes for `put`, `remove`, `get_or_insert`, `get_or_insert_by` and changing a value in place. `put` and `remove` return the value that the key had, and the other two the one that it has now. `clear` leaves no key.
 - **No key is there twice.** `size` is the number of keys, and `entries` visits each one once, with its value.
-- **Moving keys home and resizing neither lose a key nor change its value.** `remove`, `remove_any`, `step_scan`, `retain` and `tidy` take no key further from home, and nor does `rename`, apart from the entry that it renames.
-- **A counter below 255 is exactly the number of keys that spilled past its chunk.** One at 255 stays there, unless the call leaves every counter freshly counted, as a recount, a resize and `clear` do. `tidy` and `retain` always leave them so, and so does the removal at which a recount is due. In a step, this holds for each removal.
-- **Each removal by `remove`, `remove_any` or a step is counted, as is each rename that succeeds, and none recounts until there have been as many as the keys plus the chunks.** A recount or a resize starts that count again.
-- **The table only grows when a new key doesn't fit, or when you `reserve` more than there's room for.** A new key just doubles it, and only `shrink_to_fit` makes it smaller. So however many times you remove or expire a key and add one, it doesn't grow.
-- **`drift` is the sum of the keys' distances from home,** and the `probe_length` of a key that's in the map is its distance plus one. `probe_lengths` reports how many keys really are at each distance, and the longest hit.
-- **A path visits each chunk once,** and is the same whether it's worked out from the distance or from the chunk before.
+- **`remove_any` gives a key that was in the map, with its latest value, and removes only that key.** It gives nothing only when the map is empty, and then changes nothing.
+- **A rename never loses, doubles or overwrites a value.** It answers `:missing` if the old key isn't in the map, and `:taken` if both keys are, and then changes nothing. Otherwise the new key has the old one's value, the old key is gone, and every other key keeps its own. The size and the capacity stay the same.
+- **`retain` shows each key to `keep` once, with its value.** It removes just the keys that `keep` turns down, and the others have the values that `keep` left.
+- **Moving keys and resizing the table neither lose a key nor change its value.**
 
-For a map from Text to Int, it's also proved that lookups never panic, and that every lookup and every edit comes to an end.
+### Scans
+- **A scan shows each entry that was there at its start once, unless it's removed first, and shows no other.** A renamed entry still waits if it did before, under its new key. Starting or canceling a scan changes nothing but which keys wait.
+- **A step shows `limit` different waiting keys, or all of them if there are fewer, each with its latest value.** They then wait no more. It removes just those that `keep` turns down, the rest have the values that `keep` left, and every other key is as it was.
+- **A step that neither changes a value nor removes a key changes only the scan.** One that shows no key changes nothing.
+- **`keys_waiting` is the number of keys that wait, and only a start raises it.** Each step lowers it by the number that it shows, so adding keys can't keep a scan going.
+
+### The table
+A key's *path* is the order in which it tries the chunks, and its *home* is the first of them. Its *distance* is how many chunks it went past. A *recount* works out every chunk's counter afresh.
+
+- **The table only grows when a new key doesn't fit, or when you `reserve` more than there's room for.** So however many times you remove or expire a key and then add one, it doesn't grow. A key that doesn't fit doubles it, and only `shrink_to_fit` makes it smaller.
+- **Removing keys and tidying take no key further from home.** Nor does a rename, apart from the entry that it renames.
+- **A counter below 255 is exactly the number of keys that spilled past its chunk.** One at 255 may be too high, and is only lowered by counting afresh. No counter is too high after a recount, a resize, `clear`, `tidy` or `retain`.
+- **A removal recounts only when that's due, and then leaves no counter too high.** It's due once there have been as many removals as keys plus chunks, since the last recount or resize. That counts each removal by `remove`, `remove_any` or a step, and each rename that succeeds.
+- **The distances that the map reports are the real ones.** `drift` is their sum, and the `probe_length` of a key that's in the map is its distance plus one. `probe_lengths` gives the real number of keys at each distance, and the longest hit.
+- **A path visits each chunk once,** and searches and removals follow the same one.
 
 ### Where the proofs stop
-- They assume that a key's `hash` returns. They say nothing of how well it spreads keys, or of speed.
-- The proofs of `retain` and `step_scan` are about the calls of `keep` that their helper `ask` records. That they make no other call is only tested.
-- Your program doesn't prove any of this again, unless a claim of your own relies on it. The map's claims start from `map.is_valid()`, which `new` makes true and each call keeps, so state that in yours. terms.stet defines their words, and proved.stet has the claims of the calls that lend a value.
+- **That a call returns is mostly only tested.** For a map from Text to Int, it's proved that lookups end and never panic. For that map, it's also proved that no edit loops forever, but only in one fixed series of calls, `edits_end` in proved.stet. That series leaves out a scan's later steps.
+- **The rules about `keep` rely on a small helper, `ask`, that's only tested.** It calls `keep` for `retain` and `step_scan`, and passes on the answer. That nothing else calls `keep` is only tested too.
+- **Nothing is proved about speed,** or about how well a hash spreads keys. The proofs assume that a key's `hash` returns.
+
+### Using them in your own claims
+Your program doesn't prove any of this again, unless a claim of your own relies on it. The rules assume `map.is_valid()`, which `new` makes true and each call keeps, so state that in your claim. To say what a key holds, write `map.value_of(key)`, since the prover doesn't know that `has` returns. terms.stet defines such words, and proved.stet has the claims of `get` and the other calls that return a value in place.
 
 ## What's only tested
 - No edit panics, and nor does `probe_lengths`. The map is compared with the built-in Map on generated steps, with hashes that range from good to all the same, and with a plain count when counters are saturated.
