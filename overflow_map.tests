@@ -1304,3 +1304,62 @@ test "a scan shows each entry once, however often it's renamed between steps" (
 
   expect shown.sorted() == List.filled_by(96, entry => entry)
 }
+
+// Takes a step that gives every key the same answer, and returns what it showed, in order of key.
+fn step_entries(edit map: OverflowMap<Int, Int>, limit: Size, is_kept: Bool) -> List<(Int, Int)> {
+  var entries = List<(Int, Int)>()
+  map.step_scan(limit, (key, edit value) => {
+    entries.push((key, value))
+    is_kept
+  })
+
+  entries.sorted()
+}
+
+test "a key that's been shown isn't shown again when another entry is renamed to it" {
+  var map = tenfold_map(0, 2)
+  map.start_scan()
+  shown = step_keys(edit map, 1)[0]
+  other = 1 - shown
+  expect map.rename(shown, 9) == :renamed and map.keys_waiting() == 1
+  expect map.rename(other, shown) == :renamed and map.keys_waiting() == 0
+  expect step_keys(edit map, 10).is_empty()
+
+  map.start_scan()
+  expect step_entries(edit map, 10, is_kept: true) == [(shown, 10 * other), (9, 10 * shown)]
+}
+
+test "a rename ends a key's wait for good, unless it's refused" {
+  var map = tenfold_map(0, 10)
+  map.start_scan()
+  expect map.rename(3, 100) == :renamed and map.keys_waiting() == 9
+  expect map.rename(4, 5) == :taken and map.rename(4, 4) == :taken
+  expect map.rename(20, 21) == :missing and map.keys_waiting() == 9
+  expect map.rename(100, 3) == :renamed and map.keys_waiting() == 9
+  expect step_entries(edit map, 100, is_kept: false)
+    == [0, 1, 2, 4, 5, 6, 7, 8, 9].map(key => (key, 10 * key))
+
+  expect map.size == 1 and map.get(3) == 30
+}
+
+test "a scan of a large table shows just the keys that weren't renamed before their turn" {
+  set_time_limit(120s)
+  var map = tenfold_map(0, 98_304), keys = List.filled_by(98_304, key => key)
+  var due = Set.of(keys), next = 98_304, rng = random.new(1)
+  map.start_scan()
+  while map.keys_waiting() > 0 {
+    for key in step_keys(edit map, 100) {
+      expect due.has(key)
+      due.swap_remove(key)
+    }
+
+    for _ in 0..30 {
+      old_key = replace(edit keys[rng.below(98_304)], next)
+      expect map.rename(old_key, next) == :renamed
+      due.swap_remove(old_key)
+      next += 1
+    }
+  }
+
+  expect due.is_empty() and map.size == 98_304 and map.capacity() == 98_304
+}
