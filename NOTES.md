@@ -1,7 +1,7 @@
 # Notes
 
 ## Open questions about the spec
-- Should a scan show an entry that's renamed before its turn? The ticket for `rename` doesn't mention scans, and rule 12 was written when an entry's key couldn't change. I took it that it should, under its new key, since it's "the same entry as before" and nobody removed it. Otherwise a session whose id keeps changing could escape every scan, and never expire. The price is that a scan can show a key that wasn't in the map at its start, or the same key for two entries. If "no other key" is meant to the letter, a rename has to end the entry's wait instead.
+None.
 
 ## Rules that must always hold
 1. A key that I put in is found, with its latest value, until I remove or rename it: a search never stops before a chunk that could hold its key.
@@ -15,7 +15,7 @@
 9. `remove_any` gives me a key that was in the map, with its latest value, and takes only that key. It gives nothing only when the map is empty, and then changes nothing.
 10. Evicting with `remove_any` and adding, at a constant size, neither grows the table nor keeps making lookups slower. Singly or in batches, probes stay as short as when random keys are removed.
 11. `retain` shows each key to `keep` once, removes just those that it turns down, and keeps its edits.
-12. A scan shows me exactly once each key that was there at its start, unless it's removed before its turn, and shows no other key, whatever I do between steps. A key that's removed and put back is a new key. An entry that's renamed is still the same one: it waits just if it did before, and is shown under the key that it has by then.
+12. A scan shows me exactly once each key that was there at its start, unless it's removed or renamed before its turn, and shows no other key, whatever I do between steps. A key that's removed and put back, or renamed and renamed back, is a new key.
 13. The number of keys waiting is the real one, and only a start raises it. So a scan ends, however fast I add keys.
 14. Expiring by steps and adding, at a constant size, neither grows the table nor keeps making lookups slower. Probes stay as short as when random keys are removed, even if every key expires.
 15. A step shows as many waiting keys as its limit, or all of them if there are fewer, each with its latest value. It removes just those that `keep` turns down, and keeps its edits.

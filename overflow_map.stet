@@ -72,10 +72,8 @@ pub type OverflowMap<K: Key + Hashed + Owned, V: Owned> {
   ] {
     if (old self).is_valid() { @counted_no_removal(old self) }
   }
-  // Between steps, a key stops waiting just when it's removed, and no key starts to. `rename`
-  // claims the same of each entry, whose key may change.
+  // Between steps, a key stops waiting just when it leaves the map, and no key starts to.
   claim every pub method except [
-    rename,
     start_scan,
     step_scan,
     cancel_scan,
@@ -277,7 +275,9 @@ pub fn OverflowMap.rename(edit self, old_key: K, take new_key: K) -> RenameOutco
   claim if result != :renamed { identical(self, old self) }
   claim if was_valid and result == :renamed { @differs_only_by_name(old self, old_key, new_key) }
   claim @size == old @size and @capacity() == (old self).capacity()
-  claim @keys_waiting() == (old self).keys_waiting()
+  claim if was_valid and result == :renamed {
+    @keys_waiting() == (old self).keys_waiting() - Int((old self).is_waiting(old_key))
+  }
 
   // The upkeep is that of `remove`.
   claim if was_valid { @has_no_other_key_further(old self, new_key) }

@@ -166,7 +166,6 @@ test "it behaves like the built-in Map" (steps: List<Step>, groups: Groups, seed
           expect outcome == :renamed
           value = try model.swap_remove(old_key)
           model.put(new_key, value)
-          if waiting.has(old_key) { waiting.add(new_key) }
           waiting.swap_remove(old_key)
         }
       }
@@ -1219,27 +1218,25 @@ test "it renames keys that all have one hash" {
   expect map.size == 40 and map.is_sound()
 }
 
-test "a renamed entry waits for a scan just if it did before" {
+test "no renamed entry waits for a scan, and nor does a new one under its old key" {
   var map = identity_map(10)
   map.start_scan()
   seen = step_keys(edit map, 4)
   map.put(10, 10)
-  for key in 0..=10 { expect map.rename(key, key + 100) == :renamed }
+  for key in 5..=10 { expect map.rename(key, key + 100) == :renamed }
+  for key in 5..10 { map.put(key, key) }
 
-  // The old keys are free, and whatever is put there is new to the scan.
-  for key in 0..10 { map.put(key, key) }
-  expect map.keys_waiting() == 6
-  rest = step_keys(edit map, 100).map(key => key - 100)
-  expect (seen + rest).sorted() == List.filled_by(10, key => key)
+  rest = [0, 1, 2, 3, 4].filter(key => not seen.has(key))
+  expect map.keys_waiting() == rest.size and step_keys(edit map, 100).sorted() == rest
 }
 
-test "renaming the last entry that waits doesn't end the scan" {
+test "renaming the last key that waits ends the scan" {
   var map = identity_map(each(1, 100))
   map.start_scan()
   seen = step_keys(edit map, map.size - 1)
   last = try List.filled_by(map.size, key => key).find_where(key => not seen.has(key))
-  expect map.rename(last, -1) == :renamed and map.keys_waiting() == 1
-  expect step_keys(edit map, 100) == [-1]
+  expect map.rename(last, -1) == :renamed and map.keys_waiting() == 0
+  expect step_keys(edit map, 100).is_empty()
 }
 
 test "renames neither grow a full table nor keep making lookups slower" {
@@ -1276,14 +1273,14 @@ test "renames leave a saturated counter alone until a recount is due" {
 
 // Each value says which entry it is. A key that's freed is often reused, by one that's been shown
 // or by one that waits.
-test "a scan shows each entry once, however often it's renamed between steps" (
+test "a scan shows each key once unless it's renamed first, however keys are reused" (
   groups: Groups,
   limit: RunSize,
   seed: u64,
 ) {
   set_time_limit(120s)
   var map = OverflowMap<Clumped, Int>.new(seed), rng = random.new(seed)
-  var ids = List.filled_by(96, id => id), shown = List<Int>()
+  var ids = List.filled_by(96, id => id), due = Set.of(ids)
   for id in ids { map.put(clumped(id, groups), id) }
   map.start_scan()
   while map.keys_waiting() > 0 {
@@ -1291,18 +1288,18 @@ test "a scan shows each entry once, however often it's renamed between steps" (
       (entry, new_id) = (rng.below(96), rng.below(150))
       outcome = map.rename(clumped(ids[entry], groups), clumped(new_id, groups))
       expect outcome == if ids.has(new_id) { :taken } else { :renamed }
-      if outcome == :renamed { ids[entry] = new_id }
+      if outcome == :renamed { due.swap_remove(replace(edit ids[entry], new_id)) }
     }
 
-    expect map.keys_waiting() == 96 - shown.size
+    expect map.keys_waiting() == due.size
     map.step_scan(limit, (key, edit entry) => {
-      expect key.id == ids[entry]
-      shown.push(entry)
+      expect key.id == ids[entry] and due.has(key.id)
+      due.swap_remove(key.id)
       true
     })
   }
 
-  expect shown.sorted() == List.filled_by(96, entry => entry)
+  expect due.is_empty()
 }
 
 // Takes a step that gives every key the same answer, and returns what it showed, in order of key.

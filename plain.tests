@@ -44,7 +44,6 @@ pub fn PlainMap.remove(edit self, key: K) -> ignorable V? {
 pub fn PlainMap.rename(edit self, old_key: K, new_key: K) -> Text {
   value = copy (@get(old_key) else return "missing")
   if @get(new_key) is not none { return "taken" }
-  if @waiting.has(old_key) { @waiting.add(new_key) }
   @vacate(old_key, @slot_of(old_key) else panic("the key was found"))
   @put(new_key, value)
   @count_removal()

@@ -42,8 +42,8 @@ pub spec fn OverflowMap.keeps_scan_of(self, before: OverflowMap<K, V>) -> Bool {
   }
 }
 
-// Whether `new_key` has the value that `old_key` had and waits just if that did, `old_key` has
-// gone, and every other key is as it was.
+// Whether `new_key` has the value that `old_key` had, `old_key` has gone, and every other key has
+// what it had before.
 pub spec fn OverflowMap.differs_only_by_name(
   self,
   before: OverflowMap<K, V>,
@@ -52,11 +52,9 @@ pub spec fn OverflowMap.differs_only_by_name(
 ) -> Bool {
   every key: K {
     if key == old_key {
-      @value_of(key) is none and not @is_waiting(key)
+      @value_of(key) is none
     } else {
-      key_before = if key == new_key { old_key } else { key }
-      identical(@value_of(key), before.value_of(key_before))
-        and @is_waiting(key) == before.is_waiting(key_before)
+      identical(@value_of(key), before.value_of(if key == new_key { old_key } else { key }))
     }
   }
 }
