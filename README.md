@@ -81,7 +81,7 @@ Ann has a new id.
 The old one no longer works.
 ```
 
-A rename costs about as much as a `remove` and a `put`, and does the same upkeep. It never grows the table, and doesn't copy the value. It's still the same entry afterward, so changing a session's id doesn't hide it from a scan that's under way.
+A rename costs about as much as a `remove` and a `put`, and does the same upkeep. It never grows the table, and doesn't copy the value. If a scan is under way, the old key stops waiting and the new one doesn't wait, so an entry that's renamed before its turn is left for the next scan. A session whose id changes before its turn in every scan is never shown, so check its age when you rename it, or use `retain`.
 
 ## Expiring keys a few at a time
 `retain` reads the whole table in one call. A scan does the same job in steps, and any other call may come between them.
@@ -115,12 +115,12 @@ fn main() {
 610 sessions are open after 10 steps.
 ```
 
-A scan shows each key that was there at its start exactly once, with its latest value, unless it's removed before its turn. A key that's added later doesn't wait, even if it was there at the start and was removed since. An entry that's renamed waits just if it did before, and is shown under the key that it has by then. So a key that passes from one entry to another may be shown for each. Resizing, tidying and changing a value make no difference to which keys wait. The order is random, and the same seed and calls give the same one. Probes stay as short as when random keys are removed, even if every key expires.
+A scan shows each key that was there at its start exactly once, with its latest value, unless it's removed or renamed before its turn, and it shows no other key. A key that comes later, by an insertion or a rename, doesn't wait, even if it was there at the start and has been away since. The price is that an entry that's renamed before its turn is left for the next scan. Resizing, tidying and changing a value make no difference to which keys wait. The order is random, and the same seed and calls give the same one. Probes stay as short as when random keys are removed, even if every key expires.
 
 While a key waits, a scan takes 10 bytes for each chunk, which is 12 keys of `capacity`. A whole scan takes time in proportion to the table's size, however small its steps are. This is the most that each call reads:
 - **A start** reads each chunk's 16 bytes of tags once, and no entries.
 - **A step** reads the entries that it shows. To find each one, it reads two bytes of marks for about 1.25 chunks in a full table, and on average for at most 15 in a nearly empty one.
-- **After other calls have removed most of the waiting keys, or renamed them many times,** a step may pass over every chunk's marks to find the rest. It drops the empty ones, so the scan pays once for each chunk that those calls emptied. At the very worst, a step reads each chunk's marks 15 times, and one chunk's more for each key that it shows or moves.
+- **After other calls have removed or renamed most of the waiting keys,** a step may pass over every chunk's marks to find the rest. It drops the empty ones, so the scan pays once for each chunk that those calls emptied. At the very worst, a step reads each chunk's marks 15 times, and one chunk's more for each key that it shows or moves.
 - **Each key that a step removes** costs what `remove` does. So if a recount is due, which takes a very bad hash, that step reads the whole table.
 
 `stet build bench/scan.stet -o tmp/scan && tmp/scan` scans 3,145,728 keys in steps of 100. The start takes 0.4 ms, the slowest step 0.02 ms and the whole scan 0.3 s. A first start also waits for fresh memory, which takes from half a millisecond to several. At that size, the pass after a mass removal takes 3 ms.
@@ -206,7 +206,7 @@ These rules hold after any series of calls, for any type of key and value, howev
 - **Moving keys and resizing the table neither lose a key nor change its value.**
 
 ### Scans
-- **A scan shows each entry that was there at its start once, unless it's removed first, and shows no other.** A renamed entry still waits if it did before, under its new key. Starting or canceling a scan changes nothing but which keys wait.
+- **A scan shows each key that was there at its start once, unless it's removed or renamed first, and shows no other key.** That holds whatever calls come between its steps. Starting or canceling a scan changes nothing but which keys wait.
 - **A step shows `limit` different waiting keys, or all of them if there are fewer, each with its latest value.** They then wait no more. It removes just those that `keep` turns down, the rest have the values that `keep` left, and every other key is as it was.
 - **A step that neither changes a value nor removes a key changes only the scan.** One that shows no key changes nothing.
 - **`keys_waiting` is the number of keys that wait, and only a start raises it.** Each step lowers it by the number that it shows, so adding keys can't keep a scan going.

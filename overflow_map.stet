@@ -262,8 +262,8 @@ pub fn OverflowMap.remove_any(edit self) -> ignorable (K, V)? {
   (entry.key, entry.value)
 }
 
-// Gives an entry a new key, unless that key is in use, even by this entry. It's still the same
-// entry, so it keeps its value, and waits for a scan just if it did before. The table never grows.
+// Gives an entry a new key, unless that key is in use, even by this entry. It keeps its value, and
+// the table never grows. A scan that's under way then shows neither the old key nor the new one.
 pub fn OverflowMap.rename(edit self, old_key: K, take new_key: K) -> RenameOutcome {
   spec was_valid = (old self).is_valid()
 
@@ -296,13 +296,14 @@ pub fn OverflowMap.rename(edit self, old_key: K, take new_key: K) -> RenameOutco
   // The old slot is freed first, so the entry may stay in it.
   @directory.vacate(old_hash, spot)
   (from, to) = (spot.slot(), @directory.occupy(new_hash).slot())
-  @unshown = proof_only(
-    if @is_waiting(old_key) { @unshown.without(old_key).with_key(new_key) } else { @unshown }
-  )
+  @scan.remove(from)
+  proof if was_valid {
+    losing_a_mark(@slots, old @scan, @scan, @unshown, from, old_key)
+  }
 
+  @unshown = proof_only(@unshown.without(old_key))
   @entry_at(from).key = new_key
   @slots.swap(from, to)
-  @scan.move(from, to)
   prove if was_valid { @is_valid() }
   prove if was_valid { @has_no_other_key_further(old self, old new_key) }
   @maintain()
@@ -363,7 +364,7 @@ pub fn OverflowMap.retain(edit self, keep: fn(K, edit V) -> Bool) {
 }
 
 // Starts a scan, in place of any other. Every key that's now in the map waits until `step_scan`
-// shows it or it's removed, whatever calls come in between. A key that's added later doesn't wait.
+// shows it or it's removed or renamed, whatever else comes in between. No other key waits.
 pub fn OverflowMap.start_scan(edit self) {
   claim @has_table_of(old self) and @keys_waiting() == @size
   claim if (old self).is_valid() {

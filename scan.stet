@@ -73,7 +73,7 @@ pub inline fn Scan.remove(edit self, slot: Int) {
   @count_down()
 }
 
-// Follows an entry to a slot that was vacant. A rename may leave it in the same one.
+// Follows an entry to a slot that was vacant.
 pub inline fn Scan.move(edit self, from: Int, to: Int) {
   claim if from >= 0 and to >= 0 { @followed(old self, from, to) }
 
