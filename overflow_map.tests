@@ -707,6 +707,37 @@ test "a hash needn't spread its bits, wherever it comes in a key" (
   expect spreads_well<[Unspread; 2]>(seed, (row, column) => [ids[row], ids[column]])
 }
 
+type Color { code: u64 }
+
+Color is Hashed {
+  fn hash(self, _state: u64) -> u64 { @code }
+}
+
+fn color(code: Int) -> Color { Color { code: u64(code) } }
+
+// Whether this many keys differ, and have a mean hit under 1.1. It gives up as soon as they can't.
+fn has_short_hits<K: Key + Hashed + Owned>(count: Size, key_at: fn(Int) -> K) -> Bool {
+  var map = OverflowMap<K, Int>.new()
+  for at in 0..count {
+    map.put(key_at(at), at)
+    if map.drift() > count { return false }
+  }
+
+  map.size == count and map.probe_lengths().mean_hit < 1.1
+}
+
+test "lists of colors spread, though a color's hash ignores its state" {
+  set_time_limit(120s)
+  expect has_short_hits<List<Color>>(65_536, at => {
+    List.filled_by(8, place => color((at >> (2 * place)) & 3))
+  })
+}
+
+test "pairs of colors spread, though a color's hash ignores its state" {
+  set_time_limit(120s)
+  expect has_short_hits<(Color, Color)>(100_000, at => (color(at / 250), color(at % 250)))
+}
+
 test "remove_any gives a key with its latest value, and nothing once the map is empty" {
   var map = OverflowMap<Int, Int>.new()
   expect map.remove_any() is none and map.capacity() == 0
