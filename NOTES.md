@@ -22,6 +22,7 @@ None.
 16. A scan that edits and removes nothing changes no other call's answer, and no upkeep or resize is put off for a scan.
 17. A rename never loses, doubles or overwrites a value. The new key has just what the old one had, and every other key keeps its own.
 18. A rename that answers missing or taken changes nothing.
+19. Unless they're chosen to collide, keys spread as well as random ones if each part's hash tells its values apart, with or without the state.
 
 ## Other rules
 - A counter that may be too high is recounted by the first removal at which the removals since the last recount are as many as the keys plus the chunks. That one call reads the whole table, and the count of removals then starts again. No other removal recounts. `tidy` and `retain` recount at once, and a resize or `clear` counts from scratch. After `clear`, the next recount may come early.

@@ -658,9 +658,18 @@ test "evenly spaced ids with a simple hash don't crowd together" {
   expect nodes.probe_lengths().mean_hit < 1.1
 }
 
-type Mixing = by_xor | by_sum | by_horner | by_rotation
+type Mixing =
+  | by_xor
+  | by_sum
+  | by_horner
+  | by_rotation
+  | by_built_in
+  | by_hashing_the_state
+  | stateless
+  | stateless_built_in
 
-// Its hash tells any two numbers apart, and does little or nothing to spread them.
+// Its hash tells any two numbers apart, and may do nothing to spread them. It may also drop the
+// state, or use it in a way that would cancel a careless second use by the map.
 type Unspread { number: u64, mixing: Mixing }
 
 Unspread is Hashed {
@@ -670,6 +679,10 @@ Unspread is Hashed {
       :by_sum => state +% @number
       :by_horner => state *% 31 +% @number
       :by_rotation => state.rotate_left(5) ^ @number
+      :by_built_in => Hashed.hash(@number, state)
+      :by_hashing_the_state => Hashed.hash(state, 0) ^ @number
+      :stateless => @number
+      :stateless_built_in => Hashed.hash(@number, 0)
     }
   }
 }
@@ -690,12 +703,7 @@ fn spreads_well<K: Key + Hashed + Owned>(seed: u64, key_at: fn(Int, Int) -> K) -
   map.size == map.capacity() and probes.mean_hit < 1.12 and probes.longest_hit <= 20
 }
 
-test "a hash needn't spread its bits, wherever it comes in a key" (
-  mixing: Mixing,
-  shift: Shift,
-  seed: u64,
-) {
-  set_time_limit(120s)
+fn expect_spread_in_every_place(mixing: Mixing, shift: Shift, seed: u64) {
   ids = List.filled_by(48 * 64, number => Unspread { number: u64(number) << shift, mixing })
   expect spreads_well<Unspread>(seed, (row, column) => ids[row * 64 + column])
   expect spreads_well<(Unspread, Unspread)>(seed, (row, column) => (ids[row], ids[column]))
@@ -705,6 +713,27 @@ test "a hash needn't spread its bits, wherever it comes in a key" (
   expect spreads_well<Link>(seed, (row, column) => :between(ids[row], ids[column]))
   expect spreads_well<List<Unspread>>(seed, (row, column) => [ids[row], ids[column]])
   expect spreads_well<[Unspread; 2]>(seed, (row, column) => [ids[row], ids[column]])
+  expect spreads_well<(Text, Wrapped?)>(seed, (row, column) => ("{row}", Wrapped(ids[column])))
+}
+
+test "a hash needn't spread its bits or use its state, wherever it comes in a key" (
+  mixing: Mixing,
+  shift: Shift,
+  seed: u64,
+) {
+  set_time_limit(120s)
+  expect_spread_in_every_place(mixing, shift, seed)
+}
+
+// Two parts are likeliest to cancel when both are small numbers, and the seed adds nothing.
+test "each kind of hash spreads small numbers under the default seed" {
+  set_time_limit(120s)
+  expect_spread_in_every_place(each(Mixing.all), shift: 0, seed: 0)
+}
+
+test "the seed counts, whatever a hash does with its state" {
+  key = Unspread { number: 7, mixing: each(Mixing.all) }
+  expect hash_of<Unspread>(key, 1) != hash_of<Unspread>(key, 2)
 }
 
 type Color { code: u64 }
