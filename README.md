@@ -126,7 +126,7 @@ While a key waits, a scan takes 10 bytes for each chunk, which is 12 keys of `ca
 `stet build bench/scan.stet -o tmp/scan && tmp/scan` scans 3,145,728 keys in steps of 100. The start takes 0.4 ms, the slowest step 0.02 ms and the whole scan 0.3 s. A first start also waits for fresh memory, which takes from half a millisecond to several. At that size, the pass after a mass removal takes 3 ms.
 
 ## Keys
-Integers, decimals, text and times work as they are, and so do lists, arrays, tuples, optionals, variants and `data` records of those. A record with private fields says how it's hashed. Its hash only has to tell values apart, as `state ^ @id` does, since the map spreads the bits. For several fields, write `Hashed.hash((@row, @column), state)`.
+Integers, decimals, text and times work as they are, and so do lists, arrays, tuples, optionals, variants and `data` records of those. A record with private fields says how it's hashed. Its hash only has to tell values apart, as `@id` or `state ^ @id` does, since the map spreads the bits and mixes in the seed and the rest of the key. For several fields, write `Hashed.hash((@row, @column), state)`, which does the same for each of them.
 
 The built-in hash is fast, and isn't meant to resist an attacker. Keys that are chosen to collide make the map slow, though never wrong. If strangers choose your keys, hash them with SipHash under a random seed:
 
@@ -237,7 +237,7 @@ Your program doesn't prove any of this again, unless a claim of your own relies 
 - A scan makes no difference to where other calls put keys, or to which key `remove_any` takes.
 - A scan of 3,145,728 keys is quick, and the examples of renaming and expiring print what they say. A scan lists no chunk twice, and gives its memory back when it ends.
 - Removals don't recount a table in which no counter is saturated.
-- Keys spread as well as random ones, even with a hash of your own that only tells them apart.
+- Keys spread as well as random ones, even with a hash of your own that only tells values apart, with or without its state, wherever it comes in a key.
 - A failed lookup stops at the first counter that's 0, and reads as many chunks as `probe_length` says.
 - The mean hit that `probe_lengths` reports agrees with a plain count of where the keys are, and its estimate for misses is close.
 - Every key is in the same slot as in the plain map of plain.tests, which has no tags, vectors or prefetching and resizes by copying. Text hashes as a plain loop would hash it.

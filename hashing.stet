@@ -9,13 +9,14 @@ const word_multiplier: u64 = 0x9e37_79b9_7f4a_7c15
 const word_offset: u64 = 0x94d0_49bb_1331_11eb
 const final_multiplier: u64 = 0xbf58_476d_1ce4_e5b9
 
-// `hash` mixes a value into `state`, and returns the new state. Different values should give
-// different results, but the bits needn't be well spread, since the map scrambles them. To mix in
-// several fields, hash a tuple of them, as in "Hashed.hash((@row, @column), state)".
+// `state` stands for the seed and the earlier parts of a key. Different values should give
+// different results, but `hash` needn't use the state or spread its bits, since the map does both.
+// To mix in several fields, hash a tuple of them, as in "Hashed.hash((@row, @column), state)".
 pub trait Hashed reads {
   hash(self, state: u64) -> u64 uses nothing
 
-  // Whether `hash` spreads its own bits, as those in this module do. That saves a multiplication.
+  // Whether `hash` mixes in its state and spreads its own bits, as those in this module do. That
+  // saves two multiplications.
   internal const is_spread: Bool = false
 
   // Says whether two keys are equal, or returns none to leave that to `==`.
@@ -44,9 +45,12 @@ pub inline fn hash_of<K: Hashed>(key: K, seed: u64) -> u64 {
 
 // Every call of `hash` goes through here. If a state weren't spread, the next part of the key could
 // cancel this one, and the final product alone would leave some evenly spaced keys in clumps.
+//
+// A type's own hash may have dropped the state, so that goes in again. It's first scrambled in a
+// way that no `hash` uses, or it would cancel in one that did use it, such as "state ^ @id".
 inline fn mix_value<T: Hashed>(state: u64, value: T) -> u64 {
   mixed = value.hash(state)
-  if T.is_spread { mixed } else { mix_word(mixed, 0) }
+  if T.is_spread { mixed } else { mix_word(folded_product(state, final_multiplier), mixed) }
 }
 
 inline fn folded_product(a: u64, b: u64) -> u64 { (a *% b) ^ a.mul_high(b) }
