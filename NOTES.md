@@ -35,5 +35,5 @@ None.
 - The order of `entries` depends only on the seed and the calls made so far. It can change whenever keys move.
 - `put` on a key that's there replaces the value and keeps the stored key. It never grows the table.
 - A new map has no table, so its capacity and its probe lengths are 0. Any other capacity is 12 times a power of two.
-- A `reserve` or an insertion that there's no memory for stops the program.
+- A `reserve`, an insertion or a shrink that there's no memory for stops the program.
 - Removals and `clear` keep the table's memory. Only `shrink_to_fit` gives it back. A scan's own memory is given back as soon as no key waits.

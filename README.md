@@ -32,7 +32,7 @@ fn main() {
 | `step_scan(limit, keep)` | Like `retain`, for `limit` of the waiting keys, or all of them if there are fewer. They then wait no more. |
 | `keys_waiting()` | Says how many keys the scan has yet to show, in constant time. At 0 it's over. |
 | `size`, `is_empty()`, `capacity()` | Says how many keys there are, and how many fit before the table grows. |
-| `reserve(more)`, `shrink_to_fit()` | Makes room ahead of time, or gives memory back. |
+| `reserve(more)`, `shrink_to_fit()` | Makes room ahead of time, or gives memory back. A shrink [first needs more](#the-memory-that-a-shrink-needs). |
 | `drift()` | Returns the sum of the keys' distances from home, in constant time. |
 | `probe_length(key)` | Returns how many chunks a lookup of that key reads. |
 | `probe_lengths()` | Reports how many keys are at each distance, the mean and longest hit, and an estimate of the mean miss, which is rougher in tables of under 1,000 keys. |
@@ -125,6 +125,13 @@ While a key waits, a scan takes 10 bytes for each chunk, which is 12 keys of `ca
 
 `stet build bench/scan.stet -o tmp/scan && tmp/scan` scans 3,145,728 keys in steps of 100. The start takes 0.4 ms, the slowest step 0.02 ms and the whole scan 0.3 s. A first start also waits for fresh memory, which takes from half a millisecond to several. At that size, the pass after a mass removal takes 3 ms.
 
+## The memory that a shrink needs
+`shrink_to_fit` needs room for the new table while it still holds the old one. That's up to half as much again as the map had, so shrink before memory is short. From Int to Int, a table takes 23 bytes for each key of `capacity`. Shrinking one with 12,000,000 keys from a capacity of 25,165,824 to 12,582,912 takes the peak from 556 MB to 786 MB, and leaves a table of 271 MB. `stet build bench/shrink.stet -o tmp/shrink && tmp/shrink` measures that.
+
+The new table is the smallest that holds the keys, so the more of them you remove first, the less it needs. An empty map's shrink needs nothing.
+
+The reason is that the entries are in one List, which Stet can only make smaller by moving it. A table in several pieces could be freed a piece at a time, but each layout that was tried made a hit 12% slower or more.
+
 ## Keys
 Integers, decimals, text and times work as they are, and so do lists, arrays, tuples, optionals, variants and `data` records of those. A record with private fields says how it's hashed. Its hash only has to tell values apart, as `@id` or `state ^ @id` does, since the map spreads the bits and mixes in the seed and the rest of the key. For several fields, write `Hashed.hash((@row, @column), state)`, which does the same for each of them.
 
@@ -157,7 +164,7 @@ fn main() {
 - `remove_any` draws random slots until one has a key. After 16 vacant ones, it follows a random path to the first chunk that has keys, and draws one of those.
 - A scan keeps a bit for each slot whose key waits, which moves with the key, and a list of the chunks that have such bits. It goes through that list in 15 rounds, each in a new random order, and spreads each chunk's keys evenly over them.
 - A counter that reaches 255 stays there until a recount. That takes a very bad hash.
-- The table doubles when a new key would make it more than 80% full, and at no other time unless you `reserve`. It's resized in place, without a second table.
+- The table doubles when a new key would make it more than 80% full, and at no other time unless you `reserve`. It grows in place, without a second table, but a shrink holds both for a moment.
 - Once there's room for 49,152 keys, a lookup prefetches its home chunk's entries while it waits for the tags.
 
 demo/main.stet keeps a full table of sessions under turnover. `stet build demo/main.stet -o tmp/demo && tmp/demo` prints this, where a hit and a miss are in chunks read:
@@ -236,6 +243,7 @@ Your program doesn't prove any of this again, unless a claim of your own relies 
 - Expiring keys by steps keeps probes as short as random removals do, whether scans are finished or started again, and the same seed and calls give the same order.
 - A scan makes no difference to where other calls put keys, or to which key `remove_any` takes.
 - A scan of 3,145,728 keys is quick, and the examples of renaming and expiring print what they say. A scan lists no chunk twice, and gives its memory back when it ends.
+- Growing to 13,000,000 keys holds no second table, and shrinking needs no more than the new table's memory. That's only tested on Linux.
 - Removals don't recount a table in which no counter is saturated.
 - Keys spread as well as random ones, even with a hash of your own that only tells values apart, with or without its state, wherever it comes in a key.
 - A failed lookup stops at the first counter that's 0, and reads as many chunks as `probe_length` says.

@@ -525,7 +525,8 @@ pub fn OverflowMap.reserve(edit self, more: Size) {
   if @size + more > @capacity() { @rebuild(chunks_for(@size + more)) }
 }
 
-// Moves to the smallest table that holds the keys. Nothing else makes a table smaller.
+// Moves to the smallest table that holds the keys. Nothing else makes a table smaller. It needs the
+// new table's memory before it gives back the old one's.
 pub fn OverflowMap.shrink_to_fit(edit self) {
   claim if (old self).is_valid() {
     @has_entries_of(old self) and @capacity() <= (old self).capacity()
@@ -866,7 +867,8 @@ fn chunks_for(size: Size) -> Size {
   if size == 0 { 0 } else { 1 << u64((size - 1) / keys_per_chunk).bit_width() }
 }
 
-// Resizes the slots where they are, so that the map never holds two tables.
+// Rearranges the entries where they are, so that growing never holds two tables. Shrinking does at
+// its end, since a List can only give memory back by moving.
 fn OverflowMap.rebuild(edit self, chunk_count: Size) {
   spec has_room = (old self).is_valid() and chunk_count * keys_per_chunk >= old @size
 
