@@ -29,4 +29,25 @@ fn check_filling_a_cache() {
   check_probes(cache)
 }
 
-fn main() { check_filling_a_cache() }
+fn check_renaming_every_key() {
+  size = 786_432
+  var map = tenfold_map(0, size), keys = List<Int>()
+  for (key, _) in map.entries() { keys.push(key) }
+  for at, key in keys {
+    if map.rename(key, size + at) != :renamed { panic("a rename was refused") }
+    if at % 50_000 == 0 { check_probes(map) }
+  }
+
+  for at, key in keys {
+    if map.get(size + at) != 10 * key { panic("a key has the wrong value") }
+  }
+
+  if keys.size != size or map.capacity() != size { panic("the table changed size") }
+  check_probes(map)
+  if map.probe_lengths().longest_hit > 12 { panic("a key went far from home") }
+}
+
+fn main() {
+  check_renaming_every_key()
+  check_filling_a_cache()
+}
