@@ -1420,3 +1420,63 @@ test "a scan of a large table shows just the keys that weren't renamed before th
 
   expect due.is_empty() and map.size == 98_304 and map.capacity() == 98_304
 }
+
+// A table is most crowded when it's full, and a listing's order matters most to one of its own
+// size.
+const crowded_size = 3072
+
+type SourceSize = Int where crowded_size / 4 <= it <= 2 * crowded_size
+type Leaving = by_removal | by_rename
+
+fn listed_keys(map: OverflowMap<Int, Int>) -> List<Int> { map.entries().map(entry => entry.0) }
+
+// Returns the mean miss of a full table, over a turnover in which `change` has a call for each key.
+fn mean_miss_over(
+  keys: [Int],
+  edit map: OverflowMap<Int, Int>,
+  change: fn(edit OverflowMap<Int, Int>, Int, Int),
+) -> F64 {
+  var misses = List<F64>()
+  for at, key in keys {
+    change(edit map, at, key)
+    if at % 100 == 0 { misses.push(map.probe_lengths().mean_miss) }
+  }
+
+  expect map.size == crowded_size and map.capacity() == crowded_size
+  misses.sum() / F64(misses.size)
+}
+
+// Random keys give about 1.5, here and in the next test.
+test "keys may arrive in the order of listings, whatever the size of those maps" (
+  source_size: SourceSize,
+  seed: u64,
+) {
+  set_time_limit(120s)
+  var cache = identity_map(crowded_size, seed), arrivals = List.filled_by(crowded_size, key => key)
+  while arrivals.size < 5 * crowded_size {
+    var source = OverflowMap<Int, Int>.new(seed)
+    for key in arrivals.size..arrivals.size + source_size { source.put(key, key) }
+    arrivals += listed_keys(source)
+  }
+
+  expect mean_miss_over(arrivals[crowded_size..], edit cache, (edit map, at, key) => {
+    map.remove(arrivals[at])
+    map.put(key, key)
+  }) < 1.8
+}
+
+test "keys may leave in the order of a listing, time after time" (leaving: Leaving, seed: u64) {
+  set_time_limit(120s)
+  var sessions = identity_map(crowded_size, seed), total = 0.0
+  for round in 1..=3 {
+    total += mean_miss_over(listed_keys(sessions), edit sessions, (edit map, at, key) => {
+      new_key = round * crowded_size + at
+      match leaving {
+        :by_removal => map.put(new_key, map.remove(key) else panic("the key was listed"))
+        :by_rename => expect map.rename(key, new_key) == :renamed
+      }
+    })
+  }
+
+  expect total / 3.0 < 1.8
+}
