@@ -23,7 +23,7 @@ None.
 17. A rename never loses, doubles or overwrites a value. The new key has just what the old one had, and every other key keeps its own.
 18. A rename that answers missing or taken changes nothing.
 19. Unless they're chosen to collide, keys spread as well as random ones if each part's hash tells its values apart, with or without the state.
-20. Probes stay short if keys are added, removed or renamed in the order of a listing, even among maps that have the same seed.
+20. Probes stay short if keys are added, removed or renamed in the order of a whole listing by `entries`, even among maps that have the same seed.
 
 ## Other rules
 - A counter that may be too high is recounted by the first removal at which the removals since the last recount are as many as the keys plus the chunks. That one call reads the whole table, and the count of removals then starts again. No other removal recounts. `tidy` and `retain` recount at once, and a resize or `clear` counts from scratch. After `clear`, the next recount may come early.

@@ -26,7 +26,7 @@ fn main() {
 | `remove_any()` | Removes a random key and returns it with its value, or returns none if the map is empty. The same seed and calls give the same key. |
 | `rename(old_key, new_key)` | Gives an entry a new key and returns `:renamed`, or changes nothing and returns `:missing` or `:taken`. |
 | `get_or_insert(key, value)`, `get_or_insert_by(key, make)` | Returns the value in place, after adding it if the key is new. |
-| `entries()` | Lists the keys and values, in no particular order. |
+| `entries()` | Lists the keys and values, in no particular order. The same seed and calls give the same one. |
 | `retain(keep)`, `clear()` | Removes the keys that `keep` turns down, or all of them. `keep` may edit the values. |
 | `start_scan()`, `cancel_scan()` | Makes every key that's now in the map wait for a step, or none. A map has one scan at a time. |
 | `step_scan(limit, keep)` | Like `retain`, for `limit` of the waiting keys, or all of them if there are fewer. They then wait no more. |
@@ -40,7 +40,9 @@ fn main() {
 
 "A constant size" means the peak, so `reserve` for the most keys that the map will hold at once. If it's exactly full and you add a key before you remove one, it grows once.
 
-Don't choose which keys to evict by the order of `entries` or `retain`. That packs one end of the table, so that in a full one a miss reads 6 to 9 chunks, and the worst hit thousands. Each call of `entries` also starts again at the first slot, so emptying a map by its first entry takes quadratic time. Call `remove_any` or use a scan instead, or keep a queue of the keys if the oldest should go.
+You can rename or remove every key in the order of `entries`, or put them in another map in that order, and probes stay about as short as in a random order. The limit is a full cache that evicts its oldest key, and is filled from maps of 92 to 99% of its size that have its seed. There a miss averages up to 1.8 chunks and reaches 2.2, against 1.5. Give those maps another seed to avoid that.
+
+Don't choose which keys to evict by what comes first in `entries`, since each call starts again at the same slot. In a full table the worst hit then reads hundreds of chunks, and emptying a map by its first entry takes quadratic time. `retain` goes through the table from one end to the other, so don't evict, rename or add keys in its order either. That packs one end of a table, so that in a full one a miss reads up to 10 chunks, and the worst hit thousands. To evict, call `remove_any` or use a scan, or keep a queue of the keys if the oldest should go.
 
 On average, `remove_any` reads no more of a large map than of a small one. Its limit is a nearly empty table: with fewer keys than chunks, it reads about chunks / keys of them, and at worst each chunk once, after 16 tries at single slots. There's a chunk for every 12 keys of `capacity`, so `shrink_to_fit` a map that will stay nearly empty.
 
@@ -162,6 +164,7 @@ fn main() {
 - A key goes in the first chunk on its path that has room. A lookup follows the same path, and stops at a chunk whose counter is 0. A removal retraces the path and lowers the counters.
 - Every fourth removal moves the keys that had spilled into one chunk back toward home, if there's room. The chunks take turns, and a rename counts as a removal.
 - `remove_any` draws random slots until one has a key. After 16 vacant ones, it follows a random path to the first chunk that has keys, and draws one of those.
+- `entries` goes through the table five times, for a few of each chunk's slots at a time, so no stretch of a listing has too many keys with the same homes. That takes 0.8 to 1.9 times as long as going through it once, and the most for a table that's too large for the cache.
 - A scan keeps a bit for each slot whose key waits, which moves with the key, and a list of the chunks that have such bits. It goes through that list in 15 rounds, each in a new random order, and spreads each chunk's keys evenly over them.
 - A counter that reaches 255 stays there until a recount. That takes a very bad hash.
 - The table doubles when a new key would make it more than 80% full, and at no other time unless you `reserve`. It grows in place, without a second table, but a shrink holds both for a moment.
@@ -239,6 +242,7 @@ Your program doesn't prove any of this again, unless a claim of your own relies 
 ## What's only tested
 - No edit panics, and nor does `probe_lengths`. The map is compared with the built-in Map on generated steps, with hashes that range from good to all the same, and with a plain count when counters are saturated.
 - Keys do move back when there's room, `tidy` leaves none that could, and probes stay short under a long turnover of the oldest keys or random ones, and under renames.
+- Probes stay short when keys are added, removed or renamed in the order of `entries`, and the same seed and calls give the same listing.
 - `remove_any` keeps probes as short as random removals do, singly or in batches, and empties a large map quickly. It spares no key for where it's stored, and the same seed and calls give the same keys.
 - Expiring keys by steps keeps probes as short as random removals do, whether scans are finished or started again, and the same seed and calls give the same order.
 - A scan makes no difference to where other calls put keys, or to which key `remove_any` takes.

@@ -498,7 +498,9 @@ fn OverflowMap.agrees_with<K: Key + Hashed + Owned + Copy, V: Owned + Copy + Equ
 ) -> Bool {
   var listed = List<(K, V)>()
   for (key, value) in @entries() { listed.push((key, value)) }
-  listed == plain.entries()
+  listed == plain.listing()
+    and @slots.filter_map(slot => slot.entry.map(entry => (entry.key, entry.value)))
+      == plain.entries()
     and @counters() == plain.counters
     and @marked_keys() == plain.waiting
     and @keys_waiting() == plain.waiting.size
@@ -1459,10 +1461,12 @@ test "keys may arrive in the order of listings, whatever the size of those maps"
     arrivals += listed_keys(source)
   }
 
+  // README.md gives this limit. Each pass then arrives a little before the same one leaves.
+  is_just_smaller = crowded_size * 92 / 100 < source_size < crowded_size
   expect mean_miss_over(arrivals[crowded_size..], edit cache, (edit map, at, key) => {
     map.remove(arrivals[at])
     map.put(key, key)
-  }) < 1.8
+  }) < if is_just_smaller { 2.0 } else { 1.8 }
 }
 
 test "keys may leave in the order of a listing, time after time" (leaving: Leaving, seed: u64) {

@@ -18,6 +18,18 @@ pub fn PlainMap.new(seed: u64) -> PlainMap<K, V> { PlainMap { seed } }
 
 pub fn PlainMap.entries(self) -> List<(K, V)> { @slots.filter_map(held => held) }
 
+// Returns the entries in the order of a listing.
+pub fn PlainMap.listing(self) -> List<(K, V)> {
+  var listed = List<(K, V)>()
+  for (first, end) in [(10, 15), (2, 4), (4, 7), (7, 10), (0, 2)] {
+    for slot, held in @slots {
+      if first <= slot % 15 < end and held is some(entry) { listed.push(entry) }
+    }
+  }
+
+  listed
+}
+
 pub fn PlainMap.get(self, key: K) -> V? { @slots[try @slot_of(key)]?.1 }
 
 pub fn PlainMap.put(edit self, key: K, value: V) -> ignorable V? {

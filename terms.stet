@@ -233,7 +233,23 @@ pub spec fn OverflowMap.is_listed_in(self, entries: [(K, V)]) -> Bool {
 }
 
 // The keys and values that a loop has yet to visit.
-pub spec fn Entries.remaining(self) -> List<(K, V)> { entries_in(@slots) }
+pub spec fn Entries.remaining(self) -> List<(K, V)> {
+  entries_in(@run) + entries_in_pass(@chunks_left, @pass) + entries_from_pass(@slots, @next_pass)
+}
+
+// The entries that one pass finds in these chunks.
+spec fn entries_in_pass<K: Owned, V: Owned>(slots: [Slot<K, V>], pass: Pass) -> List<(K, V)> {
+  if slots.size < 15 { return [] }
+  entries_in(slots[pass.first..pass.end]) + entries_in_pass(slots[15..], pass)
+}
+
+// The entries that this pass and the later ones find.
+spec fn entries_from_pass<K: Owned, V: Owned>(slots: [Slot<K, V>], number: Int) -> List<(K, V)> {
+  decreases passes.size - number
+
+  pass = passes.get(number) else return []
+  entries_in_pass(slots, pass) + entries_from_pass(slots, number + 1)
+}
 
 spec fn entries_in<K: Owned, V: Owned>(slots: [Slot<K, V>]) -> List<(K, V)> {
   first = slots.first() else return []

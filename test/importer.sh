@@ -31,6 +31,7 @@ fn main() {
   map.get_or_insert(Share { parts: 4 }, 0) += 1
   _ = map.rename(Share { parts: 4 }, Share { parts: 5 })
   map.remove(Share { parts: 3 })
+  for (_, count) in map.entries() { Console.print("{count}") }
   map.remove_any()
   map.retain((_, edit count) => count > 0)
   map.start_scan()
