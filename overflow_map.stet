@@ -621,8 +621,6 @@ pub Entries<K, V> is Iterator {
       invariant identical(@remaining(), (old self).remaining())
 
       while not @run.is_empty() {
-        invariant identical(@remaining(), (old self).remaining())
-
         run = @run
         @run = run[1..]
         if run[0].entry is some(entry) { return (entry.key, entry.value) }

@@ -110,6 +110,7 @@ pub fn list<K: Key + Hashed + Owned + Copy, V: Owned + Copy>(
 
   var listed = List<(K, V)>()
   for (key, value) in map.entries() {
+    // What's been listed and what's left make up the whole.
     invariant identical(listed + _rest.remaining(), map.entries().remaining())
 
     listed.push((key, value))

@@ -175,13 +175,14 @@ proof fn counting_in_passes<K: Owned, V: Owned>(slots: [Slot<K, V>], entry: (K, 
   if slots.is_empty() { return }
   counting_in_passes(slots[15..], entry)
   splitting_the_entries(slots, 15)
-  prove entries_in(slots).count_of(entry)
-    == entries_in(slots[..15]).count_of(entry) + entries_in(slots[15..]).count_of(entry)
 
+  // In the first chunk, each pass finds the entries between two lanes, and those ranges meet.
   counting_in_one_pass(slots, passes[0], entry)
   counting_in_one_pass(slots, passes[1], entry)
   counting_in_one_pass(slots, passes[2], entry)
   counting_in_one_pass(slots, passes[3], entry)
+
+  // The prover can do without this last one, which starts at lane 0.
   counting_in_one_pass(slots, passes[4], entry)
 }
 
