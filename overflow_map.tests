@@ -1484,3 +1484,111 @@ test "keys may leave in the order of a listing, time after time" (leaving: Leavi
 
   expect total / 3.0 < 1.8
 }
+
+test "a seed fixes the order of a listing, of a scan and of evictions" {
+  var map = OverflowMap<Int, Int>.new(7)
+  for key in 0..20 { map.put(key, 10 * key) }
+  expect listed_keys(map) == [14, 17, 18, 9, 13, 3, 4, 15, 16, 19, 5, 6, 8, 10, 11, 12, 2, 7, 0, 1]
+
+  map.start_scan()
+  expect step_keys(edit map, 5) == [3, 2, 12, 19, 8]
+  for (key, waiting) in [(6, 14), (2, 14), (11, 13)] {
+    expect map.remove_any() == (key, 10 * key) and map.keys_waiting() == waiting
+  }
+}
+
+test "a copy of a map has its own scan, which goes on in the same order" {
+  var map = tenfold_map(0, 100), shown = List<Int>()
+  map.start_scan()
+  _ = step_keys(edit map, 30)
+
+  var twin = copy map
+  twin.step_scan(100, (key, edit _) => {
+    shown.push(key)
+    false
+  })
+
+  expect shown.size == 70 and twin.size == 30
+  expect map.size == 100 and map.keys_waiting() == 70
+  expect step_keys(edit map, 100) == shown
+}
+
+test "reserving and shrinking change the capacity only when they have to" {
+  var map = OverflowMap<Int, Int>.new()
+  map.reserve(0)
+  expect map.capacity() == 0
+
+  for key in 0..5 { map.put(key, 10 * key) }
+  map.reserve(7)
+  expect map.capacity() == 12
+  map.reserve(8)
+  expect map.capacity() == 24
+
+  for key in 5..=12 { map.put(key, 10 * key) }
+  map.shrink_to_fit()
+  expect map.capacity() == 24
+  map.remove(12)
+  map.shrink_to_fit()
+  expect map.capacity() == 12
+  for key in 0..12 { expect map.get(key) == 10 * key }
+}
+
+test "a full table grows only once a new key's value is made, and its scan goes on" {
+  var map = tenfold_map(0, 12)
+  map.start_scan()
+  expect map.get_or_insert_by(12, () => fail Refused {}) fails Refused {}
+  expect map.size == 12 and map.capacity() == 12 and map.keys_waiting() == 12
+
+  expect map.get_or_insert_by(12, () => 120) == 120
+  expect map.size == 13 and map.capacity() == 24 and map.keys_waiting() == 12
+  expect step_keys(edit map, 100).sorted() == List.filled_by(12, key => key)
+}
+
+test "a key that's edited through get_str still waits, and is shown with its new value" {
+  var map = OverflowMap<Text, Int>.new(), shown = List<(Text, Int)>()
+  map.put("", 1)
+  map.put("é", 2)
+  map.start_scan()
+  if edit get_str(edit map, "") is some(value) { value += 10 }
+  expect get_str(map, "e") is none and map.size == 2 and map.keys_waiting() == 2
+
+  map.step_scan(10, (key, edit value) => {
+    shown.push((key, value))
+    true
+  })
+
+  expect shown.sorted() == [("", 11), ("é", 2)]
+}
+
+test "two listings of one map don't disturb each other" {
+  map = tenfold_map(0, 30)
+  var pairs = List<(Int, Int)>()
+  for (outer, _) in map.entries() {
+    for (inner, _) in map.entries() { pairs.push((outer, inner)) }
+  }
+
+  expect pairs.size == 900 and Set.of(pairs).size == 900
+}
+
+test "a listing of a cleared map or a new one visits nothing" {
+  var map = tenfold_map(0, 30)
+  map.clear()
+  expect map.capacity() == 48 and listed_keys(map).is_empty()
+  expect listed_keys(OverflowMap<Int, Int>.new()).is_empty()
+}
+
+fn expect_all_found<K: Key + Hashed + Owned>(count: Size, capacity: Size, key_at: fn(Int) -> K) {
+  var map = OverflowMap<K, Int>.new()
+  for at in 0..count { map.put(key_at(at), at) }
+  for at in 0..count { expect map.get(key_at(at)) == at }
+  expect map.capacity() == capacity and map.probe_lengths().mean_hit < 1.1
+}
+
+test "narrow integers are told apart and spread, over their whole ranges" {
+  set_time_limit(120s)
+  expect_all_found<i8>(256, capacity: 384, at => i8(at - 128))
+  expect_all_found<i16>(65_536, capacity: 98_304, at => i16(at - 32_768))
+  expect_all_found<u16>(65_536, capacity: 98_304, at => u16(at))
+  expect_all_found<i32>(65_536, capacity: 98_304, at => i32((at - 32_768) * 65_536))
+  expect_all_found<u32>(65_536, capacity: 98_304, at => u32(at * 65_536))
+}
