@@ -1,20 +1,15 @@
 // Uses full tables as a bounded cache would, evicting with `remove_any`.
 import overflow_map { OverflowMap }
+import ./support/maps { check_probes, tenfold_map }
 
 const cache_size = 98_304
 
-fn numbers(size: Size) -> OverflowMap<Int, Int> {
-  var map = OverflowMap<Int, Int>.new()
-  for key in 0..size { map.put(key, key) }
-  map
-}
-
 // Empties a new map, and returns the keys in the order that they went.
 fn eviction_order(size: Size) -> List<Int> {
-  var map = numbers(size), keys = List<Int>()
+  var map = tenfold_map(size), keys = List<Int>()
   start = Clock.monotonic()
   while map.remove_any() is some((key, value)) {
-    if value != key { panic("a key came with the wrong value") }
+    if value != 10 * key { panic("a key came with the wrong value") }
     keys.push(key)
   }
 
@@ -34,17 +29,12 @@ fn check_emptying() {
 // Evicts `count` keys, and puts as many new ones.
 fn turn_over(edit map: OverflowMap<Int, Int>, count: Size, first_new: Int) {
   for _ in 0..count { map.remove_any() }
-  for key in first_new..first_new + count { map.put(key, key) }
+  for key in first_new..first_new + count { map.put(key, 10 * key) }
   if map.size != cache_size or map.capacity() != cache_size { panic("the table changed size") }
 }
 
-fn check_probes(map: OverflowMap<Int, Int>) {
-  probes = map.probe_lengths()
-  if probes.mean_hit >= 1.1 or probes.mean_miss >= 1.8 { panic("the probes got long") }
-}
-
 fn check_evicting_singly() {
-  var map = numbers(cache_size), first_keys_left = 0
+  var map = tenfold_map(cache_size), first_keys_left = 0
   for turn in 0..491_520 { turn_over(edit map, 1, first_new: cache_size + turn) }
   check_probes(map)
   for key in 0..cache_size { first_keys_left += Int(map.has(key)) }
@@ -52,7 +42,7 @@ fn check_evicting_singly() {
 }
 
 fn check_evicting_in_batches() {
-  var map = numbers(cache_size)
+  var map = tenfold_map(cache_size)
   for batch in 0..20 {
     turn_over(edit map, 24_576, first_new: cache_size + batch * 24_576)
     check_probes(map)

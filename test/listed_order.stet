@@ -1,22 +1,12 @@
 // Adds and renames keys in the order that `entries` lists them, in full tables.
 import overflow_map { OverflowMap }
-
-fn tenfold_map(first: Int, count: Size) -> OverflowMap<Int, Int> {
-  var map = OverflowMap<Int, Int>.new()
-  for key in first..first + count { map.put(key, 10 * key) }
-  map
-}
-
-fn check_probes(map: OverflowMap<Int, Int>) {
-  probes = map.probe_lengths()
-  if probes.mean_hit >= 1.1 or probes.mean_miss >= 1.8 { panic("the probes got long") }
-}
+import ./support/maps { check_probes, listed_keys, tenfold_map }
 
 fn check_filling_a_cache() {
   size = 98_304
   var cache = OverflowMap<Int, Int>.new(), ages = Deque<Int>()
   for round in 0..28 {
-    batch = tenfold_map(70_000 * round, 70_000)
+    batch = tenfold_map(70_000, first: 70_000 * round)
     for at, (key, value) in batch.entries() {
       if cache.size == size and ages.pop_front() is some(oldest) { cache.remove(oldest) }
       cache.put(key, value)
@@ -31,8 +21,8 @@ fn check_filling_a_cache() {
 
 fn check_renaming_every_key() {
   size = 786_432
-  var map = tenfold_map(0, size), keys = List<Int>()
-  for (key, _) in map.entries() { keys.push(key) }
+  var map = tenfold_map(size)
+  keys = listed_keys(map)
   for at, key in keys {
     if map.rename(key, size + at) != :renamed { panic("a rename was refused") }
     if at % 50_000 == 0 { check_probes(map) }

@@ -1,11 +1,10 @@
 // Renames every entry of a large map, each to the key that the one before it gave up.
-import overflow_map { OverflowMap }
+import ./support/maps { tenfold_map }
 
 const size = 1_000_000
 
 fn main() {
-  var map = OverflowMap<Int, Int>.new()
-  for key in 0..size { map.put(key, 10 * key) }
+  var map = tenfold_map(size)
   for key in reverse 0..size {
     if map.rename(key, key + 1) != :renamed { panic("a rename was refused") }
   }
