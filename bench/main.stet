@@ -3,6 +3,7 @@
 import overflow_map { OverflowMap }
 import random
 import splitmix
+import ./sizes { run_each_size }
 
 // These fill their tables exactly, which is the worst case, apart from the last, at two thirds.
 const default_sizes: List<Int> = [3072, 98_304, 1_572_864, 8_388_608]
@@ -74,18 +75,4 @@ fn compare(size: Int) {
   )
 }
 
-fn main() -> u8 {
-  var sizes = List<Int>()
-  for argument in Env.args() {
-    size = argument.to_int() else 0
-    if size < 1 {
-      Log.line("a size has to be a whole number above 0")
-      return 2
-    }
-
-    sizes.push(size)
-  }
-
-  for size in if sizes.is_empty() { default_sizes } else { sizes } { compare(size) }
-  0
-}
+fn main() -> u8 { run_each_size(default_sizes, compare) }

@@ -5,6 +5,7 @@
 import overflow_map { OverflowMap, ProbeLengths }
 import random
 import splitmix
+import ./sizes { run_each_size }
 
 const default_sizes: List<Int> = [3000, 70_000, 1_500_000]
 const rounds = 2_000_000
@@ -87,21 +88,8 @@ fn report(
 }
 
 fn main() -> u8 {
-  var sizes = List<Int>()
-  for argument in Env.args() {
-    size = argument.to_int() else 0
-    if size < 1 {
-      Log.line("a size has to be a whole number above 0")
-      return 2
-    }
-
-    sizes.push(size)
-  }
-
-  for size in if sizes.is_empty() { default_sizes } else { sizes } {
+  run_each_size(default_sizes, size => {
     run_ids(size)
     run_names(size)
-  }
-
-  0
+  })
 }

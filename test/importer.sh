@@ -3,13 +3,9 @@
 # map's types, or a `proved require`, would make it prove them all again for its own keys. That
 # takes minutes, and fails for a hash like this one, which can panic.
 set -eu
+. test/support/builds.sh
 
-package=$(pwd)
-app=$(mktemp -d)
-trap 'rm -rf "$app"' EXIT
-cd "$app"
-cp "$package/package.stet" .
-mkdir src
+enter_importer
 cat > src/main.stet <<'END'
 import local/overflow_map { Hashed, OverflowMap }
 
@@ -41,7 +37,6 @@ fn main() {
 }
 END
 
-stet add "$package" local/overflow_map
 stet prove --time-limit 50 > report 2>&1 || true
 cat report
 grep -q '^Proved  *1 claim,' report

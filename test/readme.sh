@@ -1,13 +1,7 @@
 #!/bin/sh
 # README.md's examples of renaming and expiring sessions run, and print what README.md says.
 set -eu
-
-package=$(pwd)
-app=$(mktemp -d)
-trap 'rm -rf "$app"' EXIT
-cd "$app"
-cp "$package/package.stet" .
-mkdir src
+. test/support/builds.sh
 
 # Prints a section's block of code, given the start of its title and the language.
 block() {
@@ -15,7 +9,7 @@ block() {
     sed -n "/^\`\`\`$2\$/,/^\`\`\`\$/p" | grep -v '^```'
 }
 
-stet add "$package" local/overflow_map
+enter_importer
 for title in 'Changing a session' 'Expiring keys'; do
   block "$title" stet > src/main.stet
   block "$title" text > expected

@@ -1,8 +1,6 @@
 #!/bin/sh
-# A script in Stet is built without optimizing or vectors, so the times are taken on a real build.
+# A scan of a large map is quick, and so are its start and each of its steps.
 set -eu
+. test/support/builds.sh
 
-folder=$(mktemp -d)
-trap 'rm -rf "$folder"' EXIT
-stet build bench/scan.stet -o "$folder/scan"
-"$folder/scan"
+run_benchmark scan
