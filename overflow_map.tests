@@ -1,5 +1,6 @@
 import random
 import ./plain { PlainMap }
+import ./test/support/maps { listed_keys, tenfold_map }
 
 test "it stores, replaces and removes values" {
   var ages = OverflowMap<Text, Int>.new()
@@ -234,12 +235,7 @@ test "it behaves like the built-in Map" (steps: List<Step>, groups: Groups, seed
   }
 }
 
-// Returns a map of the numbers below `size`, and a list of them.
-fn numbers(size: Size) -> (OverflowMap<Int, Int>, List<Int>) {
-  var map = OverflowMap<Int, Int>.new()
-  for key in 0..size { map.put(key, -key) }
-  (map, List.filled_by(size, key => key))
-}
+fn keys_below(end: Size) -> List<Int> { List.filled_by(end, key => key) }
 
 // Replaces random keys with new ones. `keys` lists those that are in the map.
 fn churn(edit map: OverflowMap<Int, Int>, edit keys: [Int], count: Size) {
@@ -247,20 +243,21 @@ fn churn(edit map: OverflowMap<Int, Int>, edit keys: [Int], count: Size) {
   first_new = (keys.max() else 0) + 1
   for key in first_new..first_new + count {
     gone = replace(edit keys[rng.below(keys.size)], key)
-    expect map.remove(gone) == -gone
-    expect map.put(key, -key) is none
+    expect map.remove(gone) == 10 * gone
+    expect map.put(key, 10 * key) is none
   }
 }
 
 test "turnover never grows the table, even when it's exactly full" {
-  var (map, keys) = numbers(each(12, 24, 100, 768))
+  size = each(12, 24, 100, 768)
+  var map = tenfold_map(size), keys = keys_below(size)
   capacity = map.capacity()
   churn(edit map, edit keys, 10_000)
-  expect map.capacity() == capacity and keys.all(key => map.get(key) == -key)
+  expect map.capacity() == capacity and keys.all(key => map.get(key) == 10 * key)
 }
 
 test "a full table grows for a new key, and not for a new value" {
-  var (map, _) = numbers(24)
+  var map = tenfold_map(24)
   map.put(0, 1)
   expect map.capacity() == 24
   map.put(24, 1)
@@ -268,9 +265,9 @@ test "a full table grows for a new key, and not for a new value" {
 }
 
 test "adding before removing grows a full table just once" {
-  var (map, _) = numbers(24)
+  var map = tenfold_map(24)
   for key in 24..5000 {
-    map.put(key, -key)
+    map.put(key, 10 * key)
     map.remove(key - 24)
     expect map.capacity() == 48
   }
@@ -373,7 +370,7 @@ test "an empty map has no probes to report" {
 }
 
 test "the estimate for misses is close to what real ones take" {
-  var (map, keys) = numbers(12_288)
+  var map = tenfold_map(12_288), keys = keys_below(12_288)
   churn(edit map, edit keys, 12_288)
   var total = 0
   for key in 1..=20_000 { total += map.probe_length(-key) }
@@ -381,7 +378,7 @@ test "the estimate for misses is close to what real ones take" {
 }
 
 test "lookups stay short however long the turnover goes on" {
-  var (map, keys) = numbers(3072)
+  var map = tenfold_map(3072), keys = keys_below(3072)
   for _ in 0..10 {
     churn(edit map, edit keys, 2 * 3072)
     probes = map.probe_lengths()
@@ -413,15 +410,15 @@ test "a removal moves at most one chunk's keys, and none further from home" {
 }
 
 test "tidying undoes the drift of a long turnover" {
-  var (map, keys) = numbers(3072)
+  var map = tenfold_map(3072), keys = keys_below(3072)
   churn(edit map, edit keys, 10_000)
   expect not map.is_tidy()
   map.tidy()
-  expect map.is_tidy() and map.is_sound() and keys.all(key => map.get(key) == -key)
+  expect map.is_tidy() and map.is_sound() and keys.all(key => map.get(key) == 10 * key)
 }
 
 test "tidying goes on until no key can move" {
-  var (map, keys) = numbers(384)
+  var map = tenfold_map(384), keys = keys_below(384)
   for _ in 0..100 {
     churn(edit map, edit keys, 100)
     map.tidy()
@@ -442,12 +439,12 @@ test "retain sees each key once, and recounts a counter that it leaves stale" {
     key.id >= 380
   })
 
-  expect seen.sorted() == List.filled_by(400, id => id)
+  expect seen.sorted() == keys_below(400)
   expect map.probe_lengths().keys_by_distance == [15, 5] and map.counters().sum() == 5
 }
 
 test "only shrink_to_fit gives memory back" {
-  var (map, _) = numbers(100)
+  var map = tenfold_map(100)
   map.reserve(0)
   map.clear()
   expect map.capacity() == 192
@@ -471,7 +468,7 @@ test "turnover among keys that saturate counters loses nothing, and doesn't grow
 
 // The keys arrive sorted by their homes, which makes some tables quadratic.
 test "copying one map into another keeps probes short on the way" {
-  (source, _) = numbers(10_000)
+  source = tenfold_map(10_000)
   var map = OverflowMap<Int, Int>.new(), chunks_read = 0
   for (key, value) in source.entries() {
     map.put(key, value)
@@ -810,8 +807,8 @@ test "the same seed and calls evict the same keys, and a call on an empty map do
   second.reserve(100)
   expect second.remove_any() is none
   for key in 0..100 {
-    first.put(key, key)
-    second.put(key, key)
+    first.put(key, 10 * key)
+    second.put(key, 10 * key)
   }
 
   expect evict_all(edit first) == evict_all(edit second)
@@ -834,18 +831,18 @@ test "a lone key is found wherever it is in a large table" {
   var map = OverflowMap<Int, Int>.new()
   map.reserve(49_152)
   for key in 0..200 {
-    map.put(key, -key)
-    expect map.remove_any() == (key, -key)
+    map.put(key, 10 * key)
+    expect map.remove_any() == (key, 10 * key)
   }
 }
 
 // Returns the mean miss over a long turnover of a full table, whose keys leave in batches.
 fn mean_miss_in_turnover(batch: Size, remove_one: fn(edit OverflowMap<Int, Int>, Int)) -> F64 {
-  var (map, _) = numbers(3072)
+  var map = tenfold_map(3072)
   var misses = List<F64>()
   for first_new in 3072..21 * 3072 by batch {
     for _ in 0..batch { remove_one(edit map, first_new) }
-    for key in first_new..first_new + batch { map.put(key, -key) }
+    for key in first_new..first_new + batch { map.put(key, 10 * key) }
     if first_new % 768 == 0 { misses.push(map.probe_lengths().mean_miss) }
   }
 
@@ -864,26 +861,22 @@ test "evicting singly or in batches keeps probes as short as removing random key
   expect evicting < 1.03 * at_random
 }
 
-// Returns a full table of 8,192 chunks, in which each value equals its key. Smaller ones wouldn't
-// show a loop that stops early, or code that only runs when the table is worth prefetching.
-fn large_table() -> OverflowMap<Int, Int> {
-  var map = OverflowMap<Int, Int>.new()
-  for key in 0..98_304 { map.put(key, key) }
-  map
-}
+// This fills a table of 8,192 chunks. Smaller ones wouldn't show a loop that stops early, or code
+// that only runs when the table is worth prefetching.
+const large_size = 98_304
 
 test "retain shows each key of a large table once, removes those turned down, and keeps edits" {
   set_time_limit(120s)
-  var map = large_table(), times_seen = List.filled(98_304, 0)
+  var map = tenfold_map(large_size), times_seen = List.filled(large_size, 0)
   map.retain((key, edit value) => {
     times_seen[key] += 1
     value += 1
     key % 3 == 0
   })
 
-  expect times_seen.all(times => times == 1) and map.size == 32_768
-  for key in 0..98_304 {
-    expected: Int? = if key % 3 == 0 { key + 1 } else { none }
+  expect times_seen.all(times => times == 1) and map.size == large_size / 3
+  for key in 0..large_size {
+    expected: Int? = if key % 3 == 0 { 10 * key + 1 } else { none }
     expect map.get(key) == expected
   }
 
@@ -908,23 +901,23 @@ test "a large table is recounted only when that's due, and the count then starts
 }
 
 test "removals never recount a table that has no saturated counter" {
-  var (map, keys) = numbers(768)
+  var map = tenfold_map(768), keys = keys_below(768)
   churn(edit map, edit keys, 5000)
   expect map.removals_since_recount == 5000 and not map.directory.has_stale_counter
 }
 
 test "the report on a large table agrees with each key's probe length" {
   set_time_limit(120s)
-  var map = large_table(), counts = List<Size>(), total = 0
+  var map = tenfold_map(large_size), counts = List<Size>(), total = 0
 
   // Turnover leaves keys further out, and gaps among a chunk's guests.
-  turns = each(0, 98_304)
+  turns = each(0, large_size)
   for oldest in 0..turns {
     map.remove(oldest)
-    map.put(oldest + 98_304, 0)
+    map.put(oldest + large_size, 0)
   }
 
-  for key in turns..turns + 98_304 {
+  for key in turns..turns + large_size {
     length = map.probe_length(key)
     counts.grow_to(length, 0)
     counts[length - 1] += 1
@@ -933,28 +926,29 @@ test "the report on a large table agrees with each key's probe length" {
 
   probes = map.probe_lengths()
   expect probes.keys_by_distance == counts and probes.longest_hit == counts.size
-  expect (probes.mean_hit - F64(total) / 98_304.0).abs() < 1e-12
+  expect (probes.mean_hit - F64(total) / F64(large_size)).abs() < 1e-12
 
   misses = List.filled_by(100_000, at => map.probe_length(-1 - at))
   expect (probes.mean_miss / (F64(misses.sum()) / 100_000.0) - 1.0).abs() < 0.05
 }
 
-// Returns a map of the numbers below `size`, in which each value equals its key.
-fn identity_map(size: Size, seed: u64 = 0) -> OverflowMap<Int, Int> {
-  var map = OverflowMap<Int, Int>.new(seed)
-  for key in 0..size { map.put(key, key) }
-  map
-}
-
-// Takes a step that keeps every key, and returns the keys in the order that they were shown.
-fn step_keys(edit map: OverflowMap<Int, Int>, limit: Size) -> List<Int> {
-  var keys = List<Int>()
-  map.step_scan(limit, (key, edit _) => {
-    keys.push(key)
-    true
+// Takes a step that gives every key the same answer, and returns what it showed, in that order.
+fn step_entries<K: Key + Hashed + Owned + Copy>(
+  edit map: OverflowMap<K, Int>,
+  limit: Size,
+  is_kept: Bool = true,
+) -> List<(K, Int)> {
+  var entries = List<(K, Int)>()
+  map.step_scan(limit, (key, edit value) => {
+    entries.push((key, value))
+    is_kept
   })
 
-  keys
+  entries
+}
+
+fn step_keys(edit map: OverflowMap<Int, Int>, limit: Size) -> List<Int> {
+  step_entries(edit map, limit).map(entry => entry.0)
 }
 
 test "a step shows as many waiting keys as its limit, or all that are left" {
@@ -962,7 +956,7 @@ test "a step shows as many waiting keys as its limit, or all that are left" {
   expect map.keys_waiting() == 0
   map.start_scan()
   expect step_keys(edit map, 10).is_empty() and map.keys_waiting() == 0 and map.capacity() == 0
-  for key in 0..10 { map.put(key, key) }
+  for key in 0..10 { map.put(key, 10 * key) }
   expect step_keys(edit map, 10).is_empty()
 
   map.start_scan()
@@ -972,30 +966,26 @@ test "a step shows as many waiting keys as its limit, or all that are left" {
     shown += keys
   }
 
-  expect shown.sorted() == List.filled_by(10, key => key)
+  expect shown.sorted() == keys_below(10)
 }
 
 test "a key that's removed or added doesn't wait, and one that's changed still does" {
-  var map = identity_map(10), shown = List<(Int, Int)>()
+  var map = tenfold_map(10)
   map.start_scan()
   map.remove(3)
   map.remove(4)
-  map.put(4, 4)
-  map.put(5, 50)
-  map.put(10, 10)
+  map.put(4, 40)
+  map.put(5, 55)
+  map.put(10, 100)
   expect map.keys_waiting() == 8
 
-  map.step_scan(100, (key, edit value) => {
-    shown.push((key, value))
-    true
-  })
-
-  expect shown.sorted() == [(0, 0), (1, 1), (2, 2), (5, 50), (6, 6), (7, 7), (8, 8), (9, 9)]
+  shown = step_entries(edit map, 100).sorted()
+  expect shown == [(0, 0), (1, 10), (2, 20), (5, 55), (6, 60), (7, 70), (8, 80), (9, 90)]
   expect map.size == 10
 }
 
 test "a scan can be started again, filtered, canceled and cleared" {
-  var map = identity_map(100), filtered = 0
+  var map = tenfold_map(100), filtered = 0
   map.start_scan()
   expect step_keys(edit map, 30).size == 30 and map.keys_waiting() == 70
   map.start_scan()
@@ -1011,44 +1001,44 @@ test "a scan can be started again, filtered, canceled and cleared" {
 
   map.start_scan()
   map.clear()
-  for key in 0..10 { map.put(key, key) }
+  for key in 0..10 { map.put(key, 10 * key) }
   expect map.keys_waiting() == 0 and step_keys(edit map, 100).is_empty()
 }
 
 test "the same keys wait after the table grows and shrinks" {
   set_time_limit(120s)
-  var map = large_table()
+  var map = tenfold_map(large_size)
   map.start_scan()
   var shown = step_keys(edit map, 40_000)
-  for key in 98_304..398_304 { map.put(key, key) }
-  expect map.capacity() == 786_432 and map.keys_waiting() == 58_304
+  for key in large_size..large_size + 300_000 { map.put(key, 10 * key) }
+  expect map.capacity() == 786_432 and map.keys_waiting() == large_size - 40_000
 
   shown += step_keys(edit map, 40_000)
-  for key in 98_304..398_304 { map.remove(key) }
+  for key in large_size..large_size + 300_000 { map.remove(key) }
   map.shrink_to_fit()
-  expect map.capacity() == 98_304 and map.keys_waiting() == 18_304
+  expect map.capacity() == large_size and map.keys_waiting() == large_size - 80_000
 
   shown += step_keys(edit map, 40_000)
-  expect shown.sorted() == List.filled_by(98_304, key => key) and map.keys_waiting() == 0
+  expect shown.sorted() == keys_below(large_size) and map.keys_waiting() == 0
 }
 
 test "a scan follows its keys through evictions, and doesn't change which are evicted" {
   set_time_limit(120s)
-  var map = large_table(), unscanned = large_table()
-  var times_shown = List.filled(98_304, 0), next = 98_304, steps = 0
+  var map = tenfold_map(large_size), unscanned = tenfold_map(large_size)
+  var times_shown = List.filled(large_size, 0), next = large_size, steps = 0
   map.start_scan()
   while map.keys_waiting() > 0 {
     steps += 1
     expect steps <= 984
     for key in step_keys(edit map, 100) {
-      expect key < 98_304
+      expect key < large_size
       times_shown[key] += 1
     }
 
     for _ in 0..30 {
       expect map.remove_any() == unscanned.remove_any()
-      map.put(next, next)
-      unscanned.put(next, next)
+      map.put(next, 10 * next)
+      unscanned.put(next, 10 * next)
       next += 1
     }
   }
@@ -1161,7 +1151,7 @@ test "a scan shows each key once unless it's removed first, whatever comes betwe
 test "the same seed and calls show the same order, and a step that shows nothing doesn't count" (
   seed: u64,
 ) {
-  var first = identity_map(100, seed), second = identity_map(100, seed)
+  var first = tenfold_map(100, seed: seed), second = tenfold_map(100, seed: seed)
   expect step_keys(edit second, 5).is_empty()
   first.start_scan()
   second.start_scan()
@@ -1171,7 +1161,7 @@ test "the same seed and calls show the same order, and a step that shows nothing
 
 test "a scan finds the last few keys of a large table" {
   set_time_limit(120s)
-  var map = large_table()
+  var map = tenfold_map(large_size)
   map.start_scan()
   map.retain((key, edit _) => key < 3)
   expect step_keys(edit map, 2).size == 2 and step_keys(edit map, 2).size == 1
@@ -1200,13 +1190,13 @@ test "expiring every key by steps keeps probes as short as removing random keys 
 test "probes stay short if only the first, the middle or the last steps of each scan expire keys" {
   set_time_limit(120s)
   first_to_expire = each(0, 14, 28)
-  var map = identity_map(3072), next = 3072, misses = List<F64>()
+  var map = tenfold_map(3072), next = 3072, misses = List<F64>()
   for _ in 0..80 {
     map.start_scan()
     for step in 0..32 {
       map.step_scan(96, (_, edit _) => not (first_to_expire <= step < first_to_expire + 4))
       for _ in map.size..3072 {
-        map.put(next, next)
+        map.put(next, 10 * next)
         next += 1
       }
     }
@@ -1218,20 +1208,13 @@ test "probes stay short if only the first, the middle or the last steps of each 
   expect misses.sum() / 80.0 < 1.48 and map.capacity() == 3072
 }
 
-// Returns a map of the keys from `first` up to `end`, in which each value is ten times its key.
-fn tenfold_map(first: Int, end: Int) -> OverflowMap<Int, Int> {
-  var map = OverflowMap<Int, Int>.new()
-  for key in first..end { map.put(key, 10 * key) }
-  map
-}
-
 test "a new map has nothing to rename, and gets no table" {
   var map = OverflowMap<Int, Int>.new()
   expect map.rename(1, 2) == :missing and map.size == 0 and map.capacity() == 0
 }
 
 test "a renamed entry has its latest value, and its old key is free again" {
-  var map = tenfold_map(0, 10)
+  var map = tenfold_map(10)
   map.put(3, 33)
   expect map.rename(3, 100) == :renamed
   expect map.get(100) == 33 and not map.has(3) and map.size == 10
@@ -1240,7 +1223,7 @@ test "a renamed entry has its latest value, and its old key is free again" {
 }
 
 test "a rename that answers missing or taken changes nothing" {
-  var map = tenfold_map(0, 10)
+  var map = tenfold_map(10)
   if each(false, true) { map.start_scan() }
   before = copy map
   expect map.rename(4, 5) == :taken and map.rename(4, 4) == :taken
@@ -1250,7 +1233,7 @@ test "a rename that answers missing or taken changes nothing" {
 }
 
 test "two entries swap keys by way of a third" {
-  var map = tenfold_map(1, 3)
+  var map = tenfold_map(2, first: 1)
   for (old_key, new_key) in [(1, 9), (2, 1), (9, 2)] {
     expect map.rename(old_key, new_key) == :renamed
   }
@@ -1281,29 +1264,29 @@ test "it renames keys that all have one hash" {
 }
 
 test "no renamed entry waits for a scan, and nor does a new one under its old key" {
-  var map = identity_map(10)
+  var map = tenfold_map(10)
   map.start_scan()
   seen = step_keys(edit map, 4)
   map.put(10, 10)
   for key in 5..=10 { expect map.rename(key, key + 100) == :renamed }
-  for key in 5..10 { map.put(key, key) }
+  for key in 5..10 { map.put(key, 10 * key) }
 
   rest = [0, 1, 2, 3, 4].filter(key => not seen.has(key))
   expect map.keys_waiting() == rest.size and step_keys(edit map, 100).sorted() == rest
 }
 
 test "renaming the last key that waits ends the scan" {
-  var map = identity_map(each(1, 100))
+  var map = tenfold_map(each(1, 100))
   map.start_scan()
   seen = step_keys(edit map, map.size - 1)
-  last = try List.filled_by(map.size, key => key).find_where(key => not seen.has(key))
+  last = try keys_below(map.size).find_where(key => not seen.has(key))
   expect map.rename(last, -1) == :renamed and map.keys_waiting() == 0
   expect step_keys(edit map, 100).is_empty()
 }
 
 test "renames neither grow a full table nor keep making lookups slower" {
   set_time_limit(120s)
-  var map = identity_map(3072), keys = List.filled_by(3072, key => key), rng = random.new(1)
+  var map = tenfold_map(3072), keys = keys_below(3072), rng = random.new(1)
   for new_key in 3072..21 * 3072 {
     expect map.rename(replace(edit keys[rng.below(3072)], new_key), new_key) == :renamed
     if new_key % 3072 != 0 { continue }
@@ -1312,7 +1295,7 @@ test "renames neither grow a full table nor keep making lookups slower" {
     expect map.capacity() == 3072 and map.is_sound()
   }
 
-  for value, key in keys { expect map.get(key) == value }
+  for first_key, key in keys { expect map.get(key) == 10 * first_key }
 }
 
 test "renames leave a saturated counter alone until a recount is due" {
@@ -1342,7 +1325,7 @@ test "a scan shows each key once unless it's renamed first, however keys are reu
 ) {
   set_time_limit(120s)
   var map = OverflowMap<Clumped, Int>.new(seed), rng = random.new(seed)
-  var ids = List.filled_by(96, id => id), due = Set.of(ids)
+  var ids = keys_below(96), due = Set.of(ids)
   for id in ids { map.put(clumped(id, groups), id) }
   map.start_scan()
   while map.keys_waiting() > 0 {
@@ -1364,19 +1347,8 @@ test "a scan shows each key once unless it's renamed first, however keys are reu
   expect due.is_empty()
 }
 
-// Takes a step that gives every key the same answer, and returns what it showed, in order of key.
-fn step_entries(edit map: OverflowMap<Int, Int>, limit: Size, is_kept: Bool) -> List<(Int, Int)> {
-  var entries = List<(Int, Int)>()
-  map.step_scan(limit, (key, edit value) => {
-    entries.push((key, value))
-    is_kept
-  })
-
-  entries.sorted()
-}
-
 test "a key that's been shown isn't shown again when another entry is renamed to it" {
-  var map = tenfold_map(0, 2)
+  var map = tenfold_map(2)
   map.start_scan()
   shown = step_keys(edit map, 1)[0]
   other = 1 - shown
@@ -1385,17 +1357,17 @@ test "a key that's been shown isn't shown again when another entry is renamed to
   expect step_keys(edit map, 10).is_empty()
 
   map.start_scan()
-  expect step_entries(edit map, 10, is_kept: true) == [(shown, 10 * other), (9, 10 * shown)]
+  expect step_entries(edit map, 10).sorted() == [(shown, 10 * other), (9, 10 * shown)]
 }
 
 test "a rename ends a key's wait for good, unless it's refused" {
-  var map = tenfold_map(0, 10)
+  var map = tenfold_map(10)
   map.start_scan()
   expect map.rename(3, 100) == :renamed and map.keys_waiting() == 9
   expect map.rename(4, 5) == :taken and map.rename(4, 4) == :taken
   expect map.rename(20, 21) == :missing and map.keys_waiting() == 9
   expect map.rename(100, 3) == :renamed and map.keys_waiting() == 9
-  expect step_entries(edit map, 100, is_kept: false)
+  expect step_entries(edit map, 100, is_kept: false).sorted()
     == [0, 1, 2, 4, 5, 6, 7, 8, 9].map(key => (key, 10 * key))
 
   expect map.size == 1 and map.get(3) == 30
@@ -1403,8 +1375,8 @@ test "a rename ends a key's wait for good, unless it's refused" {
 
 test "a scan of a large table shows just the keys that weren't renamed before their turn" {
   set_time_limit(120s)
-  var map = tenfold_map(0, 98_304), keys = List.filled_by(98_304, key => key)
-  var due = Set.of(keys), next = 98_304, rng = random.new(1)
+  var map = tenfold_map(large_size), keys = keys_below(large_size)
+  var due = Set.of(keys), next = large_size, rng = random.new(1)
   map.start_scan()
   while map.keys_waiting() > 0 {
     for key in step_keys(edit map, 100) {
@@ -1413,14 +1385,14 @@ test "a scan of a large table shows just the keys that weren't renamed before th
     }
 
     for _ in 0..30 {
-      old_key = replace(edit keys[rng.below(98_304)], next)
+      old_key = replace(edit keys[rng.below(large_size)], next)
       expect map.rename(old_key, next) == :renamed
       due.swap_remove(old_key)
       next += 1
     }
   }
 
-  expect due.is_empty() and map.size == 98_304 and map.capacity() == 98_304
+  expect due.is_empty() and map.size == large_size and map.capacity() == large_size
 }
 
 // A table is most crowded when it's full, and a listing's order matters most to one of its own
@@ -1429,8 +1401,6 @@ const crowded_size = 3072
 
 type SourceSize = Int where crowded_size / 4 <= it <= 2 * crowded_size
 type Leaving = by_removal | by_rename
-
-fn listed_keys(map: OverflowMap<Int, Int>) -> List<Int> { map.entries().map(entry => entry.0) }
 
 // Returns the mean miss of a full table, over a turnover in which `change` has a call for each key.
 fn mean_miss_over(
@@ -1454,24 +1424,22 @@ test "keys may arrive in the order of listings, whatever the size of those maps"
   seed: u64,
 ) {
   set_time_limit(120s)
-  var cache = identity_map(crowded_size, seed), arrivals = List.filled_by(crowded_size, key => key)
+  var cache = tenfold_map(crowded_size, seed: seed), arrivals = keys_below(crowded_size)
   while arrivals.size < 5 * crowded_size {
-    var source = OverflowMap<Int, Int>.new(seed)
-    for key in arrivals.size..arrivals.size + source_size { source.put(key, key) }
-    arrivals += listed_keys(source)
+    arrivals += listed_keys(tenfold_map(source_size, first: arrivals.size, seed: seed))
   }
 
   // README.md gives this limit. Each pass then arrives a little before the same one leaves.
   is_just_smaller = crowded_size * 92 / 100 < source_size < crowded_size
   expect mean_miss_over(arrivals[crowded_size..], edit cache, (edit map, at, key) => {
     map.remove(arrivals[at])
-    map.put(key, key)
+    map.put(key, 10 * key)
   }) < if is_just_smaller { 2.0 } else { 1.8 }
 }
 
 test "keys may leave in the order of a listing, time after time" (leaving: Leaving, seed: u64) {
   set_time_limit(120s)
-  var sessions = identity_map(crowded_size, seed), total = 0.0
+  var sessions = tenfold_map(crowded_size, seed: seed), total = 0.0
   for round in 1..=3 {
     total += mean_miss_over(listed_keys(sessions), edit sessions, (edit map, at, key) => {
       new_key = round * crowded_size + at
@@ -1486,8 +1454,7 @@ test "keys may leave in the order of a listing, time after time" (leaving: Leavi
 }
 
 test "a seed fixes the order of a listing, of a scan and of evictions" {
-  var map = OverflowMap<Int, Int>.new(7)
-  for key in 0..20 { map.put(key, 10 * key) }
+  var map = tenfold_map(20, seed: 7)
   expect listed_keys(map) == [14, 17, 18, 9, 13, 3, 4, 15, 16, 19, 5, 6, 8, 10, 11, 12, 2, 7, 0, 1]
 
   map.start_scan()
@@ -1498,19 +1465,15 @@ test "a seed fixes the order of a listing, of a scan and of evictions" {
 }
 
 test "a copy of a map has its own scan, which goes on in the same order" {
-  var map = tenfold_map(0, 100), shown = List<Int>()
+  var map = tenfold_map(100)
   map.start_scan()
   _ = step_keys(edit map, 30)
 
   var twin = copy map
-  twin.step_scan(100, (key, edit _) => {
-    shown.push(key)
-    false
-  })
-
+  shown = step_entries(edit twin, 100, is_kept: false)
   expect shown.size == 70 and twin.size == 30
   expect map.size == 100 and map.keys_waiting() == 70
-  expect step_keys(edit map, 100) == shown
+  expect step_entries(edit map, 100) == shown
 }
 
 test "reserving and shrinking change the capacity only when they have to" {
@@ -1534,34 +1497,28 @@ test "reserving and shrinking change the capacity only when they have to" {
 }
 
 test "a full table grows only once a new key's value is made, and its scan goes on" {
-  var map = tenfold_map(0, 12)
+  var map = tenfold_map(12)
   map.start_scan()
   expect map.get_or_insert_by(12, () => fail Refused {}) fails Refused {}
   expect map.size == 12 and map.capacity() == 12 and map.keys_waiting() == 12
 
   expect map.get_or_insert_by(12, () => 120) == 120
   expect map.size == 13 and map.capacity() == 24 and map.keys_waiting() == 12
-  expect step_keys(edit map, 100).sorted() == List.filled_by(12, key => key)
+  expect step_keys(edit map, 100).sorted() == keys_below(12)
 }
 
 test "a key that's edited through get_str still waits, and is shown with its new value" {
-  var map = OverflowMap<Text, Int>.new(), shown = List<(Text, Int)>()
+  var map = OverflowMap<Text, Int>.new()
   map.put("", 1)
   map.put("é", 2)
   map.start_scan()
   if edit get_str(edit map, "") is some(value) { value += 10 }
   expect get_str(map, "e") is none and map.size == 2 and map.keys_waiting() == 2
-
-  map.step_scan(10, (key, edit value) => {
-    shown.push((key, value))
-    true
-  })
-
-  expect shown.sorted() == [("", 11), ("é", 2)]
+  expect step_entries(edit map, 10).sorted() == [("", 11), ("é", 2)]
 }
 
 test "two listings of one map don't disturb each other" {
-  map = tenfold_map(0, 30)
+  map = tenfold_map(30)
   var pairs = List<(Int, Int)>()
   for (outer, _) in map.entries() {
     for (inner, _) in map.entries() { pairs.push((outer, inner)) }
@@ -1571,7 +1528,7 @@ test "two listings of one map don't disturb each other" {
 }
 
 test "a listing of a cleared map or a new one visits nothing" {
-  var map = tenfold_map(0, 30)
+  var map = tenfold_map(30)
   map.clear()
   expect map.capacity() == 48 and listed_keys(map).is_empty()
   expect listed_keys(OverflowMap<Int, Int>.new()).is_empty()
