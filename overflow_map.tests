@@ -1,6 +1,7 @@
 import random
 import ./plain { PlainMap }
 import ./test/support/maps { listed_keys, tenfold_map }
+import ./test/support/unspread { Mixing, Unspread, color }
 
 test "it stores, replaces and removes values" {
   var ages = OverflowMap<Text, Int>.new()
@@ -633,86 +634,58 @@ test "a table that's large enough to prefetch is the same as the plain map's" {
   expect map.probe_lengths().keys_by_distance.sum() == 2000 and map.drift() > 0
 }
 
-// The simplest hash that `Hashed` allows.
-type NodeId { number: u64 }
-
-NodeId is Hashed {
-  fn hash(self, state: u64) -> u64 { state ^ @number }
-}
-
 test "pairs of ids with a simple hash don't collide" {
-  var edges = OverflowMap<(NodeId, NodeId), Int>.new()
-  for from in 0..50 {
-    for to in 0..50 {
-      edges.put((NodeId { number: u64(from) }, NodeId { number: u64(to) }), 0)
-    }
-  }
-
-  expect edges.probe_lengths().mean_hit < 1.1
+  expect spreads_well<(Unspread, Unspread)>(Filling { size: 50 * 50, capacity: 3072 }, at => {
+    (Unspread(u64(at / 50), :by_xor), Unspread(u64(at % 50), :by_xor))
+  })
 }
 
 test "evenly spaced ids with a simple hash don't crowd together" {
-  var nodes = OverflowMap<NodeId, Int>.new()
-  for number in 0..768 { nodes.put(NodeId { number: u64(number) << 14 }, 0) }
-  expect nodes.probe_lengths().mean_hit < 1.1
-}
-
-type Mixing =
-  | by_xor
-  | by_sum
-  | by_horner
-  | by_rotation
-  | by_built_in
-  | by_hashing_the_state
-  | stateless
-  | stateless_built_in
-
-// Its hash tells any two numbers apart, and may do nothing to spread them. It may also drop the
-// state, or use it in a way that would cancel a careless second use by the map.
-type Unspread { number: u64, mixing: Mixing }
-
-Unspread is Hashed {
-  fn hash(self, state: u64) -> u64 {
-    match @mixing {
-      :by_xor => state ^ @number
-      :by_sum => state +% @number
-      :by_horner => state *% 31 +% @number
-      :by_rotation => state.rotate_left(5) ^ @number
-      :by_built_in => Hashed.hash(@number, state)
-      :by_hashing_the_state => Hashed.hash(state, 0) ^ @number
-      :stateless => @number
-      :stateless_built_in => Hashed.hash(@number, 0)
-    }
-  }
+  full = Filling { size: 768, capacity: 768 }
+  expect spreads_well<Unspread>(full, at => Unspread(u64(at) << 14, :by_xor))
 }
 
 type Wrapped = distinct Unspread
 type Link = between(Unspread, Unspread) | unlinked
 type Shift = Int where 0 <= it <= 52
 
-// Whether probes are as short as they are for random keys, in a full table with a key for each
-// point of a grid.
-fn spreads_well<K: Key + Hashed + Owned>(seed: u64, key_at: fn(Int, Int) -> K) -> Bool {
-  var map = OverflowMap<K, Int>.new(seed)
-  for row in 0..48 {
-    for column in 0..64 { map.put(key_at(row, column), 0) }
+// A map to fill with `size` keys, and the capacity and the mean hit that it should then have.
+data Filling { size: Size, capacity: Size, seed: u64 = 0, mean_hit_under: F64 = 1.1 }
+
+// Whether each key keeps its own value, and probes are as short as they are for random keys.
+fn spreads_well<K: Key + Hashed + Owned>(filling: Filling, key_at: fn(Int) -> K) -> Bool {
+  var map = OverflowMap<K, Int>.new(filling.seed)
+  for at in 0..filling.size {
+    map.put(key_at(at), at)
+
+    // Keys that collide would take minutes to add.
+    if map.drift() > filling.size { return false }
+  }
+
+  for at in 0..filling.size {
+    if map.get(key_at(at)) != at { return false }
   }
 
   probes = map.probe_lengths()
-  map.size == map.capacity() and probes.mean_hit < 1.12 and probes.longest_hit <= 20
+  map.size == filling.size
+    and map.capacity() == filling.capacity
+    and probes.mean_hit < filling.mean_hit_under
+    and probes.longest_hit <= 20
 }
 
+// A key of two parts stands for a point in a grid of 48 by 64, which just fills a table.
 fn expect_spread_in_every_place(mixing: Mixing, shift: Shift, seed: u64) {
-  ids = List.filled_by(48 * 64, number => Unspread { number: u64(number) << shift, mixing })
-  expect spreads_well<Unspread>(seed, (row, column) => ids[row * 64 + column])
-  expect spreads_well<(Unspread, Unspread)>(seed, (row, column) => (ids[row], ids[column]))
-  expect spreads_well<(Unspread, Int)>(seed, (row, column) => (ids[row], column))
-  expect spreads_well<(Int, Unspread)>(seed, (row, column) => (row, ids[column]))
-  expect spreads_well<(Wrapped, Int)>(seed, (row, column) => (Wrapped(ids[row]), column))
-  expect spreads_well<Link>(seed, (row, column) => :between(ids[row], ids[column]))
-  expect spreads_well<List<Unspread>>(seed, (row, column) => [ids[row], ids[column]])
-  expect spreads_well<[Unspread; 2]>(seed, (row, column) => [ids[row], ids[column]])
-  expect spreads_well<(Text, Wrapped?)>(seed, (row, column) => ("{row}", Wrapped(ids[column])))
+  grid = Filling { size: 48 * 64, capacity: 48 * 64, seed, mean_hit_under: 1.12 }
+  ids = List.filled_by(grid.size, number => Unspread(u64(number) << shift, mixing))
+  expect spreads_well<Unspread>(grid, at => ids[at])
+  expect spreads_well<(Unspread, Unspread)>(grid, at => (ids[at / 64], ids[at % 64]))
+  expect spreads_well<(Unspread, Int)>(grid, at => (ids[at / 64], at % 64))
+  expect spreads_well<(Int, Unspread)>(grid, at => (at / 64, ids[at % 64]))
+  expect spreads_well<(Wrapped, Int)>(grid, at => (Wrapped(ids[at / 64]), at % 64))
+  expect spreads_well<Link>(grid, at => :between(ids[at / 64], ids[at % 64]))
+  expect spreads_well<List<Unspread>>(grid, at => [ids[at / 64], ids[at % 64]])
+  expect spreads_well<[Unspread; 2]>(grid, at => [ids[at / 64], ids[at % 64]])
+  expect spreads_well<(Text, Wrapped?)>(grid, at => ("{at / 64}", Wrapped(ids[at % 64])))
 }
 
 test "a hash needn't spread its bits or use its state, wherever it comes in a key" (
@@ -731,39 +704,21 @@ test "each kind of hash spreads small numbers under the default seed" {
 }
 
 test "the seed counts, whatever a hash does with its state" {
-  key = Unspread { number: 7, mixing: each(Mixing.all) }
+  key = Unspread(7, each(Mixing.all))
   expect hash_of<Unspread>(key, 1) != hash_of<Unspread>(key, 2)
-}
-
-type Color { code: u64 }
-
-Color is Hashed {
-  fn hash(self, _state: u64) -> u64 { @code }
-}
-
-fn color(code: Int) -> Color { Color { code: u64(code) } }
-
-// Whether this many keys differ, and have a mean hit under 1.1. It gives up as soon as they can't.
-fn has_short_hits<K: Key + Hashed + Owned>(count: Size, key_at: fn(Int) -> K) -> Bool {
-  var map = OverflowMap<K, Int>.new()
-  for at in 0..count {
-    map.put(key_at(at), at)
-    if map.drift() > count { return false }
-  }
-
-  map.size == count and map.probe_lengths().mean_hit < 1.1
 }
 
 test "lists of colors spread, though a color's hash ignores its state" {
   set_time_limit(120s)
-  expect has_short_hits<List<Color>>(65_536, at => {
+  expect spreads_well<List<Unspread>>(Filling { size: 65_536, capacity: 98_304 }, at => {
     List.filled_by(8, place => color((at >> (2 * place)) & 3))
   })
 }
 
 test "pairs of colors spread, though a color's hash ignores its state" {
   set_time_limit(120s)
-  expect has_short_hits<(Color, Color)>(100_000, at => (color(at / 250), color(at % 250)))
+  grid = Filling { size: 400 * 250, capacity: 196_608 }
+  expect spreads_well<(Unspread, Unspread)>(grid, at => (color(at / 250), color(at % 250)))
 }
 
 test "remove_any gives a key with its latest value, and nothing once the map is empty" {
@@ -1534,18 +1489,13 @@ test "a listing of a cleared map or a new one visits nothing" {
   expect listed_keys(OverflowMap<Int, Int>.new()).is_empty()
 }
 
-fn expect_all_found<K: Key + Hashed + Owned>(count: Size, capacity: Size, key_at: fn(Int) -> K) {
-  var map = OverflowMap<K, Int>.new()
-  for at in 0..count { map.put(key_at(at), at) }
-  for at in 0..count { expect map.get(key_at(at)) == at }
-  expect map.capacity() == capacity and map.probe_lengths().mean_hit < 1.1
-}
-
 test "narrow integers are told apart and spread, over their whole ranges" {
   set_time_limit(120s)
-  expect_all_found<i8>(256, capacity: 384, at => i8(at - 128))
-  expect_all_found<i16>(65_536, capacity: 98_304, at => i16(at - 32_768))
-  expect_all_found<u16>(65_536, capacity: 98_304, at => u16(at))
-  expect_all_found<i32>(65_536, capacity: 98_304, at => i32((at - 32_768) * 65_536))
-  expect_all_found<u32>(65_536, capacity: 98_304, at => u32(at * 65_536))
+  expect spreads_well<i8>(Filling { size: 256, capacity: 384 }, at => i8(at - 128))
+
+  wide = Filling { size: 65_536, capacity: 98_304 }
+  expect spreads_well<i16>(wide, at => i16(at - 32_768))
+  expect spreads_well<u16>(wide, at => u16(at))
+  expect spreads_well<i32>(wide, at => i32((at - 32_768) * 65_536))
+  expect spreads_well<u32>(wide, at => u32(at * 65_536))
 }

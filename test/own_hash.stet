@@ -1,21 +1,16 @@
 // Fills maps with keys whose last part has a hash that ignores its state.
 import overflow_map { Hashed, OverflowMap }
+import ./support/unspread { Unspread }
 
 const size = 400_000
 
-type Color { code: u64 }
+data Swatch { number: Int, color: Unspread }
 
-Color is Hashed {
-  fn hash(self, _state: u64) -> u64 { @code }
-}
-
-data Swatch { number: Int, color: Color }
-
-fn check_filling<K: Key + Hashed + Owned>(key_of: fn(Int, Color) -> K) {
+fn check_filling<K: Key + Hashed + Owned>(key_of: fn(Int, Unspread) -> K) {
   var map = OverflowMap<K, Int>.new()
   start = Clock.monotonic()
   for at in 0..size {
-    map.put(key_of(at / 4, Color { code: u64(at % 4) }), at)
+    map.put(key_of(at / 4, unspread.color(at % 4)), at)
     if (at + 1) % 1000 == 0 and Clock.monotonic() - start >= 1s { panic("filling was slow") }
   }
 
@@ -24,6 +19,6 @@ fn check_filling<K: Key + Hashed + Owned>(key_of: fn(Int, Color) -> K) {
 }
 
 fn main() {
-  check_filling<(Int, Color)>((number, color) => (number, color))
+  check_filling<(Int, Unspread)>((number, color) => (number, color))
   check_filling<Swatch>((number, color) => Swatch { number, color })
 }
