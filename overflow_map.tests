@@ -281,6 +281,13 @@ fn one_clump(size: Size) -> OverflowMap<Clumped, Int> {
   map
 }
 
+// Returns the plain map that has the keys of `one_clump`.
+fn plain_clump(size: Size) -> PlainMap<Clumped, Int> {
+  var plain = PlainMap<Clumped, Int>.new(0)
+  for id in 0..size { plain.put(clumped(id, 1), id) }
+  plain
+}
+
 test "a saturated counter stays put until a recount, and no key is lost meanwhile" {
   var map = one_clump(400)
   home = try map.true_counts().find(385)
@@ -480,6 +487,12 @@ test "copying one map into another keeps probes short on the way" {
 }
 
 unique type Ticket { number: Int }
+
+fn tickets_by_row(count: Size) -> OverflowMap<Text, Ticket> {
+  var tickets = OverflowMap<Text, Ticket>.new()
+  for number in 0..count { _ = tickets.put("row {number}", Ticket { number }) }
+  tickets
+}
 
 test "it holds values that can't be copied, under keys of several parts" {
   var tickets = OverflowMap<(Text, u8), Ticket>.new()
@@ -791,29 +804,55 @@ test "a lone key is found wherever it is in a large table" {
   }
 }
 
-// Returns the mean miss over a long turnover of a full table, whose keys leave in batches.
-fn mean_miss_in_turnover(batch: Size, remove_one: fn(edit OverflowMap<Int, Int>, Int)) -> F64 {
-  var map = tenfold_map(3072)
+// A table is most crowded when it's exactly full, as it is with this many keys.
+const crowded_size = 3072
+
+// Returns the mean miss of a full table over some turns, of which one in every `gap` is measured.
+fn mean_miss_over(
+  edit map: OverflowMap<Int, Int>,
+  turns: Size,
+  gap: Size,
+  take_turn: fn(edit OverflowMap<Int, Int>, Int),
+) -> F64 {
   var misses = List<F64>()
-  for first_new in 3072..21 * 3072 by batch {
-    for _ in 0..batch { remove_one(edit map, first_new) }
-    for key in first_new..first_new + batch { map.put(key, 10 * key) }
-    if first_new % 768 == 0 { misses.push(map.probe_lengths().mean_miss) }
+  for turn in 0..turns {
+    take_turn(edit map, turn)
+    if turn % gap == 0 { misses.push(map.probe_lengths().mean_miss) }
   }
 
+  expect map.size == crowded_size and map.capacity() == crowded_size
   misses.sum() / F64(misses.size)
+}
+
+// A caller who expires keys may finish each scan, or start again for every batch.
+type Choosing = at_random | by_remove_any | by_whole_scans | by_restarted_scans
+
+// Replaces the keys of a full table 20 times over, a batch at a time.
+fn Choosing.mean_miss(self, batch: Size) -> F64 {
+  var cache = tenfold_map(crowded_size), rng = random.new(1)
+  (turns, gap) = (20 * crowded_size / batch, max(768 / batch, 1))
+  mean_miss_over(edit cache, turns, gap, (edit map, turn) => {
+    first_new = crowded_size + turn * batch
+    if self == :by_restarted_scans { map.start_scan() }
+    for _ in 0..batch {
+      match self {
+        :at_random => while map.remove(rng.below(first_new)) is none {}
+        :by_remove_any => map.remove_any()
+        :by_whole_scans | :by_restarted_scans => {
+          if map.keys_waiting() == 0 { map.start_scan() }
+          map.step_scan(1, (_, edit _) => false)
+        }
+      }
+    }
+
+    for key in first_new..first_new + batch { map.put(key, 10 * key) }
+  })
 }
 
 test "evicting singly or in batches keeps probes as short as removing random keys does" {
   set_time_limit(120s)
   batch = each(1, 48, 768, 3072)
-  var rng = random.new(1)
-  evicting = mean_miss_in_turnover(batch, (edit map, _) => map.remove_any())
-  at_random = mean_miss_in_turnover(batch, (edit map, end) => {
-    while map.remove(rng.below(end)) is none {}
-  })
-
-  expect evicting < 1.03 * at_random
+  expect Choosing.by_remove_any.mean_miss(batch) < 1.03 * Choosing.at_random.mean_miss(batch)
 }
 
 // This fills a table of 8,192 chunks. Smaller ones wouldn't show a loop that stops early, or code
@@ -1024,8 +1063,7 @@ test "steps remove only their own keys from beyond saturated counters" {
 }
 
 test "a scan edits and removes values that can't be copied" {
-  var tickets = OverflowMap<Text, Ticket>.new()
-  for number in 0..50 { _ = tickets.put("row {number}", Ticket { number }) }
+  var tickets = tickets_by_row(50)
   tickets.start_scan()
   tickets.reserve(100)
   tickets.step_scan(50, (_, edit ticket) => {
@@ -1038,8 +1076,7 @@ test "a scan edits and removes values that can't be copied" {
 }
 
 test "a step recounts at the very removal at which that's due" {
-  var map = one_clump(400), plain = PlainMap<Clumped, Int>.new(0)
-  for id in 0..400 { plain.put(clumped(id, 1), id) }
+  var map = one_clump(400), plain = plain_clump(400)
   map.start_scan()
   plain.start_scan()
   limit = each(231, 232, 300)
@@ -1122,23 +1159,11 @@ test "a scan finds the last few keys of a large table" {
   expect step_keys(edit map, 2).size == 2 and step_keys(edit map, 2).size == 1
 }
 
-// A caller may finish each scan, or start again after every batch.
 test "expiring every key by steps keeps probes as short as removing random keys does" {
   set_time_limit(120s)
   batch = each(1, 48, 768, 3072)
-  should_restart = each(false, true)
-  var rng = random.new(1), scanned_for = 0
-  expiring = mean_miss_in_turnover(batch, (edit map, end) => {
-    if map.keys_waiting() == 0 or (should_restart and end != scanned_for) { map.start_scan() }
-    scanned_for = end
-    map.step_scan(1, (_, edit _) => false)
-  })
-
-  at_random = mean_miss_in_turnover(batch, (edit map, end) => {
-    while map.remove(rng.below(end)) is none {}
-  })
-
-  expect expiring < 1.03 * at_random
+  expiring = each(Choosing.by_whole_scans, Choosing.by_restarted_scans)
+  expect expiring.mean_miss(batch) < 1.03 * Choosing.at_random.mean_miss(batch)
 }
 
 // An order that took crowded chunks first would leave only the roomy ones for the last steps.
@@ -1197,22 +1222,20 @@ test "two entries swap keys by way of a third" {
 }
 
 test "it renames values that can't be copied" {
-  var tickets = OverflowMap<Text, Ticket>.new()
-  for number in 0..50 { _ = tickets.put("row {number}", Ticket { number }) }
+  var tickets = tickets_by_row(50)
   expect tickets.rename("row 7", "row 8") == :taken and tickets.rename("row 7", "") == :renamed
   expect tickets.remove("")?.number == 7 and tickets.get("row 8")?.number == 8
   expect tickets.size == 49
 }
 
 test "it renames keys that all have one hash" {
-  var map = OverflowMap<Clumped, Int>.new()
-  for id in 0..40 { map.put(clumped(id, 1), 10 * id) }
+  var map = one_clump(40)
   for id in 0..40 {
     expect map.rename(clumped(id, 1), clumped(id + 100, 1)) == :renamed
   }
 
   for id in 0..40 {
-    expect map.get(clumped(id + 100, 1)) == 10 * id and not map.has(clumped(id, 1))
+    expect map.get(clumped(id + 100, 1)) == id and not map.has(clumped(id, 1))
   }
 
   expect map.size == 40 and map.is_sound()
@@ -1254,8 +1277,7 @@ test "renames neither grow a full table nor keep making lookups slower" {
 }
 
 test "renames leave a saturated counter alone until a recount is due" {
-  var map = one_clump(400), plain = PlainMap<Clumped, Int>.new(0)
-  for id in 0..400 { plain.put(clumped(id, 1), id) }
+  var map = one_clump(400), plain = plain_clump(400)
   map.start_scan()
   plain.start_scan()
 
@@ -1350,28 +1372,9 @@ test "a scan of a large table shows just the keys that weren't renamed before th
   expect due.is_empty() and map.size == large_size and map.capacity() == large_size
 }
 
-// A table is most crowded when it's full, and a listing's order matters most to one of its own
-// size.
-const crowded_size = 3072
-
+// A listing's order matters most to a table of about its own size.
 type SourceSize = Int where crowded_size / 4 <= it <= 2 * crowded_size
 type Leaving = by_removal | by_rename
-
-// Returns the mean miss of a full table, over a turnover in which `change` has a call for each key.
-fn mean_miss_over(
-  keys: [Int],
-  edit map: OverflowMap<Int, Int>,
-  change: fn(edit OverflowMap<Int, Int>, Int, Int),
-) -> F64 {
-  var misses = List<F64>()
-  for at, key in keys {
-    change(edit map, at, key)
-    if at % 100 == 0 { misses.push(map.probe_lengths().mean_miss) }
-  }
-
-  expect map.size == crowded_size and map.capacity() == crowded_size
-  misses.sum() / F64(misses.size)
-}
 
 // Random keys give about 1.5, here and in the next test.
 test "keys may arrive in the order of listings, whatever the size of those maps" (
@@ -1386,7 +1389,8 @@ test "keys may arrive in the order of listings, whatever the size of those maps"
 
   // README.md gives this limit. Each pass then arrives a little before the same one leaves.
   is_just_smaller = crowded_size * 92 / 100 < source_size < crowded_size
-  expect mean_miss_over(arrivals[crowded_size..], edit cache, (edit map, at, key) => {
+  expect mean_miss_over(edit cache, arrivals.size - crowded_size, gap: 100, (edit map, at) => {
+    key = arrivals[crowded_size + at]
     map.remove(arrivals[at])
     map.put(key, 10 * key)
   }) < if is_just_smaller { 2.0 } else { 1.8 }
@@ -1396,8 +1400,9 @@ test "keys may leave in the order of a listing, time after time" (leaving: Leavi
   set_time_limit(120s)
   var sessions = tenfold_map(crowded_size, seed: seed), total = 0.0
   for round in 1..=3 {
-    total += mean_miss_over(listed_keys(sessions), edit sessions, (edit map, at, key) => {
-      new_key = round * crowded_size + at
+    keys = listed_keys(sessions)
+    total += mean_miss_over(edit sessions, keys.size, gap: 100, (edit map, at) => {
+      (key, new_key) = (keys[at], round * crowded_size + at)
       match leaving {
         :by_removal => map.put(new_key, map.remove(key) else panic("the key was listed"))
         :by_rename => expect map.rename(key, new_key) == :renamed
