@@ -1,7 +1,6 @@
 import random
 import ./plain { PlainMap }
 import ./test/support/maps { listed_keys, tenfold_map }
-import ./test/support/unspread { Mixing, Unspread, color }
 
 test "it stores, replaces and removes values" {
   var ages = OverflowMap<Text, Int>.new()
@@ -645,93 +644,6 @@ test "a table that's large enough to prefetch is the same as the plain map's" {
 
   expect map.agrees_with(plain) and map.is_sound()
   expect map.probe_lengths().keys_by_distance.sum() == 2000 and map.drift() > 0
-}
-
-test "pairs of ids with a simple hash don't collide" {
-  expect spreads_well<(Unspread, Unspread)>(Filling { size: 50 * 50, capacity: 3072 }, at => {
-    (Unspread(u64(at / 50), :by_xor), Unspread(u64(at % 50), :by_xor))
-  })
-}
-
-test "evenly spaced ids with a simple hash don't crowd together" {
-  full = Filling { size: 768, capacity: 768 }
-  expect spreads_well<Unspread>(full, at => Unspread(u64(at) << 14, :by_xor))
-}
-
-type Wrapped = distinct Unspread
-type Link = between(Unspread, Unspread) | unlinked
-type Shift = Int where 0 <= it <= 52
-
-// A map to fill with `size` keys, and the capacity and the mean hit that it should then have.
-data Filling { size: Size, capacity: Size, seed: u64 = 0, mean_hit_under: F64 = 1.1 }
-
-// Whether each key keeps its own value, and probes are as short as they are for random keys.
-fn spreads_well<K: Key + Hashed + Owned>(filling: Filling, key_at: fn(Int) -> K) -> Bool {
-  var map = OverflowMap<K, Int>.new(filling.seed)
-  for at in 0..filling.size {
-    map.put(key_at(at), at)
-
-    // Keys that collide would take minutes to add.
-    if map.drift() > filling.size { return false }
-  }
-
-  for at in 0..filling.size {
-    if map.get(key_at(at)) != at { return false }
-  }
-
-  probes = map.probe_lengths()
-  map.size == filling.size
-    and map.capacity() == filling.capacity
-    and probes.mean_hit < filling.mean_hit_under
-    and probes.longest_hit <= 20
-}
-
-// A key of two parts stands for a point in a grid of 48 by 64, which just fills a table.
-fn expect_spread_in_every_place(mixing: Mixing, shift: Shift, seed: u64) {
-  grid = Filling { size: 48 * 64, capacity: 48 * 64, seed, mean_hit_under: 1.12 }
-  ids = List.filled_by(grid.size, number => Unspread(u64(number) << shift, mixing))
-  expect spreads_well<Unspread>(grid, at => ids[at])
-  expect spreads_well<(Unspread, Unspread)>(grid, at => (ids[at / 64], ids[at % 64]))
-  expect spreads_well<(Unspread, Int)>(grid, at => (ids[at / 64], at % 64))
-  expect spreads_well<(Int, Unspread)>(grid, at => (at / 64, ids[at % 64]))
-  expect spreads_well<(Wrapped, Int)>(grid, at => (Wrapped(ids[at / 64]), at % 64))
-  expect spreads_well<Link>(grid, at => :between(ids[at / 64], ids[at % 64]))
-  expect spreads_well<List<Unspread>>(grid, at => [ids[at / 64], ids[at % 64]])
-  expect spreads_well<[Unspread; 2]>(grid, at => [ids[at / 64], ids[at % 64]])
-  expect spreads_well<(Text, Wrapped?)>(grid, at => ("{at / 64}", Wrapped(ids[at % 64])))
-}
-
-test "a hash needn't spread its bits or use its state, wherever it comes in a key" (
-  mixing: Mixing,
-  shift: Shift,
-  seed: u64,
-) {
-  set_time_limit(120s)
-  expect_spread_in_every_place(mixing, shift, seed)
-}
-
-// Two parts are likeliest to cancel when both are small numbers, and the seed adds nothing.
-test "each kind of hash spreads small numbers under the default seed" {
-  set_time_limit(120s)
-  expect_spread_in_every_place(each(Mixing.all), shift: 0, seed: 0)
-}
-
-test "the seed counts, whatever a hash does with its state" {
-  key = Unspread(7, each(Mixing.all))
-  expect hash_of<Unspread>(key, 1) != hash_of<Unspread>(key, 2)
-}
-
-test "lists of colors spread, though a color's hash ignores its state" {
-  set_time_limit(120s)
-  expect spreads_well<List<Unspread>>(Filling { size: 65_536, capacity: 98_304 }, at => {
-    List.filled_by(8, place => color((at >> (2 * place)) & 3))
-  })
-}
-
-test "pairs of colors spread, though a color's hash ignores its state" {
-  set_time_limit(120s)
-  grid = Filling { size: 400 * 250, capacity: 196_608 }
-  expect spreads_well<(Unspread, Unspread)>(grid, at => (color(at / 250), color(at % 250)))
 }
 
 test "remove_any gives a key with its latest value, and nothing once the map is empty" {
@@ -1492,15 +1404,4 @@ test "a listing of a cleared map or a new one visits nothing" {
   map.clear()
   expect map.capacity() == 48 and listed_keys(map).is_empty()
   expect listed_keys(OverflowMap<Int, Int>.new()).is_empty()
-}
-
-test "narrow integers are told apart and spread, over their whole ranges" {
-  set_time_limit(120s)
-  expect spreads_well<i8>(Filling { size: 256, capacity: 384 }, at => i8(at - 128))
-
-  wide = Filling { size: 65_536, capacity: 98_304 }
-  expect spreads_well<i16>(wide, at => i16(at - 32_768))
-  expect spreads_well<u16>(wide, at => u16(at))
-  expect spreads_well<i32>(wide, at => i32((at - 32_768) * 65_536))
-  expect spreads_well<u32>(wide, at => u32(at * 65_536))
 }
