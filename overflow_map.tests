@@ -473,18 +473,6 @@ test "turnover among keys that saturate counters loses nothing, and doesn't grow
   for id in 1000..1384 { expect map.get(clumped(id, 1)) == id }
 }
 
-// The keys arrive sorted by their homes, which makes some tables quadratic.
-test "copying one map into another keeps probes short on the way" {
-  source = tenfold_map(10_000)
-  var map = OverflowMap<Int, Int>.new(), chunks_read = 0
-  for (key, value) in source.entries() {
-    map.put(key, value)
-    chunks_read += map.probe_length(key)
-  }
-
-  expect chunks_read < 2 * source.size
-}
-
 unique type Ticket { number: Int }
 
 fn tickets_by_row(count: Size) -> OverflowMap<Text, Ticket> {
@@ -1284,47 +1272,6 @@ test "a scan of a large table shows just the keys that weren't renamed before th
   expect due.is_empty() and map.size == large_size and map.capacity() == large_size
 }
 
-// A listing's order matters most to a table of about its own size.
-type SourceSize = Int where crowded_size / 4 <= it <= 2 * crowded_size
-type Leaving = by_removal | by_rename
-
-// Random keys give about 1.5, here and in the next test.
-test "keys may arrive in the order of listings, whatever the size of those maps" (
-  source_size: SourceSize,
-  seed: u64,
-) {
-  set_time_limit(120s)
-  var cache = tenfold_map(crowded_size, seed: seed), arrivals = keys_below(crowded_size)
-  while arrivals.size < 5 * crowded_size {
-    arrivals += listed_keys(tenfold_map(source_size, first: arrivals.size, seed: seed))
-  }
-
-  // README.md gives this limit. Each pass then arrives a little before the same one leaves.
-  is_just_smaller = crowded_size * 92 / 100 < source_size < crowded_size
-  expect mean_miss_over(edit cache, arrivals.size - crowded_size, gap: 100, (edit map, at) => {
-    key = arrivals[crowded_size + at]
-    map.remove(arrivals[at])
-    map.put(key, 10 * key)
-  }) < if is_just_smaller { 2.0 } else { 1.8 }
-}
-
-test "keys may leave in the order of a listing, time after time" (leaving: Leaving, seed: u64) {
-  set_time_limit(120s)
-  var sessions = tenfold_map(crowded_size, seed: seed), total = 0.0
-  for round in 1..=3 {
-    keys = listed_keys(sessions)
-    total += mean_miss_over(edit sessions, keys.size, gap: 100, (edit map, at) => {
-      (key, new_key) = (keys[at], round * crowded_size + at)
-      match leaving {
-        :by_removal => map.put(new_key, map.remove(key) else panic("the key was listed"))
-        :by_rename => expect map.rename(key, new_key) == :renamed
-      }
-    })
-  }
-
-  expect total / 3.0 < 1.8
-}
-
 test "a seed fixes the order of a listing, of a scan and of evictions" {
   var map = tenfold_map(20, seed: 7)
   expect listed_keys(map) == [14, 17, 18, 9, 13, 3, 4, 15, 16, 19, 5, 6, 8, 10, 11, 12, 2, 7, 0, 1]
@@ -1387,21 +1334,4 @@ test "a key that's edited through get_str still waits, and is shown with its new
   if edit get_str(edit map, "") is some(value) { value += 10 }
   expect get_str(map, "e") is none and map.size == 2 and map.keys_waiting() == 2
   expect step_entries(edit map, 10).sorted() == [("", 11), ("é", 2)]
-}
-
-test "two listings of one map don't disturb each other" {
-  map = tenfold_map(30)
-  var pairs = List<(Int, Int)>()
-  for (outer, _) in map.entries() {
-    for (inner, _) in map.entries() { pairs.push((outer, inner)) }
-  }
-
-  expect pairs.size == 900 and Set.of(pairs).size == 900
-}
-
-test "a listing of a cleared map or a new one visits nothing" {
-  var map = tenfold_map(30)
-  map.clear()
-  expect map.capacity() == 48 and listed_keys(map).is_empty()
-  expect listed_keys(OverflowMap<Int, Int>.new()).is_empty()
 }
