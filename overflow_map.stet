@@ -6,8 +6,8 @@
 pub module
 
 part terms
-part map/listing
-part proofs/listing, proofs/overflow_map
+part map/listing, map/resizing
+part proofs/listing, proofs/overflow_map, proofs/resizing
 
 import ./chunk { Chunk, Lane, slots_per_chunk }
 import ./directory { Directory, Resident, Spot, are_guests_from, is_guest, slot_of, spilled_past }
@@ -836,94 +836,4 @@ inline fn OverflowMap.take_entry(edit self, hash: u64, spot: Spot) -> Entry<K, V
 
   @unshown = proof_only(if leaving is some(key) { @unshown.without(key) } else { @unshown })
   @slots[spot.slot()].entry.take() else panic("a slot with a tag has an entry")
-}
-
-// Returns the fewest chunks that can hold this many keys, which is 0 or a power of two.
-fn chunks_for(size: Size) -> Size {
-  claim result * keys_per_chunk >= size
-  claim if size == 0 {
-    result == 0
-  } else {
-    result.is_power_of_two() and result / 2 * keys_per_chunk < size
-  }
-
-  if size == 0 { 0 } else { 1 << u64((size - 1) / keys_per_chunk).bit_width() }
-}
-
-// Rearranges the entries where they are, so that growing never holds two tables. Shrinking does at
-// its end, since a List can only give memory back by moving.
-fn OverflowMap.rebuild(edit self, chunk_count: Size) {
-  spec has_room = (old self).is_valid() and chunk_count * keys_per_chunk >= old @size
-
-  claim if has_room {
-    @is_valid()
-      and @has_entries_of(old self)
-      and @directory.chunks.size == chunk_count
-      and not @directory.has_stale_counter
-  }
-
-  claim @removals_since_recount == 0
-
-  (old_count, new_count) = (@slots.size, chunk_count * slots_per_chunk)
-  @directory = Directory.new(chunk_count)
-  old_scan = @scan.resize(chunk_count)
-  @next_to_sweep = 0
-  @removals_since_recount = 0
-  @slots.reserve_exact(max(new_count - old_count, 0))
-  for count in old_count..new_count {
-    invariant identical(@slots, old @slots + empty_slots<K, V>(count - old_count))
-
-    @slots.push(Slot {})
-  }
-
-  // What a resize that copied the entries to a second table would have in that table so far.
-  spec var table = empty_slots<K, V>(new_count)
-
-  // Most keys go to a new slot, or to one that this loop has already passed. The others wait.
-  // Each half of that test is a coin toss, so `&` makes one branch of them.
-  var waiting = List<(Int, Entry<K, V>)>()
-  for slot in 0..old_count {
-    invariant @slots.size == max(old_count, new_count) and table.size == new_count
-    invariant every at in slot..old_count { identical(@slots[at], (old @slots)[at]) }
-    invariant if has_room {
-      @directory.is_valid()
-        and not @directory.has_stale_counter
-        and are_listed(table, @directory.residents, @seed)
-        and is_copy_of(table, (old @slots)[..slot])
-    }
-
-    invariant if has_room { are_marked(table, @scan, @unshown) }
-    invariant if has_room { will_match(@slots, waiting, table, slot, old_count) }
-
-    if @slots.get(slot + 2 * slots_per_chunk) is some(ahead) and ahead.entry is some(coming) {
-      prefetch_key<K>(coming.key)
-    }
-
-    proof if has_room { one_more_slot(old @slots, slot) }
-    entry = @slots[slot].entry.take() else continue
-
-    target = @directory.occupy(hash_of<K>(entry.key, @seed)).slot()
-    proof if has_room { adding_an_entry(table, target, entry) }
-    spec table = if has_room { table.with_item_at(target, Slot { entry }) } else { table }
-    if old_scan.is_marked(slot) { @scan.mark(target) }
-    if (slot < target) & (target < old_count) {
-      waiting.push((target, entry))
-    } else {
-      @slots[target].fill(entry)
-    }
-  }
-
-  spec late = waiting
-  for done, (target, entry) in take waiting {
-    invariant if has_room { will_match_after(@slots, late, done, table) }
-
-    @slots[target].fill(entry)
-  }
-
-  if new_count < old_count {
-    @slots.truncate(new_count)
-    @slots.shrink_to_fit()
-  }
-
-  prove if has_room { identical(@slots, table) }
 }

@@ -248,31 +248,6 @@ fn churn(edit map: OverflowMap<Int, Int>, edit keys: [Int], count: Size) {
   }
 }
 
-test "turnover never grows the table, even when it's exactly full" {
-  size = each(12, 24, 100, 768)
-  var map = tenfold_map(size), keys = keys_below(size)
-  capacity = map.capacity()
-  churn(edit map, edit keys, 10_000)
-  expect map.capacity() == capacity and keys.all(key => map.get(key) == 10 * key)
-}
-
-test "a full table grows for a new key, and not for a new value" {
-  var map = tenfold_map(24)
-  map.put(0, 1)
-  expect map.capacity() == 24
-  map.put(24, 1)
-  expect map.capacity() == 48
-}
-
-test "adding before removing grows a full table just once" {
-  var map = tenfold_map(24)
-  for key in 24..5000 {
-    map.put(key, 10 * key)
-    map.remove(key - 24)
-    expect map.capacity() == 48
-  }
-}
-
 // Returns a map of the keys below `size`, all of which have the same path.
 fn one_clump(size: Size) -> OverflowMap<Clumped, Int> {
   var map = OverflowMap<Clumped, Int>.new()
@@ -450,17 +425,6 @@ test "retain sees each key once, and recounts a counter that it leaves stale" {
   expect map.probe_lengths().keys_by_distance == [15, 5] and map.counters().sum() == 5
 }
 
-test "only shrink_to_fit gives memory back" {
-  var map = tenfold_map(100)
-  map.reserve(0)
-  map.clear()
-  expect map.capacity() == 192
-  map.shrink_to_fit()
-  expect map.capacity() == 0
-  map.reserve(13)
-  expect map.capacity() == 24
-}
-
 test "turnover among keys that saturate counters loses nothing, and doesn't grow the table" {
   var map = one_clump(384)
   for id in 0..1000 {
@@ -594,26 +558,6 @@ test "a server's table of names is the same as the plain map's" {
   }
 
   expect map.agrees_with(plain)
-}
-
-test "resizing a table whose keys have drifted puts them where the plain map does" {
-  set_time_limit(120s)
-  groups = each(1, 7, 1000)
-  var map = OverflowMap<Clumped, Int>.new(), plain = PlainMap<Clumped, Int>.new(0)
-  for id in 0..760 {
-    expect map.put(clumped(id, groups), id) == plain.put(clumped(id, groups), id)
-    gone = clumped(id - 380, groups)
-    expect map.remove(gone) == plain.remove(gone)
-  }
-
-  expect map.agrees_with(plain)
-  more = each(5, 5000)
-  map.reserve(more)
-  plain.reserve(more)
-  expect map.agrees_with(plain) and map.is_sound()
-  map.shrink_to_fit()
-  plain.shrink_to_fit()
-  expect map.agrees_with(plain) and map.is_sound()
 }
 
 test "a table that's large enough to prefetch is the same as the plain map's" {
@@ -1293,37 +1237,6 @@ test "a copy of a map has its own scan, which goes on in the same order" {
   expect shown.size == 70 and twin.size == 30
   expect map.size == 100 and map.keys_waiting() == 70
   expect step_entries(edit map, 100) == shown
-}
-
-test "reserving and shrinking change the capacity only when they have to" {
-  var map = OverflowMap<Int, Int>.new()
-  map.reserve(0)
-  expect map.capacity() == 0
-
-  for key in 0..5 { map.put(key, 10 * key) }
-  map.reserve(7)
-  expect map.capacity() == 12
-  map.reserve(8)
-  expect map.capacity() == 24
-
-  for key in 5..=12 { map.put(key, 10 * key) }
-  map.shrink_to_fit()
-  expect map.capacity() == 24
-  map.remove(12)
-  map.shrink_to_fit()
-  expect map.capacity() == 12
-  for key in 0..12 { expect map.get(key) == 10 * key }
-}
-
-test "a full table grows only once a new key's value is made, and its scan goes on" {
-  var map = tenfold_map(12)
-  map.start_scan()
-  expect map.get_or_insert_by(12, () => fail Refused {}) fails Refused {}
-  expect map.size == 12 and map.capacity() == 12 and map.keys_waiting() == 12
-
-  expect map.get_or_insert_by(12, () => 120) == 120
-  expect map.size == 13 and map.capacity() == 24 and map.keys_waiting() == 12
-  expect step_keys(edit map, 100).sorted() == keys_below(12)
 }
 
 test "a key that's edited through get_str still waits, and is shown with its new value" {

@@ -1,11 +1,5 @@
 part of overflow_map
 
-spec fn empty_slots<K: Owned, V: Owned>(count: Int) -> List<Slot<K, V>> {
-  claim result.size == max(count, 0) and every slot in result { identical(slot, Slot<K, V> {}) }
-
-  if count <= 0 { [] } else { empty_slots<K, V>(count - 1) + [Slot<K, V> {}] }
-}
-
 proof fn finding_a_value<K: Key + Owned, V: Owned>(slots: [Slot<K, V>], key: K) {
   about value_in(slots, key)
   claim (value_in(slots, key) is none) == every slot in slots { not slot.holds(key) }
@@ -70,18 +64,6 @@ proof fn moving_an_entry<K: Key + Owned, V: Owned>(slots: [Slot<K, V>], from: In
   claim every key: K { identical(value_in(after, key), value_in(slots, key)) }
 }
 
-proof fn one_more_slot<K: Key + Owned, V: Owned>(slots: [Slot<K, V>], at: Int) {
-  require has_no_key_twice(slots), 0 <= at < slots.size
-  claim every key: K {
-    if slots[at].holds(key) {
-      value_in(slots[..at], key) is none
-        and identical(value_in(slots[..at + 1], key), slots[at].entry?.value)
-    } else {
-      identical(value_in(slots[..at + 1], key), value_in(slots[..at], key))
-    }
-  }
-}
-
 spec fn has_no_new_key<K: Key + Owned, V: Owned>(
   slots: [Slot<K, V>],
   before: [Slot<K, V>],
@@ -130,44 +112,6 @@ proof fn drift_adds_up<K: Key + Hashed + Owned, V: Owned>(map: OverflowMap<K, V>
 
   prove every at, resident in map.directory.residents {
     map.distance_at(at) == (resident?.distance else 0)
-  }
-}
-
-// Whether a table has the entries of these slots, in any order.
-spec fn is_copy_of<K: Key + Owned, V: Owned>(table: [Slot<K, V>], slots: [Slot<K, V>]) -> Bool {
-  has_no_key_twice(table)
-    and key_count(table) == key_count(slots)
-    and every key: K { identical(value_in(table, key), value_in(slots, key)) }
-}
-
-// Whether each entry of the table is in its slot or is waiting for it, while the slots from `start`
-// up to `end` still have their old entries.
-spec fn will_match<K: Owned, V: Owned>(
-  slots: [Slot<K, V>],
-  waiting: [(Int, Entry<K, V>)],
-  table: [Slot<K, V>],
-  start: Int,
-  end: Int,
-) -> Bool {
-  table.size <= slots.size
-    and (every (at, entry) in waiting {
-      0 <= at < table.size and identical(table[at].entry, some(entry))
-    })
-    and every at in 0..table.size {
-      waiting.any(waiter => waiter.0 == at)
-        or if start <= at < end { table[at].entry is none } else { identical(slots[at], table[at]) }
-    }
-}
-
-// The same, once the old entries are gone and the first `done` that waited are in their slots.
-spec fn will_match_after<K: Owned, V: Owned>(
-  slots: [Slot<K, V>],
-  waiting: [(Int, Entry<K, V>)],
-  done: Int,
-  table: [Slot<K, V>],
-) -> Bool {
-  done >= 0 and table.size <= slots.size and every at in 0..table.size {
-    identical(slots[at], table[at]) or any later in done..waiting.size { waiting[later].0 == at }
   }
 }
 
