@@ -6,8 +6,9 @@
 pub module
 
 part terms
-part map/listing, map/resizing, map/scanning, map/upkeep
-part proofs/listing, proofs/overflow_map, proofs/resizing, proofs/scanning
+part map/listing, map/prefetching, map/resizing, map/scanning, map/slots, map/upkeep
+part proofs/distances, proofs/listing, proofs/overflow_map, proofs/resizing, proofs/scanning
+part proofs/values
 
 import ./chunk { Chunk, Lane, slots_per_chunk }
 import ./directory { Directory, Resident, Spot, are_guests_from, is_guest, slot_of, spilled_past }
@@ -22,14 +23,6 @@ pub trait Hashed = hashing.Hashed
 
 // The table grows when its chunks average this many keys. The spare slots keep paths short.
 const keys_per_chunk = 12
-
-// A smaller table's tags are in the nearest caches, so a prefetch would gain no time on them.
-const min_chunks_to_prefetch = 4096
-
-type Entry<K: Owned, V: Owned> { key: K, value: V }
-
-// `start` takes no room. Prefetching it loads just one cache line, however large the entry is.
-type Slot<K: Owned, V: Owned> { start: [u8; 0] = [], entry: Entry<K, V>? = none }
 
 pub type OverflowMap<K: Key + Hashed + Owned, V: Owned> {
   directory: Directory,
@@ -586,97 +579,6 @@ pub fn OverflowMap.probe_lengths(self) -> ProbeLengths {
     mean_hit: if @is_empty() { 0.0 } else { 1.0 + F64(@drift()) / F64(@size) },
     mean_miss: @directory.mean_miss_length(),
   }
-}
-
-inline fn OverflowMap.find(self, key: K, hash: u64) -> Spot? {
-  claim if @is_valid() and result is some(spot) {
-    @directory.is_on_path(hash, spot)
-      and @slots[spot.slot()].entry is some(entry)
-      and entry.key == key
-  }
-
-  claim if @is_valid() and result is none and hash == hash_of<K>(key, @seed) {
-    @value_of(key) is none
-  }
-
-  proof finding_a_value(@slots, key)
-  @directory.find(hash, slot => same_key<K>(@entry_at(slot).key, key))
-}
-
-// Starts loading the slots that most likely hold a key, so that they arrive along with their tags.
-// A chunk fills from its first slot, so its last few are usually vacant.
-inline fn OverflowMap.prefetch_home(self, hash: u64) {
-  if @directory.chunks.size < min_chunks_to_prefetch { return }
-  first = slot_of(@directory.home(hash), 0)
-  slots = @slots[first..first + keys_per_chunk]
-  for lane in 0..keys_per_chunk { slots[lane].start.prefetch(0) }
-}
-
-// For code that hashes the guests of one chunk after another. A guest's slot has to arrive before
-// its key can be asked for, so that's done a step earlier.
-inline fn OverflowMap.prefetch_guests_after(self, chunk: Size) {
-  count = @directory.chunks.size
-  if count < min_chunks_to_prefetch or chunk + 4 >= count { return }
-  for lane in @directory.chunks[chunk + 4].guests() {
-    decreases _rest.mask()
-
-    @slots[slot_of(chunk + 4, lane)].start.prefetch(0)
-  }
-
-  for lane in @directory.chunks[chunk + 2].guests() {
-    decreases _rest.mask()
-
-    prefetch_key<K>(@entry_at(slot_of(chunk + 2, lane)).key)
-  }
-}
-
-inline fn OverflowMap.entry_at(self, slot: Int) -> edit Entry<K, V> {
-  @slots[slot].entry else panic("a slot with a tag has an entry")
-}
-
-// An assignment would call a function to drop the old entry, which is slower than this test.
-inline fn Slot.fill(edit self, take entry: Entry<K, V>) {
-  if replace(edit @entry, entry) is not none { panic("a slot with no tag has no entry") }
-}
-
-inline fn hash_in<K: Key + Hashed + Owned, V: Owned>(
-  slots: [Slot<K, V>],
-  slot: Int,
-  seed: u64,
-) -> u64 {
-  entry = slots[slot].entry else panic("a slot with a tag has an entry")
-  hash_of<K>(entry.key, seed)
-}
-
-// Stores the entry of a key that isn't in the map, and returns its spot.
-inline fn OverflowMap.add(edit self, hash: u64, take entry: Entry<K, V>) -> Spot {
-  spec is_new = (old self).is_valid()
-    and (old self).value_of((old entry).key) is none
-    and hash == hash_of<K>((old entry).key, old @seed)
-
-  claim if is_new {
-    @is_valid()
-      and @differs_only_at(old self, entry.key, entry.value)
-      and @size == old @size + 1
-      and result.slot() < @slots.size
-      and identical(@slots[result.slot()].entry, some(entry))
-  }
-
-  claim if is_new {
-    @grew_only_if_full(old self)
-      and if @capacity() == (old self).capacity() {
-        @keeps_maxima_of(old self)
-      } else {
-        @is_freshly_counted()
-      }
-  }
-
-  if @size == @capacity() { @rebuild(chunks_for(@size + 1)) }
-  spot = @directory.occupy(hash)
-  proof if is_new { adding_an_entry(@slots, spot.slot(), entry) }
-  @slots[spot.slot()].fill(entry)
-  @size += 1
-  spot
 }
 
 inline fn OverflowMap.take_entry(edit self, hash: u64, spot: Spot) -> Entry<K, V> {

@@ -1,117 +1,11 @@
 part of overflow_map
 
-proof fn finding_a_value<K: Key + Owned, V: Owned>(slots: [Slot<K, V>], key: K) {
-  about value_in(slots, key)
-  claim (value_in(slots, key) is none) == every slot in slots { not slot.holds(key) }
-  claim every slot in slots {
-    if has_no_key_twice(slots) and slot.holds(key) {
-      identical(value_in(slots, key), slot.entry?.value)
-    }
-  }
-}
-
-// Writing to a slot changes the values of the key that was there and the key that comes, and no
-// other.
-proof fn writing_a_slot<K: Key + Owned, V: Owned>(slots: [Slot<K, V>], at: Int, slot: Slot<K, V>) {
-  spec after = slots.with_item_at(at, slot)
-
-  require has_no_key_twice(slots), 0 <= at < slots.size
-  require if slot.entry is some(entry) {
-    slots[at].holds(entry.key) or value_in(slots, entry.key) is none
-  }
-
-  claim has_no_key_twice(after)
-  claim every key: K {
-    identical(
-      value_in(after, key),
-      if slot.holds(key) {
-        slot.entry?.value
-      } else if slots[at].holds(key) {
-        none
-      } else {
-        value_in(slots, key)
-      },
-    )
-  }
-}
-
-proof fn adding_an_entry<K: Key + Owned, V: Owned>(
-  slots: [Slot<K, V>],
-  at: Int,
-  entry: Entry<K, V>,
-) {
-  spec after = slots.with_item_at(at, Slot { entry })
-
-  require has_no_key_twice(slots), 0 <= at < slots.size
-  require slots[at].entry is none, value_in(slots, entry.key) is none
-
-  claim has_no_key_twice(after)
-  claim every key: K {
-    identical(
-      value_in(after, key),
-      if key == entry.key { some(entry.value) } else { value_in(slots, key) },
-    )
-  }
-}
-
-proof fn moving_an_entry<K: Key + Owned, V: Owned>(slots: [Slot<K, V>], from: Int, to: Int) {
-  spec after = slots.with_item_at(from, slots[to]).with_item_at(to, slots[from])
-
-  require has_no_key_twice(slots), 0 <= from < slots.size, 0 <= to < slots.size
-  require slots[to].entry is none
-
-  claim has_no_key_twice(after)
-  claim every key: K { identical(value_in(after, key), value_in(slots, key)) }
-}
-
 spec fn has_no_new_key<K: Key + Owned, V: Owned>(
   slots: [Slot<K, V>],
   before: [Slot<K, V>],
 ) -> Bool {
   slots.size == before.size and every at, slot in slots {
     if slot.entry is some(entry) { before[at].holds(entry.key) }
-  }
-}
-
-proof fn finding_a_distance<K: Key + Hashed + Owned, V: Owned>(
-  slots: [Slot<K, V>],
-  key: K,
-  seed: u64,
-) {
-  about distance_in(slots, key, seed)
-  claim if value_in(slots, key) is none { distance_in(slots, key, seed) == 0 }
-  claim every at, slot in slots {
-    if has_no_key_twice(slots) and slot.holds(key) {
-      distance_in(slots, key, seed) == distance_of(hash_of<K>(key, seed), at / 15, slots.size / 15)
-    }
-  }
-}
-
-proof fn moving_nearer<K: Key + Hashed + Owned, V: Owned>(
-  slots: [Slot<K, V>],
-  from: Int,
-  to: Int,
-  seed: u64,
-) {
-  spec after = slots.with_item_at(from, slots[to]).with_item_at(to, slots[from])
-
-  require has_no_key_twice(slots), 0 <= from < slots.size, 0 <= to < slots.size
-  require slots[to].entry is none
-  require slots[from].entry is some(entry)
-    and distance_of(hash_of<K>(entry.key, seed), to / 15, slots.size / 15)
-      <= distance_of(hash_of<K>(entry.key, seed), from / 15, slots.size / 15)
-
-  claim every key: K {
-    distance_in(after, key, seed) <= distance_in(slots, key, seed)
-  }
-}
-
-proof fn drift_adds_up<K: Key + Hashed + Owned, V: Owned>(map: OverflowMap<K, V>) {
-  require map.is_valid()
-  claim map.directory.drift == range_list(0, map.slots.size).sum(at => map.distance_at(at))
-
-  prove every at, resident in map.directory.residents {
-    map.distance_at(at) == (resident?.distance else 0)
   }
 }
 
