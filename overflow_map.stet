@@ -6,9 +6,10 @@
 pub module
 
 part terms
-part map/listing, map/prefetching, map/resizing, map/scanning, map/slots, map/upkeep
+part map/listing, map/prefetching, map/resizing, map/scanning, map/slots, map/tallying
+part map/upkeep
 part proofs/distances, proofs/listing, proofs/overflow_map, proofs/resizing, proofs/scanning
-part proofs/values
+part proofs/tallying, proofs/values
 
 import ./chunk { Chunk, Lane, slots_per_chunk }
 import ./directory { Directory, Resident, Spot, are_guests_from, is_guest, slot_of, spilled_past }
@@ -537,40 +538,7 @@ pub fn OverflowMap.probe_lengths(self) -> ProbeLengths {
       and every distance: Size { distance < result.longest_hit or @keys_at(distance) == 0 }
   }
 
-  spec residents = @directory.residents
-  var keys_by_distance: List<Size> = if @is_empty() { [] } else { [@size] }
-  for at, chunk in @directory.chunks {
-    invariant if @is_valid() { is_tally_of(keys_by_distance, residents, at * 15, @size) }
-
-    @prefetch_guests_after(at)
-    spec var counted = at * 15
-    for lane in chunk.guests() {
-      invariant if @is_valid() {
-        is_tally_of(keys_by_distance, residents, counted, @size)
-          and are_guests_from(_rest, residents, at, counted)
-      }
-
-      proof if @is_valid() {
-        only_guests_are_tallied(keys_by_distance, residents, counted, slot_of(at, lane), @size)
-      }
-
-      spec before = keys_by_distance
-      distance = distance_to(at, hash_in(@slots, slot_of(at, lane), @seed), @directory.chunks.size)
-      keys_by_distance.grow_to(distance + 1, 0)
-      keys_by_distance[distance] += 1
-      keys_by_distance[0] -= 1
-      proof if @is_valid() {
-        one_more_is_tallied(keys_by_distance, before, residents, slot_of(at, lane), distance, @size)
-      }
-
-      spec counted = slot_of(at, lane) + 1
-    }
-
-    proof if @is_valid() {
-      only_guests_are_tallied(keys_by_distance, residents, counted, at * 15 + 15, @size)
-    }
-  }
-
+  keys_by_distance = @tally_distances()
   proof if @is_valid() { tally_is_complete(self, keys_by_distance) }
 
   ProbeLengths {
