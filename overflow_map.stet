@@ -6,9 +6,9 @@
 pub module
 
 part terms
-part map/listing, map/prefetching, map/resizing, map/scanning, map/slots, map/tallying
-part map/upkeep
-part proofs/distances, proofs/listing, proofs/overflow_map, proofs/resizing, proofs/scanning
+part map/listing, map/prefetching, map/resizing, map/retaining, map/scanning, map/slots
+part map/tallying, map/upkeep
+part proofs/distances, proofs/listing, proofs/resizing, proofs/retaining, proofs/scanning
 part proofs/tallying, proofs/values
 
 import ./chunk { Chunk, Lane, slots_per_chunk }
@@ -319,38 +319,7 @@ pub fn OverflowMap.retain(edit self, keep: fn(K, edit V) -> Bool) {
       and every question in @questions { identical(@value_of(question.key), question.outcome()) }
   }
 
-  @questions = proof_only([])
-
-  // No key may move during this loop, or `keep` could miss it or see it twice.
-  for chunk in 0..@directory.chunks.size {
-    invariant if (old self).is_valid() {
-      @is_valid() and has_no_new_key(@slots, old @slots) and @seed == old @seed
-    }
-
-    invariant if (old self).is_valid() { @keeps_scan_of(old self) and @scan.size <= old @scan.size }
-    invariant if (old self).is_valid() { are_sifted(@slots, old @slots, @questions, chunk * 15) }
-
-    for lane in 0..slots_per_chunk {
-      invariant if (old self).is_valid() {
-        @is_valid() and has_no_new_key(@slots, old @slots) and @seed == old @seed
-      }
-
-      invariant if (old self).is_valid() {
-        @keeps_scan_of(old self) and @scan.size <= old @scan.size
-      }
-
-      invariant if (old self).is_valid() {
-        are_sifted(@slots, old @slots, @questions, chunk * 15 + lane)
-      }
-
-      edit entry = @slots[slot_of(chunk, lane)].entry else continue
-      if ask(keep, entry.key, edit entry.value, edit @questions) { continue }
-      hash = hash_of<K>(entry.key, @seed)
-      distance = distance_to(chunk, hash, @directory.chunks.size)
-      _ = @take_entry(hash, Spot { chunk, lane, distance })
-    }
-  }
-
+  @sift(keep)
   @tidy()
 }
 
@@ -426,19 +395,6 @@ pub fn OverflowMap.cancel_scan(edit self) {
 
   @scan.cancel()
   @unshown = proof_only(SpecSet<K>())
-}
-
-// Calls `keep`, and tells the proofs about the call.
-inline fn ask<K: Owned, V: Owned>(
-  keep: fn(K, edit V) -> Bool,
-  key: K,
-  edit value: V,
-  edit questions: ProofOnly<List<Question<K, V>>>,
-) -> Bool {
-  spec shown = value
-  is_kept = keep(key, edit value)
-  questions = proof_only(questions + [Question { key, shown, left: value, is_kept }])
-  is_kept
 }
 
 // Removes every key, and keeps the table's memory.

@@ -1,3 +1,4 @@
+// What holds partway through the pass that `retain` makes over the table.
 part of overflow_map
 
 spec fn has_no_new_key<K: Key + Owned, V: Owned>(
