@@ -6,8 +6,8 @@
 pub module
 
 part terms
-part map/listing, map/prefetching, map/resizing, map/retaining, map/scanning, map/slots
-part map/tallying, map/upkeep
+part map/listing, map/prefetching, map/removing, map/resizing, map/retaining, map/scanning
+part map/slots, map/tallying, map/upkeep
 part proofs/distances, proofs/listing, proofs/resizing, proofs/retaining, proofs/scanning
 part proofs/tallying, proofs/values
 
@@ -246,9 +246,7 @@ pub fn OverflowMap.remove_any(edit self) -> ignorable (K, V)? {
 
   if @is_empty() { return none }
   (chunk, lane) = try @directory.pick(edit @pick_state)
-  hash = hash_in(@slots, slot_of(chunk, lane), @seed)
-  distance = distance_to(chunk, hash, @directory.chunks.size)
-  entry = @take_entry(hash, Spot { chunk, lane, distance })
+  entry = @take_entry_at(chunk, lane)
   @maintain()
   (entry.key, entry.value)
 }
@@ -503,37 +501,4 @@ pub fn OverflowMap.probe_lengths(self) -> ProbeLengths {
     mean_hit: if @is_empty() { 0.0 } else { 1.0 + F64(@drift()) / F64(@size) },
     mean_miss: @directory.mean_miss_length(),
   }
-}
-
-inline fn OverflowMap.take_entry(edit self, hash: u64, spot: Spot) -> Entry<K, V> {
-  spec is_there = (old self).is_valid() and (old @directory).has_key_at(spot, hash)
-
-  claim if is_there {
-    @is_valid()
-      and identical(some(result), (old @slots)[spot.slot()].entry)
-      and identical(@slots, (old @slots).with_item_at(spot.slot(), Slot {}))
-      and @differs_only_at(old self, result.key, none)
-      and @size == old @size - 1
-  }
-
-  claim if is_there {
-    @keeps_maxima_of(old self) and @has_no_key_further_than(old self)
-  }
-
-  claim if is_there {
-    identical(@unshown, (old @unshown).without(result.key)) and @scan.size <= old @scan.size
-  }
-
-  claim if old @directory.has_stale_counter { @directory.has_stale_counter }
-
-  @directory.vacate(hash, spot)
-  @scan.remove(spot.slot())
-  @size -= 1
-  spec leaving = @slots.get(spot.slot())?.entry?.key
-  proof if is_there and leaving is some(key) {
-    losing_a_mark(@slots, old @scan, @scan, @unshown, spot.slot(), key)
-  }
-
-  @unshown = proof_only(if leaving is some(key) { @unshown.without(key) } else { @unshown })
-  @slots[spot.slot()].entry.take() else panic("a slot with a tag has an entry")
 }

@@ -29,9 +29,7 @@ inline fn OverflowMap.sift(edit self, keep: fn(K, edit V) -> Bool) {
 
       edit entry = @slots[slot_of(chunk, lane)].entry else continue
       if ask(keep, entry.key, edit entry.value, edit @questions) { continue }
-      hash = hash_of<K>(entry.key, @seed)
-      distance = distance_to(chunk, hash, @directory.chunks.size)
-      _ = @take_entry(hash, Spot { chunk, lane, distance })
+      _ = @take_entry_at(chunk, lane)
     }
   }
 }

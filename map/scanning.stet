@@ -52,8 +52,6 @@ inline fn OverflowMap.show_next(edit self, keep: fn(K, edit V) -> Bool) {
 
   prove if is_due { @is_valid() }
   if is_kept { return }
-  hash = hash_of<K>(entry.key, @seed)
-  distance = distance_to(chunk, hash, @directory.chunks.size)
-  _ = @take_entry(hash, Spot { chunk, lane, distance })
+  _ = @take_entry_at(chunk, lane)
   @maintain()
 }
