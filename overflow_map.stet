@@ -6,8 +6,8 @@
 pub module
 
 part terms
-part map/listing, map/prefetching, map/removing, map/resizing, map/retaining, map/scanning
-part map/slots, map/tallying, map/upkeep
+part map/listing, map/prefetching, map/removing, map/renaming, map/resizing, map/retaining
+part map/scanning, map/slots, map/tallying, map/upkeep
 part proofs/distances, proofs/listing, proofs/resizing, proofs/retaining, proofs/scanning
 part proofs/tallying, proofs/values
 
@@ -282,17 +282,7 @@ pub fn OverflowMap.rename(edit self, old_key: K, take new_key: K) -> RenameOutco
   spot = @find(old_key, old_hash) else return :missing
   if @find(new_key, new_hash) is not none { return :taken }
 
-  // The old slot is freed first, so the entry may stay in it.
-  @directory.vacate(old_hash, spot)
-  (from, to) = (spot.slot(), @directory.occupy(new_hash).slot())
-  @scan.remove(from)
-  proof if was_valid {
-    losing_a_mark(@slots, old @scan, @scan, @unshown, from, old_key)
-  }
-
-  @unshown = proof_only(@unshown.without(old_key))
-  @entry_at(from).key = new_key
-  @slots.swap(from, to)
+  @change_key(old_hash, spot, new_hash, new_key)
   prove if was_valid { @is_valid() }
   prove if was_valid { @has_no_other_key_further(old self, old new_key) }
   @maintain()

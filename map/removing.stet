@@ -23,14 +23,8 @@ inline fn OverflowMap.take_entry(edit self, hash: u64, spot: Spot) -> Entry<K, V
   claim if old @directory.has_stale_counter { @directory.has_stale_counter }
 
   @directory.vacate(hash, spot)
-  @scan.remove(spot.slot())
+  @end_wait(spot.slot())
   @size -= 1
-  spec leaving = @slots.get(spot.slot())?.entry?.key
-  proof if is_there and leaving is some(key) {
-    losing_a_mark(@slots, old @scan, @scan, @unshown, spot.slot(), key)
-  }
-
-  @unshown = proof_only(if leaving is some(key) { @unshown.without(key) } else { @unshown })
   @slots[spot.slot()].entry.take() else panic("a slot with a tag has an entry")
 }
 

@@ -1,4 +1,5 @@
-// How a scan's step shows a key. scan.stet chooses the slot, and knows nothing of entries.
+// How a step shows a key, and how a key stops waiting. scan.stet marks and picks the slots, and
+// knows nothing of their entries.
 part of overflow_map
 
 // Gives one waiting key its turn. If that removes it, the claims are those of `remove`.
@@ -39,12 +40,8 @@ inline fn OverflowMap.show_next(edit self, keep: fn(K, edit V) -> Bool) {
 
   proof if is_due { some_slot_is_marked(self) }
   (chunk, lane) = @scan.pick() else return
+  @record_end_of_wait(slot_of(chunk, lane), proof_only(old @scan))
   edit entry = @entry_at(slot_of(chunk, lane))
-  proof if is_due {
-    losing_a_mark(old @slots, old @scan, @scan, @unshown, slot_of(chunk, lane), entry.key)
-  }
-
-  @unshown = proof_only(@unshown.without(entry.key))
   is_kept = ask(keep, entry.key, edit entry.value, edit @questions)
   proof if is_due {
     writing_a_slot(old @slots, slot_of(chunk, lane), Slot { entry })
@@ -54,4 +51,22 @@ inline fn OverflowMap.show_next(edit self, keep: fn(K, edit V) -> Bool) {
   if is_kept { return }
   _ = @take_entry_at(chunk, lane)
   @maintain()
+}
+
+// Stops the key in a slot from waiting, if it does. The key has to be still in the slot.
+inline fn OverflowMap.end_wait(edit self, slot: Int) {
+  @scan.remove(slot)
+  @record_end_of_wait(slot, proof_only(old @scan))
+}
+
+// Tells the proofs that a slot has lost any mark that it had `before`. It compiles to nothing.
+inline fn OverflowMap.record_end_of_wait(edit self, slot: Int, before: ProofOnly<Scan>) {
+  spec leaving = @slots.get(slot)?.entry?.key
+  spec was_in_step = has_no_key_twice(@slots) and are_marked(@slots, before, @unshown)
+
+  proof if was_in_step and @scan.lost(before, slot) and leaving is some(key) {
+    losing_a_mark(@slots, before, @scan, @unshown, slot, key)
+  }
+
+  @unshown = proof_only(if leaving is some(key) { @unshown.without(key) } else { @unshown })
 }
