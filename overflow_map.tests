@@ -1,3 +1,5 @@
+// Tests of the map as a whole, and then the helpers that its parts' tests share. The tests of each
+// subject are beside its code in map/, and those of keys are in hashing.tests.
 import random
 import ./plain { PlainMap }
 import ./test/support/maps { listed_keys, tenfold_map }
@@ -23,8 +25,6 @@ test "a Str finds a Text key" (texts: List<Text>, seed: u64) {
   expect words.all(word => get_str(counts, word) is none and not counts.has(word))
 }
 
-data Refused {}
-
 test "a value is made only for a new key, and a failure adds nothing" {
   var lists = OverflowMap<Text, List<Int>>.new()
   lists.get_or_insert_by("a", () => [1]).push(2)
@@ -33,91 +33,23 @@ test "a value is made only for a new key, and a failure adds nothing" {
   expect lists.get("a") == [1, 2, 3] and lists.size == 1 and lists.is_sound()
 }
 
-// Keys with the same `group` have the same hash, so a test can make as many collide as it likes.
-type Clumped { group: Int, id: Int }
-
-Clumped is Hashed {
-  fn hash(self, state: u64) -> u64 { Hashed.hash(@group, state) }
+test "it holds values that can't be copied, under keys of several parts" {
+  var tickets = OverflowMap<(Text, u8), Ticket>.new()
+  for number in 0..50 { _ = tickets.put(("row {number}", 1), Ticket { number }) }
+  expect tickets.remove(("row 7", 1))?.number == 7 and not tickets.has(("row 8", 2))
+  (key, ticket) = try tickets.remove_any()
+  expect key.0 == "row {ticket.number}" and not tickets.has(key)
 }
 
-fn clumped(id: Int, groups: Int) -> Clumped { Clumped { group: id % groups, id } }
+test "a seed fixes the order of a listing, of a scan and of evictions" {
+  var map = tenfold_map(20, seed: 7)
+  expect listed_keys(map) == [14, 17, 18, 9, 13, 3, 4, 15, 16, 19, 5, 6, 8, 10, 11, 12, 2, 7, 0, 1]
 
-// Returns the chunks that a key went past to get to `chunk`. It shares no code with the directory.
-fn chunks_passed(hash: u64, chunk: Int, chunk_count: Int) -> List<Int> {
-  var passed = List<Int>(), at = Int(hash % u64(chunk_count))
-  while at != chunk {
-    passed.push(at)
-    at = (at + Int((hash >> 25) | 1)) % chunk_count
+  map.start_scan()
+  expect step_keys(edit map, 5) == [3, 2, 12, 19, 8]
+  for (key, waiting) in [(6, 14), (2, 14), (11, 13)] {
+    expect map.remove_any() == (key, 10 * key) and map.keys_waiting() == waiting
   }
-
-  passed
-}
-
-// Returns what each counter would be if it had no maximum.
-fn OverflowMap.true_counts(self) -> List<Int> {
-  var counts = List.filled(@directory.chunks.size, 0)
-  for at, slot in @slots {
-    entry = slot.entry else continue
-    for chunk in chunks_passed(hash_of<K>(entry.key, @seed), at / 15, counts.size) {
-      counts[chunk] += 1
-    }
-  }
-
-  counts
-}
-
-fn OverflowMap.counters(self) -> List<Int> { @directory.chunks.map(chunk => Int(chunk.overflow())) }
-
-// Whether the counters, the drift, the tags and the size all agree with where the entries are.
-fn OverflowMap.is_sound(self) -> Bool {
-  counts = @true_counts()
-  for chunk, counter in @counters() {
-    is_stale = counter == 255 and @directory.has_stale_counter
-    if counter != min(counts[chunk], 255) and not is_stale { return false }
-  }
-
-  vacancies = @directory.chunks.sum(chunk => chunk.vacancies().count())
-  @directory.drift == counts.sum()
-    and @size == @slots.count(slot => slot.entry is not none)
-    and @size == @slots.size - vacancies
-}
-
-// Whether keys have gone past full chunks only, and no counter is too high.
-fn OverflowMap.is_tidy(self) -> Bool {
-  for chunk, count in @true_counts() {
-    if count > 0 and @slots[chunk * 15..chunk * 15 + 15].any(slot => slot.entry is none) {
-      return false
-    }
-  }
-
-  @counters() == @true_counts().map(count => min(count, 255))
-}
-
-// Whether the report on hits agrees with where the entries are.
-fn OverflowMap.reports_true_hits(self) -> Bool {
-  var lengths = List<Int>()
-  for at, slot in @slots {
-    entry = slot.entry else continue
-    lengths.push(chunks_passed(hash_of<K>(entry.key, @seed), at / 15, @slots.size / 15).size + 1)
-  }
-
-  longest = lengths.max() else 0
-  mean = F64(lengths.sum()) / F64(max(lengths.size, 1))
-  probes = @probe_lengths()
-  probes.keys_by_distance
-      == List.filled_by(longest, distance => lengths.count(length => length == distance + 1))
-    and probes.longest_hit == longest
-    and (probes.mean_hit - mean).abs() < 1e-12
-}
-
-// Returns the keys whose slots the scan has marked.
-fn OverflowMap.marked_keys<K: Key + Hashed + Owned + Copy, V: Owned>(self) -> Set<K> {
-  var keys = Set<K>()
-  for slot in 0..@slots.size {
-    if @scan.is_marked(slot) { keys.add(@entry_at(slot).key) }
-  }
-
-  keys
 }
 
 // A step works on a run of keys, so that a short list of steps can fill chunks and empty them.
@@ -135,9 +67,6 @@ type Step =
   | start_scan
   | step_scan(limit: u8, drop_multiples_of: RunSize)
   | cancel_scan
-
-type RunSize = Int where 1 <= it <= 40
-type Groups = Int where 1 <= it <= 300
 
 test "it behaves like the built-in Map" (steps: List<Step>, groups: Groups, seed: u64) {
   var map = OverflowMap<Clumped, u8>.new(seed), model = Map<Clumped, u8>()
@@ -235,57 +164,6 @@ test "it behaves like the built-in Map" (steps: List<Step>, groups: Groups, seed
   }
 }
 
-fn keys_below(end: Size) -> List<Int> { List.filled_by(end, key => key) }
-
-// Replaces random keys with new ones. `keys` lists those that are in the map.
-fn churn(edit map: OverflowMap<Int, Int>, edit keys: [Int], count: Size) {
-  var rng = random.new(1)
-  first_new = (keys.max() else 0) + 1
-  for key in first_new..first_new + count {
-    gone = replace(edit keys[rng.below(keys.size)], key)
-    expect map.remove(gone) == 10 * gone
-    expect map.put(key, 10 * key) is none
-  }
-}
-
-// Returns a map of the keys below `size`, all of which have the same path.
-fn one_clump(size: Size) -> OverflowMap<Clumped, Int> {
-  var map = OverflowMap<Clumped, Int>.new()
-  for id in 0..size { map.put(clumped(id, 1), id) }
-  map
-}
-
-unique type Ticket { number: Int }
-
-fn tickets_by_row(count: Size) -> OverflowMap<Text, Ticket> {
-  var tickets = OverflowMap<Text, Ticket>.new()
-  for number in 0..count { _ = tickets.put("row {number}", Ticket { number }) }
-  tickets
-}
-
-test "it holds values that can't be copied, under keys of several parts" {
-  var tickets = OverflowMap<(Text, u8), Ticket>.new()
-  for number in 0..50 { _ = tickets.put(("row {number}", 1), Ticket { number }) }
-  expect tickets.remove(("row 7", 1))?.number == 7 and not tickets.has(("row 8", 2))
-  (key, ticket) = try tickets.remove_any()
-  expect key.0 == "row {ticket.number}" and not tickets.has(key)
-}
-
-// Whether the entries come in the same order, the counters are the same and the same keys wait.
-fn OverflowMap.agrees_with<K: Key + Hashed + Owned + Copy, V: Owned + Copy + Equal>(
-  self,
-  plain: PlainMap<K, V>,
-) -> Bool {
-  var listed = List<(K, V)>()
-  for (key, value) in @entries() { listed.push((key, value)) }
-  listed == plain.listing()
-    and @slots.filter_map(slot => slot.entry.map(entry => (entry.key, entry.value)))
-      == plain.entries()
-    and @counters() == plain.counters
-    and @marked_keys() == plain.waiting
-    and @keys_waiting() == plain.waiting.size
-}
-
 test "it puts every key where the plain map does" (steps: List<Step>, groups: Groups, seed: u64) {
   var map = OverflowMap<Clumped, u8>.new(seed), plain = PlainMap<Clumped, u8>.new(seed)
   for step in steps {
@@ -378,8 +256,77 @@ test "a server's table of names is the same as the plain map's" {
   expect map.agrees_with(plain)
 }
 
+// These are the sizes, keys and maps that tests start from.
+
+// This fills a table of 8,192 chunks. Smaller ones wouldn't show a loop that stops early, or code
+// that only runs when the table is worth prefetching.
+const large_size = 98_304
+
 // A table is most crowded when it's exactly full, as it is with this many keys.
 const crowded_size = 3072
+
+type RunSize = Int where 1 <= it <= 40
+type Groups = Int where 1 <= it <= 300
+
+data Refused {}
+
+// Keys with the same `group` have the same hash, so a test can make as many collide as it likes.
+type Clumped { group: Int, id: Int }
+
+Clumped is Hashed {
+  fn hash(self, state: u64) -> u64 { Hashed.hash(@group, state) }
+}
+
+fn clumped(id: Int, groups: Int) -> Clumped { Clumped { group: id % groups, id } }
+
+// Returns a map of the keys below `size`, all of which have the same path.
+fn one_clump(size: Size) -> OverflowMap<Clumped, Int> {
+  var map = OverflowMap<Clumped, Int>.new()
+  for id in 0..size { map.put(clumped(id, 1), id) }
+  map
+}
+
+unique type Ticket { number: Int }
+
+fn tickets_by_row(count: Size) -> OverflowMap<Text, Ticket> {
+  var tickets = OverflowMap<Text, Ticket>.new()
+  for number in 0..count { _ = tickets.put("row {number}", Ticket { number }) }
+  tickets
+}
+
+fn keys_below(end: Size) -> List<Int> { List.filled_by(end, key => key) }
+
+// These make calls on a map.
+
+// Replaces random keys with new ones. `keys` lists those that are in the map.
+fn churn(edit map: OverflowMap<Int, Int>, edit keys: [Int], count: Size) {
+  var rng = random.new(1)
+  first_new = (keys.max() else 0) + 1
+  for key in first_new..first_new + count {
+    gone = replace(edit keys[rng.below(keys.size)], key)
+    expect map.remove(gone) == 10 * gone
+    expect map.put(key, 10 * key) is none
+  }
+}
+
+// Takes a step that gives every key the same answer, and returns what it showed, in that order.
+fn step_entries<K: Key + Hashed + Owned + Copy>(
+  edit map: OverflowMap<K, Int>,
+  limit: Size,
+  is_kept: Bool = true,
+) -> List<(K, Int)> {
+  var entries = List<(K, Int)>()
+  map.step_scan(limit, (key, edit value) => {
+    entries.push((key, value))
+    is_kept
+  })
+
+  entries
+}
+
+fn step_keys(edit map: OverflowMap<Int, Int>, limit: Size) -> List<Int> {
+  step_entries(edit map, limit).map(entry => entry.0)
+}
 
 // Returns the mean miss of a full table over some turns, of which one in every `gap` is measured.
 fn mean_miss_over(
@@ -423,36 +370,97 @@ fn Choosing.mean_miss(self, batch: Size) -> F64 {
   })
 }
 
-// This fills a table of 8,192 chunks. Smaller ones wouldn't show a loop that stops early, or code
-// that only runs when the table is worth prefetching.
-const large_size = 98_304
+// These look inside a map.
 
-// Takes a step that gives every key the same answer, and returns what it showed, in that order.
-fn step_entries<K: Key + Hashed + Owned + Copy>(
-  edit map: OverflowMap<K, Int>,
-  limit: Size,
-  is_kept: Bool = true,
-) -> List<(K, Int)> {
-  var entries = List<(K, Int)>()
-  map.step_scan(limit, (key, edit value) => {
-    entries.push((key, value))
-    is_kept
-  })
-
-  entries
-}
-
-fn step_keys(edit map: OverflowMap<Int, Int>, limit: Size) -> List<Int> {
-  step_entries(edit map, limit).map(entry => entry.0)
-}
-
-test "a seed fixes the order of a listing, of a scan and of evictions" {
-  var map = tenfold_map(20, seed: 7)
-  expect listed_keys(map) == [14, 17, 18, 9, 13, 3, 4, 15, 16, 19, 5, 6, 8, 10, 11, 12, 2, 7, 0, 1]
-
-  map.start_scan()
-  expect step_keys(edit map, 5) == [3, 2, 12, 19, 8]
-  for (key, waiting) in [(6, 14), (2, 14), (11, 13)] {
-    expect map.remove_any() == (key, 10 * key) and map.keys_waiting() == waiting
+// Returns the chunks that a key went past to get to `chunk`. It shares no code with the directory.
+fn chunks_passed(hash: u64, chunk: Int, chunk_count: Int) -> List<Int> {
+  var passed = List<Int>(), at = Int(hash % u64(chunk_count))
+  while at != chunk {
+    passed.push(at)
+    at = (at + Int((hash >> 25) | 1)) % chunk_count
   }
+
+  passed
+}
+
+// Returns what each counter would be if it had no maximum.
+fn OverflowMap.true_counts(self) -> List<Int> {
+  var counts = List.filled(@directory.chunks.size, 0)
+  for at, slot in @slots {
+    entry = slot.entry else continue
+    for chunk in chunks_passed(hash_of<K>(entry.key, @seed), at / 15, counts.size) {
+      counts[chunk] += 1
+    }
+  }
+
+  counts
+}
+
+fn OverflowMap.counters(self) -> List<Int> { @directory.chunks.map(chunk => Int(chunk.overflow())) }
+
+// Whether the counters, the drift, the tags and the size all agree with where the entries are.
+fn OverflowMap.is_sound(self) -> Bool {
+  counts = @true_counts()
+  for chunk, counter in @counters() {
+    is_stale = counter == 255 and @directory.has_stale_counter
+    if counter != min(counts[chunk], 255) and not is_stale { return false }
+  }
+
+  vacancies = @directory.chunks.sum(chunk => chunk.vacancies().count())
+  @directory.drift == counts.sum()
+    and @size == @slots.count(slot => slot.entry is not none)
+    and @size == @slots.size - vacancies
+}
+
+// Whether keys have gone past full chunks only, and no counter is too high.
+fn OverflowMap.is_tidy(self) -> Bool {
+  for chunk, count in @true_counts() {
+    if count > 0 and @slots[chunk * 15..chunk * 15 + 15].any(slot => slot.entry is none) {
+      return false
+    }
+  }
+
+  @counters() == @true_counts().map(count => min(count, 255))
+}
+
+// Whether the report on hits agrees with where the entries are.
+fn OverflowMap.reports_true_hits(self) -> Bool {
+  var lengths = List<Int>()
+  for at, slot in @slots {
+    entry = slot.entry else continue
+    lengths.push(chunks_passed(hash_of<K>(entry.key, @seed), at / 15, @slots.size / 15).size + 1)
+  }
+
+  longest = lengths.max() else 0
+  mean = F64(lengths.sum()) / F64(max(lengths.size, 1))
+  probes = @probe_lengths()
+  probes.keys_by_distance
+      == List.filled_by(longest, distance => lengths.count(length => length == distance + 1))
+    and probes.longest_hit == longest
+    and (probes.mean_hit - mean).abs() < 1e-12
+}
+
+// Returns the keys whose slots the scan has marked.
+fn OverflowMap.marked_keys<K: Key + Hashed + Owned + Copy, V: Owned>(self) -> Set<K> {
+  var keys = Set<K>()
+  for slot in 0..@slots.size {
+    if @scan.is_marked(slot) { keys.add(@entry_at(slot).key) }
+  }
+
+  keys
+}
+
+// Whether the entries come in the same order, the counters are the same and the same keys wait.
+fn OverflowMap.agrees_with<K: Key + Hashed + Owned + Copy, V: Owned + Copy + Equal>(
+  self,
+  plain: PlainMap<K, V>,
+) -> Bool {
+  var listed = List<(K, V)>()
+  for (key, value) in @entries() { listed.push((key, value)) }
+  listed == plain.listing()
+    and @slots.filter_map(slot => slot.entry.map(entry => (entry.key, entry.value)))
+      == plain.entries()
+    and @counters() == plain.counters
+    and @marked_keys() == plain.waiting
+    and @keys_waiting() == plain.waiting.size
 }
