@@ -192,23 +192,9 @@ pub fn OverflowMap.get_or_insert_by<K: Key + Hashed + Owned + Copy, V: Owned, E>
 
 // Removes a key and returns its value, or returns none if the key isn't there.
 pub inline fn OverflowMap.remove(edit self, key: K) -> ignorable V? {
+  claim if (old self).is_valid() { identical(result, (old self).value_of(key)) }
   claim if (old self).is_valid() {
-    identical(result, (old self).value_of(key))
-      and @differs_only_at(old self, key, none)
-      and @size == old @size - if result is none { 0 } else { 1 }
-  }
-
-  claim if (old self).is_valid() {
-    @capacity() == (old self).capacity() and @has_no_key_further_than(old self)
-  }
-
-  // A counter that's too high doesn't outlast the removal at which a recount is due.
-  claim if (old self).is_valid() and result is not none {
-    old @removals_since_recount + 1 < @size + @directory.chunks.size or @is_freshly_counted()
-  }
-
-  claim if (old self).is_valid() {
-    if result is none { identical(self, old self) } else { @counted_a_removal(old self) }
+    if result is some(value) { @removed(old self, key, value) } else { identical(self, old self) }
   }
 
   hash = hash_of<K>(key, @seed)
@@ -226,23 +212,11 @@ pub fn OverflowMap.remove_any(edit self) -> ignorable (K, V)? {
   claim if (old self).is_valid() { (result is none) == (old @size == 0) }
   claim if (old self).is_valid() {
     if result is some((key, value)) {
-      identical((old self).value_of(key), some(value))
-        and @differs_only_at(old self, key, none)
-        and @size == old @size - 1
+      @removed(old self, key, value)
     } else {
       identical(self, old self)
     }
   }
-
-  claim if (old self).is_valid() {
-    @capacity() == (old self).capacity() and @has_no_key_further_than(old self)
-  }
-
-  claim if (old self).is_valid() and result is not none {
-    old @removals_since_recount + 1 < @size + @directory.chunks.size or @is_freshly_counted()
-  }
-
-  claim if (old self).is_valid() and result is not none { @counted_a_removal(old self) }
 
   if @is_empty() { return none }
   (chunk, lane) = try @directory.pick(edit @pick_state)
@@ -270,10 +244,6 @@ pub fn OverflowMap.rename(edit self, old_key: K, take new_key: K) -> RenameOutco
 
   // The upkeep is that of `remove`.
   claim if was_valid { @has_no_other_key_further(old self, new_key) }
-  claim if was_valid and result == :renamed {
-    old @removals_since_recount + 1 < @size + @directory.chunks.size or @is_freshly_counted()
-  }
-
   claim if was_valid and result == :renamed { @counted_a_removal(old self) }
 
   (old_hash, new_hash) = (hash_of<K>(old_key, @seed), hash_of<K>(new_key, @seed))

@@ -117,30 +117,46 @@ spec fn OverflowMap.is_freshly_counted(self) -> Bool {
   }
 }
 
+// Whether this key had this value and has gone, and nothing else was done but a removal's upkeep.
+// That's what `remove`, `remove_any` and a scan's step do to each key that they take.
+spec fn OverflowMap.removed(self, before: OverflowMap<K, V>, key: K, value: V) -> Bool {
+  identical(before.value_of(key), some(value))
+    and @differs_only_at(before, key, none)
+    and @size == before.size - 1
+    and @capacity() == before.capacity()
+    and @has_no_key_further_than(before)
+    and @counted_a_removal(before)
+}
+
+// Whether this many removals since the last recount are enough to share the cost of another.
+spec fn OverflowMap.is_recount_due(self, removals: Int) -> Bool {
+  removals >= @size + @directory.chunks.size
+}
+
 // Whether a removal was counted and recounted nothing, or else made a recount that was due and
-// started the count again.
+// started the count again. Either way, no counter is too high if a recount was due.
 spec fn OverflowMap.counted_a_removal(self, before: OverflowMap<K, V>) -> Bool {
   removals = before.removals_since_recount + 1
-  has_waited = removals >= @size + @directory.chunks.size
+  is_due = @is_recount_due(removals)
   is_stale = @directory.has_stale_counter
-  did_recount = has_waited and @removals_since_recount == 0 and not is_stale
+  did_recount = is_due and @removals_since_recount == 0 and not is_stale
   did_only_count = @removals_since_recount == removals
     and @keeps_maxima_of(before)
-    and if is_stale { not has_waited } else { not before.directory.has_stale_counter }
+    and if is_stale { not is_due } else { not before.directory.has_stale_counter }
 
-  did_recount or did_only_count
+  (did_recount or did_only_count) and (not is_due or @is_freshly_counted())
 }
 
 // Whether each key that has gone was counted and nothing was recounted, or else a recount fell due
 // among those removals and started the count again. None is left overdue.
 spec fn OverflowMap.counted_removals(self, before: OverflowMap<K, V>) -> Bool {
-  removed = before.size - @size
-  removals = before.removals_since_recount + removed
-  wait = @size + @directory.chunks.size
-  did_recount = removals >= wait and 0 <= @removals_since_recount < removed
+  gone = before.size - @size
+  removals = before.removals_since_recount + gone
+  did_recount = @is_recount_due(removals) and 0 <= @removals_since_recount < gone
   did_only_count = @removals_since_recount == removals and @keeps_maxima_of(before)
-  is_overdue = removed > 0 and @directory.has_stale_counter and @removals_since_recount >= wait
-  removed >= 0 and (did_recount or did_only_count) and not is_overdue
+  is_overdue =
+    gone > 0 and @directory.has_stale_counter and @is_recount_due(@removals_since_recount)
+  gone >= 0 and (did_recount or did_only_count) and not is_overdue
 }
 
 // Whether the count of removals is what it was, unless it started again with true counters.

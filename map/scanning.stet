@@ -2,7 +2,7 @@
 // knows nothing of their entries.
 part of overflow_map
 
-// Gives one waiting key its turn. If that removes it, the claims are those of `remove`.
+// Gives one waiting key its turn.
 inline fn OverflowMap.show_next(edit self, keep: fn(K, edit V) -> Bool) {
   spec is_due = (old self).is_valid() and (old self).keys_waiting() > 0
 
@@ -25,17 +25,13 @@ inline fn OverflowMap.show_next(edit self, keep: fn(K, edit V) -> Bool) {
   }
 
   claim if is_due { @keeps_maxima_of(old self) or @is_freshly_counted() }
-  claim if is_due {
-    if @size == old @size {
+  claim if is_due and @questions.last() is some(question) {
+    if question.is_kept {
       identical(@directory, old @directory)
         and @removals_since_recount == old @removals_since_recount
     } else {
-      @counted_a_removal(old self)
+      @removed(old self, question.key, question.shown)
     }
-  }
-
-  claim if is_due and @size < old @size {
-    old @removals_since_recount + 1 < @size + @directory.chunks.size or @is_freshly_counted()
   }
 
   proof if is_due { some_slot_is_marked(self) }

@@ -10,11 +10,11 @@ const removals_per_sweep = 4
 // Only a removal makes room or leaves a counter stale, so each one does a share of the upkeep. A
 // rename counts as one, since it takes a key off its path.
 inline fn OverflowMap.maintain(edit self) {
-  spec is_recount_due = old @removals_since_recount + 1 >= old @size + old @directory.chunks.size
+  spec is_due = (old self).is_recount_due(old @removals_since_recount + 1)
 
   claim if (old self).is_valid() { @is_valid() and @only_moved_keys_home(old self) }
   claim if (old self).is_valid() {
-    if is_recount_due { @is_freshly_counted() } else { @keeps_maxima_of(old self) }
+    if is_due { @is_freshly_counted() } else { @keeps_maxima_of(old self) }
   }
 
   claim if (old self).is_valid() { @counted_a_removal(old self) }
