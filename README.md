@@ -246,7 +246,7 @@ Your program doesn't prove any of this again, unless a claim of your own relies 
 - `remove_any` keeps probes as short as random removals do, singly or in batches, and empties a large map quickly. It spares no key for where it's stored, and the same seed and calls give the same keys.
 - Expiring keys by steps keeps probes as short as random removals do, whether scans are finished or started again, and the same seed and calls give the same order.
 - A scan makes no difference to where other calls put keys, or to which key `remove_any` takes.
-- A scan of 3,145,728 keys is quick, and the examples of renaming and expiring print what they say. A scan lists no chunk twice, and gives its memory back when it ends.
+- A scan of 3,145,728 keys is quick, and the examples of renaming and expiring print what they say. A scan has no chunk in its pool twice, and gives its memory back when it ends.
 - Growing to 13,000,000 keys holds no second table, and shrinking needs no more than the new table's memory. That's only tested on Linux.
 - Removals don't recount a table in which no counter is saturated.
 - Keys spread as well as random ones, even with a hash of your own that only tells values apart, with or without its state, wherever it comes in a key.

@@ -7,14 +7,14 @@ fn plain_lanes(bytes: [u8; 16], matches: fn(u8) -> Bool) -> List<Int> {
   lanes
 }
 
-fn listed(lanes: Lanes) -> List<Int> { lanes.map(lane => Int(lane)) }
+fn lane_numbers(lanes: Lanes) -> List<Int> { lanes.map(lane => Int(lane)) }
 
 test "the vector tests find the slots that a plain loop does" (bytes: [u8; 16], tag: Tag) {
   chunk = Chunk { bytes }
-  expect listed(chunk.tagged(tag)) == plain_lanes(bytes, byte => byte == tag)
-  expect listed(chunk.vacancies()) == plain_lanes(bytes, byte => byte == 128)
-  expect listed(chunk.occupied()) == plain_lanes(bytes, byte => byte != 128)
-  expect listed(chunk.guests()) == plain_lanes(bytes, byte => byte > 128)
+  expect lane_numbers(chunk.tagged(tag)) == plain_lanes(bytes, byte => byte == tag)
+  expect lane_numbers(chunk.vacancies()) == plain_lanes(bytes, byte => byte == 128)
+  expect lane_numbers(chunk.occupied()) == plain_lanes(bytes, byte => byte != 128)
+  expect lane_numbers(chunk.guests()) == plain_lanes(bytes, byte => byte > 128)
 }
 
 test "the counter is never mistaken for a slot" {

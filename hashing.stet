@@ -7,7 +7,7 @@ import type_parts { Array }
 // Odd constants with no pattern in their bits, from SplitMix64.
 const word_multiplier: u64 = 0x9e37_79b9_7f4a_7c15
 const word_offset: u64 = 0x94d0_49bb_1331_11eb
-const final_multiplier: u64 = 0xbf58_476d_1ce4_e5b9
+const scramble_multiplier: u64 = 0xbf58_476d_1ce4_e5b9
 
 // `state` stands for the seed and the earlier parts of a key. Different values should give
 // different results, but `hash` needn't use the state or spread its bits, since the map does both.
@@ -40,7 +40,7 @@ pub inline fn prefetch_key<K: Hashed>(key: K) { key.prefetch_for_hash() }
 
 // Returns the hash that the table uses, in which every bit depends on all of the key.
 pub inline fn hash_of<K: Hashed>(key: K, seed: u64) -> u64 {
-  folded_product(mix_value<K>(seed, key), final_multiplier)
+  folded_product(mix_value<K>(seed, key), scramble_multiplier)
 }
 
 // Every call of `hash` goes through here. If a state weren't spread, the next part of the key could
@@ -50,7 +50,7 @@ pub inline fn hash_of<K: Hashed>(key: K, seed: u64) -> u64 {
 // way that no `hash` uses, or it would cancel in one that did use it, such as "state ^ @id".
 inline fn mix_value<T: Hashed>(state: u64, value: T) -> u64 {
   mixed = value.hash(state)
-  if T.is_spread { mixed } else { mix_word(folded_product(state, final_multiplier), mixed) }
+  if T.is_spread { mixed } else { mix_word(folded_product(state, scramble_multiplier), mixed) }
 }
 
 inline fn folded_product(a: u64, b: u64) -> u64 { (a *% b) ^ a.mul_high(b) }

@@ -102,7 +102,7 @@ fn plain_hash(bytes: [u8], seed: u64) -> u64 {
 
   var state = seed
   for word in words { state = mix_word(state, word) }
-  folded_product(state, final_multiplier)
+  folded_product(state, scramble_multiplier)
 }
 
 test "a text of any size has the plain hash" (text: Text, seed: u64) {

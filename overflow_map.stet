@@ -35,8 +35,8 @@ pub type OverflowMap<K: Key + Hashed + Owned, V: Owned> {
   // The state of the random numbers by which `remove_any` picks keys.
   pick_state: u64,
   scan: Scan,
-  // The keys whose slots the scan has marked, for the claims. This takes no memory.
-  unshown: ProofOnly<SpecSet<K>> = proof_only(SpecSet<K>()),
+  // The keys that wait, whose slots the scan has marked, for the claims. This takes no memory.
+  waiting: ProofOnly<SpecSet<K>> = proof_only(SpecSet<K>()),
   // Nor do the calls of `keep` that the latest `retain` or `step_scan` made.
   questions: ProofOnly<List<Question<K, V>>> = proof_only([]),
 }
@@ -290,7 +290,7 @@ pub fn OverflowMap.start_scan(edit self) {
   }
 
   @scan.start(@directory.chunks, @size)
-  @unshown = proof_only(keys_in(@slots))
+  @waiting = proof_only(keys_in(@slots))
 }
 
 // Shows `keep` this many waiting keys, or all of them if there are fewer, in a random order. As in
@@ -352,7 +352,7 @@ pub fn OverflowMap.cancel_scan(edit self) {
   claim @has_table_of(old self) and @keys_waiting() == 0 and every key: K { not @is_waiting(key) }
 
   @scan.cancel()
-  @unshown = proof_only(SpecSet<K>())
+  @waiting = proof_only(SpecSet<K>())
 }
 
 // Removes every key, and keeps the table's memory.

@@ -14,8 +14,8 @@ pub type Scan {
   marks: List<Marks> = [],
   // Each chunk that has a mark is here once, so a pick needn't search for the last few keys. One
   // whose keys were removed or moved stays until it's next visited.
-  listed: List<Size> = [],
-  // How many chunks at the start of that list this round has visited.
+  pool: List<Size> = [],
+  // How many chunks at the start of the pool this round has visited.
   visited: Size = 0,
   // This counts the round that's under way.
   rounds_left: Rounds = slots_per_chunk,
@@ -47,8 +47,8 @@ pub fn Scan.start(edit self, chunks: [Chunk], size: Size) {
 
     lanes = chunk.occupied()
     if lanes.is_empty() { continue }
-    @marks[at] = Marks.listed(lanes)
-    @listed.push(at)
+    @marks[at] = Marks.pooled(lanes)
+    @pool.push(at)
   }
 }
 
@@ -106,10 +106,10 @@ pub fn Scan.mark(edit self, slot: Int) {
   }
 
   chunk = slot / slots_per_chunk
-  if not @marks[chunk].is_listed() {
+  if not @marks[chunk].is_pooled() {
     // A copy of a scan has no spare room, and a push alone could double its memory.
-    @listed.reserve_exact(@marks.size - @listed.size)
-    @listed.push(chunk)
+    @pool.reserve_exact(@marks.size - @pool.size)
+    @pool.push(chunk)
   }
 
   @marks[chunk].add(slot % slots_per_chunk)
@@ -134,14 +134,14 @@ pub fn Scan.pick(edit self) -> (Size, Lane)? {
 
   claim if (old self).is_over() { identical(self, old self) }
 
-  while not @listed.is_empty() {
-    invariant if was_valid { @lists_its_marks() }
+  while not @pool.is_empty() {
+    invariant if was_valid { @pools_its_marks() }
     invariant every slot: Int { @includes(slot) == (old self).includes(slot) }
-    decreases (@rounds_left, @listed.size, @listed.size - @visited)
+    decreases (@rounds_left, @pool.size, @pool.size - @visited)
 
     chunk = @next_chunk()
-    is_due = draw(edit @pick_state, @rounds_left) < @marks[chunk].count()
-    if not is_due {
+    gives_a_key = draw(edit @pick_state, @rounds_left) < @marks[chunk].count()
+    if not gives_a_key {
       @leave(chunk)
       continue
     }
@@ -158,32 +158,32 @@ pub fn Scan.pick(edit self) -> (Size, Lane)? {
 
 // Draws a chunk that this round hasn't visited, and puts it just after those that it has.
 inline fn Scan.next_chunk(edit self) -> Size {
-  claim @visited < @listed.size and result == @listed[@visited] and @listed.size == old @listed.size
-  claim every chunk in old @listed { @listed.has(chunk) }
+  claim @visited < @pool.size and result == @pool[@visited] and @pool.size == old @pool.size
+  claim every chunk in old @pool { @pool.has(chunk) }
 
-  if @visited >= @listed.size {
+  if @visited >= @pool.size {
     @visited = 0
 
     // Keys that moved may be left over, so the last round repeats.
     if @rounds_left > 1 { @rounds_left -= 1 }
   }
 
-  drawn = @visited + draw(edit @pick_state, @listed.size - @visited)
-  @listed.swap(@visited, drawn)
-  @listed[@visited]
+  drawn = @visited + draw(edit @pick_state, @pool.size - @visited)
+  @pool.swap(@visited, drawn)
+  @pool[@visited]
 }
 
-// Ends the visit to a chunk, and drops it from the list if it has no marks.
+// Ends the visit to a chunk, and drops it from the pool if it has no marks.
 inline fn Scan.leave(edit self, chunk: Size) {
   claim @marks.size == old @marks.size
     and every slot: Int { @includes(slot) == (old self).includes(slot) }
-  claim if (old @listed).get(old @visited) == chunk and @size > 0 and (old self).lists_its_marks() {
-    @lists_its_marks()
+  claim if (old @pool).get(old @visited) == chunk and @size > 0 and (old self).pools_its_marks() {
+    @pools_its_marks()
   }
 
   if @marks[chunk].is_empty() {
     @marks[chunk] = Marks {}
-    @listed.swap_remove(@visited)
+    @pool.swap_remove(@visited)
   } else {
     @visited += 1
   }
@@ -204,13 +204,13 @@ fn Scan.allocate(edit self, chunk_count: Size) {
   if @size == 0 { return }
   @visited = 0
   @rounds_left = slots_per_chunk
-  @listed = []
+  @pool = []
   @marks = List.filled(chunk_count, Marks {})
-  @listed.reserve_exact(chunk_count)
+  @pool.reserve_exact(chunk_count)
 }
 
 fn Scan.unmark(edit self, slot: Int) {
-  claim @marks.size == old @marks.size and if (old self).lists_its_marks() { @lists_its_marks() }
+  claim @marks.size == old @marks.size and if (old self).pools_its_marks() { @pools_its_marks() }
   claim if slot >= 0 {
     every other: Int {
       @includes(other) == (other != slot and (old self).includes(other))
@@ -220,22 +220,22 @@ fn Scan.unmark(edit self, slot: Int) {
   @marks[slot / slots_per_chunk].remove(slot % slots_per_chunk)
 }
 
-// A bit for each of a chunk's slots, and `listed_bit` if the chunk is in the scan's list.
+// A bit for each of a chunk's slots, and `pooled_bit` if the chunk is in the scan's pool.
 type Marks { bits: u16 = 0 }
 
-const listed_bit: u16 = 1 << slots_per_chunk
+const pooled_bit: u16 = 1 << slots_per_chunk
 
-fn Marks.listed(lanes: Lanes) -> Marks {
+fn Marks.pooled(lanes: Lanes) -> Marks {
   claim every lane in 0..15 { result.has(lane) == lanes.includes(lane) }
 
-  Marks { bits: u16(lanes.bits) | listed_bit }
+  Marks { bits: u16(lanes.bits) | pooled_bit }
 }
 
-fn Marks.is_listed(self) -> Bool { @bits >= listed_bit }
+fn Marks.is_pooled(self) -> Bool { @bits >= pooled_bit }
 
 fn Marks.has(self, lane: Lane) -> Bool { ((@bits >> lane) & 1) == 1 }
 
-fn Marks.lanes(self) -> u64 { u64(@bits & ~listed_bit) }
+fn Marks.lanes(self) -> u64 { u64(@bits & ~pooled_bit) }
 
 fn Marks.is_empty(self) -> Bool {
   claim result == every lane in 0..15 { not @has(lane) }
@@ -258,11 +258,11 @@ fn Marks.next_from(self, start: Lane) -> Lane {
   masks.first_set_bit(if later == 0 { @lanes() } else { later })
 }
 
-// A chunk that has a mark is always listed.
+// A chunk that has a mark is always in the pool.
 fn Marks.add(edit self, lane: Lane) {
   claim every at in 0..15 { @has(at) == (at == lane or (old self).has(at)) }
 
-  @bits |= (u16(1) << lane) | listed_bit
+  @bits |= (u16(1) << lane) | pooled_bit
 }
 
 fn Marks.remove(edit self, lane: Lane) {
@@ -283,17 +283,17 @@ pub spec fn Scan.includes(self, slot: Int) -> Bool {
   @size > 0 and 0 <= slot < @marks.size * 15 and @marks[slot / 15].has(slot % 15)
 }
 
-pub spec fn Scan.is_over(self) -> Bool { @size == 0 and @marks.is_empty() and @listed.is_empty() }
+pub spec fn Scan.is_over(self) -> Bool { @size == 0 and @marks.is_empty() and @pool.is_empty() }
 
 // Whether the marks fit a table of this many chunks, and `pick` can get to all of them.
 pub spec fn Scan.is_valid(self, chunk_count: Int) -> Bool {
   opaque
 
-  if @size == 0 { @is_over() } else { @marks.size == chunk_count and @lists_its_marks() }
+  if @size == 0 { @is_over() } else { @marks.size == chunk_count and @pools_its_marks() }
 }
 
-spec fn Scan.lists_its_marks(self) -> Bool {
-  every at, marks in @marks { marks.bits == 0 or @listed.has(at) }
+spec fn Scan.pools_its_marks(self) -> Bool {
+  every at, marks in @marks { marks.bits == 0 or @pool.has(at) }
 }
 
 pub spec fn Scan.stays_valid(self, before: Scan) -> Bool {

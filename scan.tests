@@ -21,10 +21,13 @@ test "each marked slot is picked once, and the memory is then given back" (
   slots = Set.of(numbers.map(number => Int(number))).keys().sorted()
   var scan = scan_of(slots, 32, seed)
   expect scan.size == slots.size and scan.drain() == slots
-  expect scan.size == 0 and scan.marks.is_empty() and scan.listed.is_empty()
+  expect scan.size == 0 and scan.marks.is_empty() and scan.pool.is_empty()
 }
 
-test "a mark follows its key, and no chunk is listed twice" (moves: List<(u8, u8)>, seed: u64) {
+test "a mark follows its key, and no chunk is in the pool twice" (
+  moves: List<(u8, u8)>,
+  seed: u64,
+) {
   var slots = List.filled_by(40, at => 3 * at)
   var scan = scan_of(slots, 16, seed)
   for (which, place) in moves {
@@ -32,10 +35,10 @@ test "a mark follows its key, and no chunk is listed twice" (moves: List<(u8, u8
     if slots.is_empty() or slots.has(to) { continue }
     scan.move(replace(edit slots[Int(which) % slots.size], to), to)
 
-    // A pick drops the chunks that it finds empty, which a later move has to list again.
+    // A pick drops the chunks that it finds empty, which a later move has to put back in the pool.
     (chunk, lane) = try scan.pick()
     slots.swap_remove(try slots.find(chunk * 15 + lane))
-    expect Set.of(scan.listed).size == scan.listed.size
+    expect Set.of(scan.pool).size == scan.pool.size
   }
 
   expect scan.drain() == slots.sorted()

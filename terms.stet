@@ -5,11 +5,11 @@ part of overflow_map
 // helper has a `proved require`, since each importer would have to prove those all over again.
 pub spec fn OverflowMap.is_valid(self) -> Bool {
   @directory.is_valid()
-    and are_listed(@slots, @directory.residents, @seed)
+    and match_residents(@slots, @directory.residents, @seed)
     and has_no_key_twice(@slots)
     and @size == key_count(@slots)
     and @size <= @directory.chunks.size * keys_per_chunk
-    and are_marked(@slots, @scan, @unshown)
+    and are_marked(@slots, @scan, @waiting)
     and every key: K { not @is_waiting(key) or @value_of(key) is not none }
 }
 
@@ -33,7 +33,7 @@ pub spec fn OverflowMap.differs_only_at(
 }
 
 // Whether the scan has yet to show this key.
-pub spec fn OverflowMap.is_waiting(self, key: K) -> Bool { @unshown.has(key) }
+pub spec fn OverflowMap.is_waiting(self, key: K) -> Bool { @waiting.has(key) }
 
 // Whether the keys that wait are those that did before and are still in the map.
 pub spec fn OverflowMap.keeps_scan_of(self, before: OverflowMap<K, V>) -> Bool {
@@ -61,7 +61,7 @@ pub spec fn OverflowMap.differs_only_by_name(
 
 // Whether nothing differs but the scan, and what's kept for the claims.
 spec fn OverflowMap.has_table_of(self, other: OverflowMap<K, V>) -> Bool {
-  identical(self, OverflowMap { ..other, scan: @scan, unshown: @unshown, questions: @questions })
+  identical(self, OverflowMap { ..other, scan: @scan, waiting: @waiting, questions: @questions })
 }
 
 // Whether the table is the size that it was, unless the keys outgrew it and it has doubled.
@@ -189,7 +189,7 @@ spec fn key_count<K: Owned, V: Owned>(slots: [Slot<K, V>]) -> Int {
 }
 
 // The directory has each entry's hash for its slot, and nothing for an empty slot.
-spec fn are_listed<K: Hashed + Owned, V: Owned>(
+spec fn match_residents<K: Hashed + Owned, V: Owned>(
   slots: [Slot<K, V>],
   residents: [Resident?],
   seed: u64,

@@ -17,7 +17,7 @@ inline fn OverflowMap.take_entry(edit self, hash: u64, spot: Spot) -> Entry<K, V
   }
 
   claim if is_there {
-    identical(@unshown, (old @unshown).without(result.key)) and @scan.size <= old @scan.size
+    identical(@waiting, (old @waiting).without(result.key)) and @scan.size <= old @scan.size
   }
 
   claim if old @directory.has_stale_counter { @directory.has_stale_counter }

@@ -42,21 +42,21 @@ fn OverflowMap.rebuild(edit self, chunk_count: Size) {
   // What a resize that copied the entries to a second table would have in that table so far.
   spec var table = empty_slots<K, V>(new_count)
 
-  // Most keys go to a new slot, or to one that this loop has already passed. The others wait.
-  // Each half of that test is a coin toss, so `&` makes one branch of them.
-  var waiting = List<(Int, Entry<K, V>)>()
+  // Most keys go to a new slot, or to one that this loop has already passed. The others are
+  // deferred until it ends. Each half of that test is a coin toss, so `&` makes one branch of them.
+  var deferred = List<(Int, Entry<K, V>)>()
   for slot in 0..old_count {
     invariant @slots.size == max(old_count, new_count) and table.size == new_count
     invariant every at in slot..old_count { identical(@slots[at], (old @slots)[at]) }
     invariant if has_room {
       @directory.is_valid()
         and not @directory.has_stale_counter
-        and are_listed(table, @directory.residents, @seed)
+        and match_residents(table, @directory.residents, @seed)
         and is_copy_of(table, (old @slots)[..slot])
     }
 
-    invariant if has_room { are_marked(table, @scan, @unshown) }
-    invariant if has_room { will_match(@slots, waiting, table, slot, old_count) }
+    invariant if has_room { are_marked(table, @scan, @waiting) }
+    invariant if has_room { will_match(@slots, deferred, table, slot, old_count) }
 
     if @slots.get(slot + 2 * slots_per_chunk) is some(ahead) and ahead.entry is some(coming) {
       prefetch_key<K>(coming.key)
@@ -70,15 +70,15 @@ fn OverflowMap.rebuild(edit self, chunk_count: Size) {
     spec table = if has_room { table.with_item_at(target, Slot { entry }) } else { table }
     if old_scan.is_marked(slot) { @scan.mark(target) }
     if (slot < target) & (target < old_count) {
-      waiting.push((target, entry))
+      deferred.push((target, entry))
     } else {
       @slots[target].fill(entry)
     }
   }
 
-  spec late = waiting
-  for done, (target, entry) in take waiting {
-    invariant if has_room { will_match_after(@slots, late, done, table) }
+  spec all_deferred = deferred
+  for done, (target, entry) in take deferred {
+    invariant if has_room { will_match_after(@slots, all_deferred, done, table) }
 
     @slots[target].fill(entry)
   }

@@ -4,28 +4,28 @@ part of overflow_map
 
 // Gives one waiting key its turn.
 inline fn OverflowMap.show_next(edit self, keep: fn(K, edit V) -> Bool) {
-  spec is_due = (old self).is_valid() and (old self).keys_waiting() > 0
+  spec can_show = (old self).is_valid() and (old self).keys_waiting() > 0
 
-  claim if is_due {
+  claim if can_show {
     @is_valid() and @keys_waiting() == (old self).keys_waiting() - 1
   }
 
-  claim if is_due {
+  claim if can_show {
     @questions.last() is some(question)
       and identical(@questions, old @questions + [question])
       and @obeyed_one(old self, question)
   }
 
-  claim if is_due and @questions.last() is some(question) and question.changes_nothing() {
+  claim if can_show and @questions.last() is some(question) and question.changes_nothing() {
     @has_table_of(old self)
   }
 
-  claim if is_due {
+  claim if can_show {
     @capacity() == (old self).capacity() and @has_no_key_further_than(old self)
   }
 
-  claim if is_due { @keeps_maxima_of(old self) or @is_freshly_counted() }
-  claim if is_due and @questions.last() is some(question) {
+  claim if can_show { @keeps_maxima_of(old self) or @is_freshly_counted() }
+  claim if can_show and @questions.last() is some(question) {
     if question.is_kept {
       identical(@directory, old @directory)
         and @removals_since_recount == old @removals_since_recount
@@ -34,16 +34,16 @@ inline fn OverflowMap.show_next(edit self, keep: fn(K, edit V) -> Bool) {
     }
   }
 
-  proof if is_due { some_slot_is_marked(self) }
+  proof if can_show { some_slot_is_marked(self) }
   (chunk, lane) = @scan.pick() else return
   @record_end_of_wait(slot_of(chunk, lane), proof_only(old @scan))
   edit entry = @entry_at(slot_of(chunk, lane))
   is_kept = ask(keep, entry.key, edit entry.value, edit @questions)
-  proof if is_due {
+  proof if can_show {
     writing_a_slot(old @slots, slot_of(chunk, lane), Slot { entry })
   }
 
-  prove if is_due { @is_valid() }
+  prove if can_show { @is_valid() }
   if is_kept { return }
   _ = @take_entry_at(chunk, lane)
   @maintain()
@@ -58,11 +58,11 @@ inline fn OverflowMap.end_wait(edit self, slot: Int) {
 // Tells the proofs that a slot has lost any mark that it had `before`. It compiles to nothing.
 inline fn OverflowMap.record_end_of_wait(edit self, slot: Int, before: ProofOnly<Scan>) {
   spec leaving = @slots.get(slot)?.entry?.key
-  spec was_in_step = has_no_key_twice(@slots) and are_marked(@slots, before, @unshown)
+  spec was_in_step = has_no_key_twice(@slots) and are_marked(@slots, before, @waiting)
 
   proof if was_in_step and @scan.lost(before, slot) and leaving is some(key) {
-    losing_a_mark(@slots, before, @scan, @unshown, slot, key)
+    losing_a_mark(@slots, before, @scan, @waiting, slot, key)
   }
 
-  @unshown = proof_only(if leaving is some(key) { @unshown.without(key) } else { @unshown })
+  @waiting = proof_only(if leaving is some(key) { @waiting.without(key) } else { @waiting })
 }

@@ -162,10 +162,10 @@ test "a scan shows each key once unless it's removed first, whatever comes betwe
   seed: u64,
 ) {
   set_time_limit(120s)
-  var map = OverflowMap<Clumped, Int>.new(seed), due = Set<Clumped>(), next = 384
+  var map = OverflowMap<Clumped, Int>.new(seed), waiting = Set<Clumped>(), next = 384
   for id in 0..384 {
     map.put(clumped(id, groups), id)
-    due.add(clumped(id, groups))
+    waiting.add(clumped(id, groups))
   }
 
   map.start_scan()
@@ -180,7 +180,7 @@ test "a scan shows each key once unless it's removed first, whatever comes betwe
           map.put(clumped(next, groups), 0)
         }
 
-        due.swap_remove(gone)
+        waiting.swap_remove(gone)
         next += 1
       }
       :evict(count) => for _ in 0..count { map.remove_any() }
@@ -190,16 +190,16 @@ test "a scan shows each key once unless it's removed first, whatever comes betwe
       :tidy => map.tidy()
     }
 
-    due.retain(key => map.has(key))
-    expect map.keys_waiting() == due.size
+    waiting.retain(key => map.has(key))
+    expect map.keys_waiting() == waiting.size
     map.step_scan(limit, (key, edit _) => {
-      expect due.has(key)
-      due.swap_remove(key)
+      expect waiting.has(key)
+      waiting.swap_remove(key)
       key.id % 3 != 0
     })
   }
 
-  expect map.keys_waiting() == due.size and map.marked_keys() == due
+  expect map.keys_waiting() == waiting.size and map.marked_keys() == waiting
 }
 
 test "no renamed entry waits for a scan, and nor does a new one under its old key" {
@@ -252,23 +252,23 @@ test "a rename ends a key's wait for good, unless it's refused" {
 test "a scan of a large table shows just the keys that weren't renamed before their turn" {
   set_time_limit(120s)
   var map = tenfold_map(large_size), keys = keys_below(large_size)
-  var due = Set.of(keys), next = large_size, rng = random.new(1)
+  var waiting = Set.of(keys), next = large_size, rng = random.new(1)
   map.start_scan()
   while map.keys_waiting() > 0 {
     for key in step_keys(edit map, 100) {
-      expect due.has(key)
-      due.swap_remove(key)
+      expect waiting.has(key)
+      waiting.swap_remove(key)
     }
 
     for _ in 0..30 {
       old_key = replace(edit keys[rng.below(large_size)], next)
       expect map.rename(old_key, next) == :renamed
-      due.swap_remove(old_key)
+      waiting.swap_remove(old_key)
       next += 1
     }
   }
 
-  expect due.is_empty() and map.size == large_size and map.capacity() == large_size
+  expect waiting.is_empty() and map.size == large_size and map.capacity() == large_size
 }
 
 // Each value says which entry it is. A key that's freed is often reused, by one that's been shown
@@ -280,7 +280,7 @@ test "a scan shows each key once unless it's renamed first, however keys are reu
 ) {
   set_time_limit(120s)
   var map = OverflowMap<Clumped, Int>.new(seed), rng = random.new(seed)
-  var ids = keys_below(96), due = Set.of(ids)
+  var ids = keys_below(96), waiting = Set.of(ids)
   for id in ids { map.put(clumped(id, groups), id) }
   map.start_scan()
   while map.keys_waiting() > 0 {
@@ -288,18 +288,18 @@ test "a scan shows each key once unless it's renamed first, however keys are reu
       (entry, new_id) = (rng.below(96), rng.below(150))
       outcome = map.rename(clumped(ids[entry], groups), clumped(new_id, groups))
       expect outcome == if ids.has(new_id) { :taken } else { :renamed }
-      if outcome == :renamed { due.swap_remove(replace(edit ids[entry], new_id)) }
+      if outcome == :renamed { waiting.swap_remove(replace(edit ids[entry], new_id)) }
     }
 
-    expect map.keys_waiting() == due.size
+    expect map.keys_waiting() == waiting.size
     map.step_scan(limit, (key, edit entry) => {
-      expect key.id == ids[entry] and due.has(key.id)
-      due.swap_remove(key.id)
+      expect key.id == ids[entry] and waiting.has(key.id)
+      waiting.swap_remove(key.id)
       true
     })
   }
 
-  expect due.is_empty()
+  expect waiting.is_empty()
 }
 
 test "expiring every key by steps keeps probes as short as removing random keys does" {

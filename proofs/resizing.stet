@@ -26,33 +26,34 @@ spec fn is_copy_of<K: Key + Owned, V: Owned>(table: [Slot<K, V>], slots: [Slot<K
     and every key: K { identical(value_in(table, key), value_in(slots, key)) }
 }
 
-// Whether each entry of the table is in its slot or is waiting for it, while the slots from `start`
+// Whether each entry of the table is in its slot or is deferred, while the slots from `start`
 // up to `end` still have their old entries.
 spec fn will_match<K: Owned, V: Owned>(
   slots: [Slot<K, V>],
-  waiting: [(Int, Entry<K, V>)],
+  deferred: [(Int, Entry<K, V>)],
   table: [Slot<K, V>],
   start: Int,
   end: Int,
 ) -> Bool {
   table.size <= slots.size
-    and (every (at, entry) in waiting {
+    and (every (at, entry) in deferred {
       0 <= at < table.size and identical(table[at].entry, some(entry))
     })
     and every at in 0..table.size {
-      waiting.any(waiter => waiter.0 == at)
+      deferred.any(pair => pair.0 == at)
         or if start <= at < end { table[at].entry is none } else { identical(slots[at], table[at]) }
     }
 }
 
-// The same, once the old entries are gone and the first `done` that waited are in their slots.
+// The same, once the old entries are gone and the first `done` that were deferred are in their
+// slots.
 spec fn will_match_after<K: Owned, V: Owned>(
   slots: [Slot<K, V>],
-  waiting: [(Int, Entry<K, V>)],
+  deferred: [(Int, Entry<K, V>)],
   done: Int,
   table: [Slot<K, V>],
 ) -> Bool {
   done >= 0 and table.size <= slots.size and every at in 0..table.size {
-    identical(slots[at], table[at]) or any later in done..waiting.size { waiting[later].0 == at }
+    identical(slots[at], table[at]) or any later in done..deferred.size { deferred[later].0 == at }
   }
 }

@@ -19,16 +19,16 @@ proof fn some_slot_is_marked<K: Key + Hashed + Owned, V: Owned>(map: OverflowMap
   require map.is_valid(), map.scan.size > 0
   claim any slot in 0..map.slots.size { map.scan.includes(slot) }
 
-  key = map.unshown.keys()[0]
+  key = map.waiting.keys()[0]
   prove map.is_waiting(key) and map.value_of(key) is not none
 }
 
 proof fn counting_the_waiting<K: Key + Hashed + Owned, V: Owned>(map: OverflowMap<K, V>) {
-  spec waiting = keys_in(map.slots).filter(key => map.is_waiting(key))
+  spec found = keys_in(map.slots).filter(key => map.is_waiting(key))
 
   require map.is_valid()
 
-  claim map.unshown.size() == waiting.size()
+  claim map.waiting.size() == found.size()
 
-  prove waiting == map.unshown
+  prove found == map.waiting
 }
