@@ -21,6 +21,8 @@ pub const vacant: u8 = guest_bit
 
 const counter_at = slots_per_chunk
 
+const all_lanes: u64 = (1 << slots_per_chunk) - 1
+
 pub type Chunk { bytes: [u8; 16] }
   claim every pub method except [reset_overflow] {
     if (old self).is_saturated() { @is_saturated() }
@@ -121,7 +123,7 @@ pub inline fn Chunk.guests(self) -> Lanes {
 
 // The counter is tested along with the tags, to fill the vector, and its bit is then dropped.
 inline fn Chunk.lanes_where(self, matches: fn(u8) -> Bool) -> Lanes {
-  Lanes { bits: u64(masks.bitmask_x16(at => matches(@bytes[at]))) & 0x7fff }
+  Lanes { bits: u64(masks.bitmask_x16(at => matches(@bytes[at]))) & all_lanes }
 }
 
 // Some of a chunk's slots, with a bit for each. A loop visits them from the lowest.

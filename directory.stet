@@ -345,9 +345,14 @@ pub fn Directory.mean_miss_length(self) -> F64 {
   F64(total) / F64(@chunks.size)
 }
 
-inline fn home_tag(hash: u64) -> Tag { u8(hash >> 57) }
+// A tag has the top seven bits of a hash. The home comes from the lowest, so keys that share a home
+// seldom share a tag.
+const tag_shift = 64 - 7
 
-inline fn guest_tag(hash: u64) -> Tag { max(u8(hash >> 57), 1) | guest_bit }
+inline fn home_tag(hash: u64) -> Tag { u8(hash >> tag_shift) }
+
+// Seven bits of 0 would make this `vacant`, so they're taken as 1.
+inline fn guest_tag(hash: u64) -> Tag { max(u8(hash >> tag_shift), 1) | guest_bit }
 
 // The claims above are written in these terms, which are never compiled.
 

@@ -105,6 +105,7 @@ pub fn OverflowMap.new(seed: u64 = 0) -> OverflowMap<K, V> {
     seed,
     size: 0,
     pick_state: seed,
+    // From the seed itself, a scan would draw the same random numbers as `remove_any`.
     scan: Scan.new(~seed),
   }
 }

@@ -46,12 +46,15 @@ pub inline fn distance_to(chunk: Size, hash: u64, chunk_count: Size) -> Size {
   panic("a path visits every chunk")
 }
 
+// In a table of up to 2^25 chunks, the stride shares no bits with the home.
+const stride_shift = 25
+
 // An odd stride reaches all of a power of two of chunks before it repeats one. It comes from other
 // bits than the home does, so keys that spill from one chunk don't crowd into the same next one.
 inline fn stride_of(hash: u64) -> u64 {
   claim result % 2 == 1
 
-  (hash >> 25) | 1
+  (hash >> stride_shift) | 1
 }
 
 // The chunk that's this far along a path.

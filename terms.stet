@@ -1,4 +1,8 @@
 // The terms that the map's claims are written in. They're never compiled.
+//
+// Claims all over the package spell out the table's numbers on purpose, so that a slip in one of
+// the code's constants fails a proof, and doesn't change the claims along with it. A chunk has 15
+// slots and adds 12 keys to the capacity, a counter stops at 255, and a vacant slot's tag is 128.
 part of overflow_map
 
 // `new` makes a valid map, and every call keeps it so. This isn't a claim on the type, and no

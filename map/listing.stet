@@ -1,8 +1,12 @@
 // The iterator that `entries` returns, and the order in which it reads the table.
 part of overflow_map
 
-// One pass of a listing reads these lanes of every chunk.
-type Pass { first: Lane, end: Size } where first + 2 <= end <= slots_per_chunk
+// A pass prefetches the slots at its two ends, and this many more inward from each.
+const prefetch_reach = 2
+
+// One pass of a listing reads these lanes of every chunk. It's at least as wide as its prefetches
+// reach, so they stay between its ends and need no bounds checks.
+type Pass { first: Lane, end: Size } where first + prefetch_reach <= end <= slots_per_chunk
 
 // A listing gives a few of each chunk's keys at a time. In the table's order, a caller who added or
 // removed keys as they're listed would crowd one end of a table that has the same seed. The last
@@ -20,10 +24,10 @@ const passes: [Pass; 5] = [
 // slots on.
 const slots_ahead = 64 * slots_per_chunk
 
-// Three slots from each end cover any of the passes, which is quicker than counting their lanes.
+// A fixed reach from each end covers any of the passes, which is quicker than counting their lanes.
 inline fn Pass.prefetch_ahead<K: Owned, V: Owned>(self, slots: [Slot<K, V>]) {
   if slots.size <= slots_ahead + slots_per_chunk { return }
-  for offset in 0..3 {
+  for offset in 0..prefetch_reach + 1 {
     slots[slots_ahead + @first + offset].start.prefetch(0)
     slots[slots_ahead + @end - offset].start.prefetch(0)
   }

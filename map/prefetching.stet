@@ -13,20 +13,23 @@ inline fn OverflowMap.prefetch_home(self, hash: u64) {
   for lane in 0..keys_per_chunk { slots[lane].start.prefetch(0) }
 }
 
-// For code that hashes the guests of one chunk after another. A guest's slot has to arrive before
-// its key can be asked for, so that's done a step earlier.
+// How many chunks ahead a guest's slot and its key are asked for. The slot has to arrive first.
+const slot_lead = 4
+const key_lead = 2
+
+// For code that hashes the guests of one chunk after another.
 inline fn OverflowMap.prefetch_guests_after(self, chunk: Size) {
   count = @directory.chunks.size
-  if count < min_chunks_to_prefetch or chunk + 4 >= count { return }
-  for lane in @directory.chunks[chunk + 4].guests() {
+  if count < min_chunks_to_prefetch or chunk + slot_lead >= count { return }
+  for lane in @directory.chunks[chunk + slot_lead].guests() {
     decreases _rest.mask()
 
-    @slots[slot_of(chunk + 4, lane)].start.prefetch(0)
+    @slots[slot_of(chunk + slot_lead, lane)].start.prefetch(0)
   }
 
-  for lane in @directory.chunks[chunk + 2].guests() {
+  for lane in @directory.chunks[chunk + key_lead].guests() {
     decreases _rest.mask()
 
-    prefetch_key<K>(@entry_at(slot_of(chunk + 2, lane)).key)
+    prefetch_key<K>(@entry_at(slot_of(chunk + key_lead, lane)).key)
   }
 }

@@ -58,7 +58,8 @@ fn OverflowMap.rebuild(edit self, chunk_count: Size) {
     invariant if has_room { are_marked(table, @scan, @waiting) }
     invariant if has_room { will_match(@slots, deferred, table, slot, old_count) }
 
-    if @slots.get(slot + 2 * slots_per_chunk) is some(ahead) and ahead.entry is some(coming) {
+    if @slots.get(slot + key_lead * slots_per_chunk) is some(ahead)
+        and ahead.entry is some(coming) {
       prefetch_key<K>(coming.key)
     }
 
