@@ -33,3 +33,10 @@ inline fn OverflowMap.prefetch_guests_after(self, chunk: Size) {
     prefetch_key<K>(@entry_at(slot_of(chunk + key_lead, lane)).key)
   }
 }
+
+// For code that hashes the key of one slot after another.
+inline fn OverflowMap.prefetch_key_after(self, slot: Int) {
+  if @slots.get(slot + key_lead * slots_per_chunk) is some(ahead) and ahead.entry is some(coming) {
+    prefetch_key<K>(coming.key)
+  }
+}

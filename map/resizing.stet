@@ -32,12 +32,7 @@ fn OverflowMap.rebuild(edit self, chunk_count: Size) {
   old_scan = @scan.resize(chunk_count)
   @next_to_sweep = 0
   @removals_since_recount = 0
-  @slots.reserve_exact(max(new_count - old_count, 0))
-  for count in old_count..new_count {
-    invariant identical(@slots, old @slots + empty_slots<K, V>(count - old_count))
-
-    @slots.push(Slot {})
-  }
+  add_empty_slots(edit @slots, new_count)
 
   // What a resize that copied the entries to a second table would have in that table so far.
   spec var table = empty_slots<K, V>(new_count)
@@ -58,11 +53,7 @@ fn OverflowMap.rebuild(edit self, chunk_count: Size) {
     invariant if has_room { are_marked(table, @scan, @waiting) }
     invariant if has_room { will_match(@slots, deferred, table, slot, old_count) }
 
-    if @slots.get(slot + key_lead * slots_per_chunk) is some(ahead)
-        and ahead.entry is some(coming) {
-      prefetch_key<K>(coming.key)
-    }
-
+    @prefetch_key_after(slot)
     proof if has_room { one_more_slot(old @slots, slot) }
     entry = @slots[slot].entry.take() else continue
 
@@ -90,4 +81,15 @@ fn OverflowMap.rebuild(edit self, chunk_count: Size) {
   }
 
   prove if has_room { identical(@slots, table) }
+}
+
+// Lengthens the list to `new_count` if it's shorter, and allocates no more than that.
+inline fn add_empty_slots<K: Owned, V: Owned>(edit slots: List<Slot<K, V>>, new_count: Int) {
+  old_count = slots.size
+  slots.reserve_exact(max(new_count - old_count, 0))
+  for count in old_count..new_count {
+    invariant identical(slots, old slots + empty_slots<K, V>(count - old_count))
+
+    slots.push(Slot {})
+  }
 }
