@@ -109,6 +109,10 @@ fn mix_items<T: Hashed>(state: u64, items: [T]) -> u64 {
   mixed
 }
 
+// Each hash below has to say `is_spread` for itself. A trait has one default, which must be the
+// safe one for a user's own hash. And each type of number needs its own line, since with one block
+// for all of them, a user could no longer write "@id.hash(state)".
+
 u8 is Hashed {
   is_spread = true
   fn hash(self, state: u64) -> u64 { mix_word(state, self) }
@@ -203,6 +207,7 @@ every record of Hashed is Hashed {
   }
 }
 
+// This repeats the block for records, since code that loops over parts can take only one shape.
 every wrapper of Hashed is Hashed {
   is_spread = true
   fn hash(self, state: u64) -> u64 {

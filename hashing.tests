@@ -38,6 +38,10 @@ test "the seed changes the hash" {
   expect hash_of<Int>(7, 1) != hash_of<Int>(7, 2) and hash_of<Text>("", 1) != hash_of<Text>("", 2)
 }
 
+test "a type's own hash can call that of a number by a dot" (id: Int, state: u64) {
+  expect id.hash(state) == Hashed.hash(id, state)
+}
+
 // The table takes a key's home from the low bits, its stride from the middle and its tag from the
 // top.
 test "evenly spaced numbers spread over all parts of the hash" {
