@@ -3,32 +3,47 @@ part of overflow_map
 
 // Takes out the keys that `keep` turns down, and leaves the upkeep to the caller.
 inline fn OverflowMap.sift(edit self, keep: fn(K, edit V) -> Bool) {
+  spec was_valid = (old self).is_valid()
+
+  claim if was_valid {
+    @is_valid() and has_no_new_key(@slots, old @slots) and @seed == old @seed
+  }
+
+  claim if was_valid { @keeps_scan_of(old self) and @scan.size <= old @scan.size }
+  claim if was_valid { are_sifted(@slots, old @slots, @questions, @slots.size) }
+
   @questions = proof_only([])
 
   // No key may move during this loop, or `keep` could miss it or see it twice.
   for chunk in 0..@directory.chunks.size {
-    invariant if (old self).is_valid() {
+    invariant if was_valid {
       @is_valid() and has_no_new_key(@slots, old @slots) and @seed == old @seed
     }
 
-    invariant if (old self).is_valid() { @keeps_scan_of(old self) and @scan.size <= old @scan.size }
-    invariant if (old self).is_valid() { are_sifted(@slots, old @slots, @questions, chunk * 15) }
+    invariant if was_valid { @keeps_scan_of(old self) and @scan.size <= old @scan.size }
+    invariant if was_valid { are_sifted(@slots, old @slots, @questions, chunk * 15) }
 
     for lane in 0..slots_per_chunk {
-      invariant if (old self).is_valid() {
+      invariant if was_valid {
         @is_valid() and has_no_new_key(@slots, old @slots) and @seed == old @seed
       }
 
-      invariant if (old self).is_valid() {
-        @keeps_scan_of(old self) and @scan.size <= old @scan.size
-      }
+      invariant if was_valid { @keeps_scan_of(old self) and @scan.size <= old @scan.size }
 
-      invariant if (old self).is_valid() {
+      invariant if was_valid {
         are_sifted(@slots, old @slots, @questions, chunk * 15 + lane)
       }
 
+      spec before = @slots
       edit entry = @slots[slot_of(chunk, lane)].entry else continue
-      if ask(keep, entry.key, edit entry.value, edit @questions) { continue }
+      is_kept = ask(keep, entry.key, edit entry.value, edit @questions)
+
+      // Without this step and the next, the prover needs its longest search.
+      proof if was_valid { writing_a_slot(before, slot_of(chunk, lane), Slot { entry }) }
+
+      // Whatever `keep` did to the value, the map is still valid.
+      prove if was_valid { @is_valid() }
+      if is_kept { continue }
       _ = @take_entry_at(chunk, lane)
     }
   }

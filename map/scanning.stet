@@ -57,8 +57,13 @@ inline fn OverflowMap.end_wait(edit self, slot: Int) {
 
 // Tells the proofs that a slot has lost any mark that it had `before`. It compiles to nothing.
 inline fn OverflowMap.record_end_of_wait(edit self, slot: Int, before: ProofOnly<Scan>) {
-  spec leaving = @slots.get(slot)?.entry?.key
-  spec was_in_step = has_no_key_twice(@slots) and are_marked(@slots, before, @waiting)
+  spec leaving = (old @slots).get(slot)?.entry?.key
+  spec was_in_step = has_no_key_twice(old @slots) and are_marked(old @slots, before, old @waiting)
+
+  claim if leaving is some(key) { identical(@waiting, (old @waiting).without(key)) }
+  claim if was_in_step and @scan.lost(before, slot) and leaving is not none {
+    are_marked(@slots, @scan, @waiting)
+  }
 
   proof if was_in_step and @scan.lost(before, slot) and leaving is some(key) {
     losing_a_mark(@slots, before, @scan, @waiting, slot, key)
