@@ -1,5 +1,5 @@
 #!/bin/sh
-# README.md's examples of renaming and expiring sessions run, and print what README.md says.
+# README.md's examples of turnover, renaming and expiring run, and print what README.md says.
 set -eu
 . test/support/builds.sh
 
@@ -10,7 +10,7 @@ block() {
 }
 
 enter_importer
-for title in 'Changing a session' 'Expiring keys'; do
+for title in 'Adding and removing' 'Changing a session' 'Expiring keys'; do
   block "$title" stet > src/main.stet
   block "$title" text > expected
   stet build --dev -o example
