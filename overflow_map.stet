@@ -279,6 +279,12 @@ pub fn OverflowMap.retain(edit self, keep: fn(K, edit V) -> Bool) {
   }
 
   @sift(keep)
+
+  // This makes the proof several times as quick.
+  prove if (old self).is_valid() {
+    @has_no_key_further_than(old self) and (old self).is_covered_by(@questions)
+  }
+
   @tidy()
 }
 

@@ -46,6 +46,9 @@ inline fn OverflowMap.show_next(edit self, keep: fn(K, edit V) -> Bool) {
   prove if can_show { @is_valid() }
   if is_kept { return }
   _ = @take_entry_at(chunk, lane)
+
+  // This makes the proof several times as quick.
+  prove if can_show and @questions.last() is some(question) { @obeyed_one(old self, question) }
   @maintain()
 }
 
