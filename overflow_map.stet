@@ -2,6 +2,9 @@
 //
 // Entries are stored in chunks of 15. Each chunk counts the keys that spilled past it, so a failed
 // lookup stops at the first chunk whose counter is 0, and a removal needs no marker.
+//
+// This file has the calls and their claims. The work behind them is in map/, the words that the
+// claims use are in terms.stet, and the lemmas are in proofs/.
 
 pub module
 
