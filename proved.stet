@@ -159,6 +159,7 @@ pub fn scan_while_serving<K: Key + Hashed + Owned + Copy, V: Owned + Copy>(
 
   map.start_scan()
   for at, pause in pauses {
+    // Each call's claims assume this.
     invariant map.is_valid()
     invariant map.keys_waiting() <= max(old map.size - pauses[..at].sum(done => done.limit), 0)
 

@@ -64,12 +64,10 @@ inline fn OverflowMap.record_end_of_wait(edit self, slot: Int, before: ProofOnly
   spec was_in_step = has_no_key_twice(old @slots) and are_marked(old @slots, before, old @waiting)
 
   claim if leaving is some(key) { identical(@waiting, (old @waiting).without(key)) }
+
+  // The count only gets to 0 when the last key stops waiting, so ending the scan loses no mark.
   claim if was_in_step and @scan.lost(before, slot) and leaving is not none {
     are_marked(@slots, @scan, @waiting)
-  }
-
-  proof if was_in_step and @scan.lost(before, slot) and leaving is some(key) {
-    losing_a_mark(@slots, before, @scan, @waiting, slot, key)
   }
 
   @waiting = proof_only(if leaving is some(key) { @waiting.without(key) } else { @waiting })

@@ -1,19 +1,5 @@
-// Why the slots that a scan has marked are always those of the keys that wait.
+// Why a scan's count is that of the keys that wait, and a step can always find one of them.
 part of overflow_map
-
-// The count only gets to 0 when the last key stops waiting, so ending the scan then loses no mark.
-proof fn losing_a_mark<K: Key + Owned, V: Owned>(
-  slots: [Slot<K, V>],
-  before: Scan,
-  after: Scan,
-  keys: SpecSet<K>,
-  at: Int,
-  key: K,
-) {
-  require has_no_key_twice(slots), are_marked(slots, before, keys), 0 <= at < slots.size
-  require slots[at].holds(key), after.lost(before, at)
-  claim are_marked(slots, after, keys.without(key))
-}
 
 proof fn some_slot_is_marked<K: Key + Hashed + Owned, V: Owned>(map: OverflowMap<K, V>) {
   require map.is_valid(), map.scan.size > 0
